@@ -1,0 +1,38 @@
+# Notes
+
+## Open questions
+The brief doesn't settle these. Each says what the app does for now.
+
+- **What about a decoy who never answers?** They're treated as uncertain, so silence widens the range and isn't guessed at. The results say how many there were.
+- **What about a decoy who never got to their spot?** They can say so, as a fourth answer, and are left out of both estimates. Otherwise they'd have to say "missed", which would inflate the figure.
+- **What if a zone's total is smaller than the number of decoys found in it?** That zone has zero people, and never fewer, so it can't cancel people who were seen elsewhere. Its decoys still count as found. The results point it out.
+- **What about a zone with no total?** The count can't close. A coordinator can enter the total for the team, or 0 if nobody walked the zone.
+- **When is "next morning"?** When a coordinator opens the follow-up. A count's date is only a label, and nothing happens by the clock.
+- **Who sees the decoys after the close?** Everyone who took part in that count, with names, spots, answers and notes. The follow-up form says so. Nothing is public.
+
+## Rules that always hold
+An account is a volunteer's, a coordinator's or an admin's. In each count, a volunteer can have one job, as a counter or as a decoy.
+
+| Who | Sees before the close | Does |
+|-|-|-|
+| A counter | Their own zone, its team and its total | Sends and corrects that total |
+| A decoy | Their own spot and answer | Answers the follow-up |
+| A coordinator | Everything | Sets up counts, places decoys, enters a total for a team, moves a count on, invites volunteers |
+| An admin | What a coordinator sees | What a coordinator does, and gives out roles |
+| Anyone else | Nothing, even after the close | Nothing |
+
+1. A counter can't see who the decoys are, where they are or what they answered until the count closes. That holds even if the counter is made a coordinator meanwhile.
+2. Nobody is both a counter and a decoy in one count.
+3. Only a coordinator who isn't on one of its teams can set up a count or move it on.
+4. A count goes from planning to the night, to the follow-up, to closed. It never skips a stage or goes back.
+5. A zone has one total, which is a number with no names. Only its team or a coordinator can send it, between the start of the night and the close.
+6. Only a decoy can give their answer, and only during the follow-up.
+7. Once the follow-up opens, no decoy is added, moved or removed, so nobody can pick the answers that they like.
+8. A count closes only when every zone has a total, and nothing in it changes afterward.
+9. Found decoys are taken out of their zone's total. What's left is divided by the share of decoys who were found.
+10. The low estimate treats every uncertain decoy as found, and the high one treats them all as missed.
+11. A case in which no decoy was found has no scaled figure.
+12. No estimate is below the number of people who were seen, and the low one is never above the high one.
+
+## Other rules
+- Estimates are rounded to the nearest person, and a half rounds up.
