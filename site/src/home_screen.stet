@@ -1,0 +1,47 @@
+// The first screen lists the counts that someone has a part in.
+import icons { Icon }
+import locale
+import ../../src/account
+import ../../src/counts { Summary }
+import ./count_forms { NewCountDialog }
+import ./layout { Empty, Shell }
+import ./stages { StageBadge }
+
+view HomeScreen() at "/" in Shell {
+  live all_counts = await Server.counts.list()
+  live is_coordinator = await Server.account.is_coordinator()
+  var is_adding = false
+
+  <header>
+    <h1>"Counts"</h1>
+    if @is_coordinator {
+      <button class="primary" on.click={@is_adding = true}>
+        <Icon name={icons.plus}/>"Plan a count"
+      </button>
+    }
+  </header>
+  if not @all_counts.is_empty() {
+    <div class="count-cards">
+      for count in @all_counts { <CountCard count={count}/> }
+    </div>
+  } else if @is_coordinator {
+    <Empty title="No counts yet">
+      "Plan one, split the city into zones, and then give each volunteer a team or a decoy's spot."
+    </Empty>
+  } else {
+    <Empty title="Thank you for volunteering">
+      "A count will show here once a coordinator has given you a job in it."
+    </Empty>
+  }
+  if @is_adding { <NewCountDialog on.close={@is_adding = false}/> }
+}
+
+view CountCard(count: Summary) {
+  <article class="card count-card">
+    <hgroup>
+      <h2>{count.details.name}</h2>
+      <p>"Night of {locale.date(count.details.night, :full)}"</p>
+    </hgroup>
+    <div class="row"><StageBadge stage={count.stage}/></div>
+  </article>
+}

@@ -1,0 +1,34 @@
+// These tests break each rule on purpose. The mutations never do, so nothing else would notice if
+// one were weakened.
+import time
+import ./rows { Stage }
+
+fn count_at(stage: Stage) -> Count {
+  Count { name: "Winter", night: time.date(Moment.epoch()), briefing: "", stage }
+}
+
+fn sample_at(stage: Stage) -> State {
+  var sample = State {}
+  sample.counts.insert("winter", count_at(stage))
+  sample
+}
+
+// Returns whether the rules let someone make this edit to the sample. Cora is a coordinator.
+fn is_allowed(person_id: Str, stage: Stage, make_edit: fn(edit State)) -> Bool {
+  role: Role = if person_id == "cora" { :coordinator } else { :volunteer }
+  before = sample_at(stage)
+  var after = copy before, tx = saved_state.fake_tx(person_id, Moment.epoch(), role.rank())
+  make_edit(edit after)
+  saved_state.run_rules(before, after, edit tx)
+  tx.broken_rule is none
+}
+
+test "only a coordinator can set someone else's name" {
+  expect is_allowed(each("ann", "cora"), :planning, db => db.names.put("ann", "Ann"))
+  expect not is_allowed("bo", :planning, db => db.names.put("ann", "Ann"))
+}
+
+test "only a coordinator changes a count" {
+  expect is_allowed("cora", :planning, db => db.counts.put("spring", count_at(:planning)))
+  expect not is_allowed("ann", :planning, db => db.counts.put("spring", count_at(:planning)))
+}
