@@ -4,6 +4,7 @@
 @palette { color: #4046a8 }
 
 :root {
+  --lamp: #e9a23b;
   --radius: 10px;
   --font-size: 15px;
   --font-heading: "Iowan Old Style", Charter, Georgia, serif;
@@ -21,3 +22,20 @@ fieldset[name=code] { display: contents }
 
 .count-cards { display: grid; gap: 1rem; grid-template-columns: repeat(auto-fill, minmax(min(100%, 20rem), 1fr)) }
 .count-card { position: relative; display: grid; gap: 1rem; align-content: space-between }
+.count-card:hover { border-color: var(--primary) }
+.count-card h2 a { color: inherit; text-decoration: none }
+.count-card h2 a::after { content: ""; position: absolute; inset: 0 }
+
+.count-header { gap: 1rem 2rem }
+.stage-steps { display: grid; grid-template-columns: repeat(4, 1fr); gap: 4px; flex: 0 1 26rem; margin: 0; padding: 0; list-style: none }
+.stage-steps li { margin: 0; font-size: 0.8rem; color: var(--muted-foreground) }
+.stage-steps li::before { content: ""; display: block; height: 5px; margin-bottom: 0.35rem; border-radius: 3px; background: var(--border) }
+.stage-steps .passed::before { background: var(--primary) }
+.stage-steps [aria-current] { color: var(--foreground); font-weight: 600 }
+.stage-steps [aria-current]::before { background: var(--lamp) }
+
+.overview { display: grid; gap: 1.25rem; align-items: start; grid-template-columns: minmax(0, 1fr) }
+@media (min-width: 56rem) { .overview { grid-template-columns: minmax(0, 2fr) minmax(0, 1fr) } }
+
+/* Text that someone typed keeps its line breaks. */
+.typed { white-space: pre-line; overflow-wrap: anywhere }

@@ -30,6 +30,12 @@ test "only a coordinator can tell what someone's email address is" with scenario
   })
 }
 
+const only_for_coordinators: List<Text> = [
+  "/_calls/people/*",
+  "/_calls/counts/* except /_calls/counts/list /_calls/counts/one",
+  "/_calls/progress/advance",
+]
+
 // List what a lower role may use after `except`, so that a route that's added later is refused too.
 const only_for_admins = """
   /_calls/people/* except /_calls/people/list /_calls/people/invite /_calls/people/withdraw
@@ -46,7 +52,7 @@ fn set_up_users(name: Str) -> Customer {
   Customer {
     people: [user],
     staff: [copy admin, copy clerk],  // They may see every user's data.
-    staff_only: ["/_calls/people/*", "/_calls/counts/add"],
+    staff_only: only_for_coordinators,
     refused: [(signed_out, "/_calls/account/my_name"), (clerk, only_for_admins)],
     leavers: [(leaver, admin.new_call(Server.people.set_disabled(leaver_id, true)))],
   }

@@ -1,27 +1,33 @@
-// Listing counts, and planning one.
+// Listing counts, and planning, editing or deleting one.
+import calls { Edit, Seen }
 import time
 import server/backend { Tx, User }
-import ./rows { Count, Name, Note, Stage }
+import ../share/stages { Stage }
+import ./rows { Count, Name, Note }
 import ./state { State }
 
 pub data Details { name: Name, night: time.Date, briefing: Note = "" }
 
 // A count, as one person sees it.
-pub data Summary { key id: Text, details: Details, stage: Stage }
+pub data Summary { key id: Text, details: Details, stage: Stage, is_run_by_me: Bool }
 
 fn Details.new(count: Count) -> Details {
   Details { name: count.name, night: count.night, briefing: count.briefing }
 }
 
-fn summary(db: State, user: User, id: Str) -> Summary? {
-  count = try db.find_count(user, id)
-  Summary { id, details: Details(count), stage: count.stage }
+fn summary(db: State, user: User, id: Str, count: Count) -> Summary {
+  Summary { id, details: Details(count), stage: count.stage, is_run_by_me: db.runs(user, id) }
 }
 
 // The counts that the user has a part in, with the latest night first.
 export query list(user: User, db: State) -> List<Summary> {
-  found = db.counts.all().keys().filter_map(id => summary(db, user, id))
+  found =
+    db.counts.all().keys().filter_map(id => summary(db, user, id, try db.find_count(user, id)))
   found.sorted_by(count => count.details.night).reversed()
+}
+
+export query one(user: User, db: State, count_id: Text) -> Summary {
+  summary(db, user, count_id, db.count(user, count_id))
 }
 
 export mutation add(user: User, edit db: State, edit tx: Tx, details: Details) -> Text {
@@ -30,4 +36,21 @@ export mutation add(user: User, edit db: State, edit tx: Tx, details: Details) -
   id = tx.new_id()
   db.counts.insert(id, Count { name, night, briefing, stage: :planning })
   id
+}
+
+export mutation update(
+  user: User,
+  edit db: State,
+  count_id: Text,
+  change: Edit<Details>,
+) -> Details {
+  saved = db.count_to_change(user, count_id, :set_up)
+  Details { name, night, briefing } = change.over(Details(saved))
+  db.counts.put(count_id, Count { name, night, briefing, stage: saved.stage })
+  Details { name, night, briefing }
+}
+
+export mutation delete(user: User, edit db: State, count_id: Text, seen: Seen<Details>) {
+  seen.check_unchanged(Details(db.count_to_change(user, count_id, :delete_count)))
+  db.counts.remove(count_id)
 }

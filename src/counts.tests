@@ -2,7 +2,7 @@ import test_tabs { css, open_tab }
 import server/scenarios { anonymous }
 import ./account { join_by_form, joined, signed_in }
 import ./main { play }
-import ./scenes { new_count }
+import ./scenes { advance, details, new_count }
 
 test "a coordinator plans counts, and sees the latest night first" with scenarios, test_tabs {
   play(() => {
@@ -41,5 +41,35 @@ test "a new volunteer is told to wait, and a sign-out clears every tab" with sce
     other.click("Account menu")
     other.click("Sign out")
     expect tab.is_visible("Sign in") and not tab.is_visible("Thank you for volunteering")
+  })
+}
+
+test "a coordinator edits a count, and then deletes it" with scenarios, test_tabs {
+  play(() => {
+    cora = signed_in("admin")
+    tab = cora.open_tab("/counts/{new_count(cora)}")
+    tab.click("Edit details")
+    tab.type("Night of", "2027-03-04")
+    tab.type("Briefing", "Midnight to four.")
+    tab.click("Save")
+    expect tab.is_visible("Night of Thursday, March 4, 2027")
+      and tab.is_visible("Midnight to four.")
+    tab.click("Delete count")
+    tab.click("Delete")
+    expect tab.is_visible("No counts yet")
+  })
+}
+
+test "a count isn't edited from a stale screen, or deleted once it has started" with scenarios {
+  play(() => {
+    cora = signed_in("admin")
+    id = new_count(cora, "First")
+    _ = cora.send(Server.counts.update(id, Edit.of(details("First"), details("Second"))))
+    expect cora.send(Server.counts.update(id, Edit.of(details("First"), details("Third")))) fails e
+      and e.code == "changed_elsewhere"
+
+    advance(cora, id)
+    expect cora.send(Server.counts.delete(id, Seen.of(details("Second")))) fails e
+      and e.message == "A count can't be deleted once its night has started."
   })
 }

@@ -5,13 +5,15 @@ import ./account
 import ./account_mail
 import ./counts
 import ./people
+import ./progress
 import ./reset
 import ./state { database }
 
 // To keep one user from filling the server, add `calls_per_tenant` (`stet doc OVERLOAD`).
 pub fn config() -> http.Config {
   http.Config {
-    logged_params: ["id"],  // The log shows each mutation's id, so it mustn't be a secret.
+    // The log shows each mutation's id, so it mustn't be a secret.
+    logged_params: ["id", "count_id"],
   }
 }
 
@@ -20,6 +22,7 @@ pub fn add(edit router: backend.Router) {
   account.add_routes(edit router)
   counts.add_routes(edit router)
   people.add_routes(edit router)
+  progress.add_routes(edit router)
   reset.add_routes(edit router)
   backend.add_sign_out(edit router, database)
   router.background(() => account_mail.send_codes(database))

@@ -15,4 +15,23 @@ fn count_rules(before: State, after: State, edit tx: Tx) {
     after.counts.all_changes(before.counts, (_, _, _) => tx.role >= Role.coordinator.rank())
   kept_by_coordinator = tx.keeps_rule("only a coordinator changes a count", by_coordinator)
   proved require kept_by_coordinator
+
+  in_order = after.counts.all_changes(before.counts, (_, old_count, new_count) => {
+    is_allowed_step(old_count?.stage, new_count?.stage)
+  })
+
+  kept_in_order = tx.keeps_rule("a count goes through its stages in order", in_order)
+  proved require kept_in_order
+}
+
+// A count's stage is none before it's added, and after it's deleted.
+fn is_allowed_step(from: Stage?, to: Stage?) -> Bool {
+  match (from, to) {
+    (none, some(:planning)) | (some(:planning), none) => true
+    (some(:planning), some(:night)) => true
+    (some(:night), some(:follow_up)) => true
+    (some(:follow_up), some(:closed)) => true
+    (some(:closed), _) => false
+    else => from == to
+  }
 }

@@ -1,7 +1,6 @@
 // These tests break each rule on purpose. The mutations never do, so nothing else would notice if
 // one were weakened.
 import time
-import ./rows { Stage }
 
 fn count_at(stage: Stage) -> Count {
   Count { name: "Winter", night: time.date(Moment.epoch()), briefing: "", stage }
@@ -31,4 +30,15 @@ test "only a coordinator can set someone else's name" {
 test "only a coordinator changes a count" {
   expect is_allowed("cora", :planning, db => db.counts.put("spring", count_at(:planning)))
   expect not is_allowed("ann", :planning, db => db.counts.put("spring", count_at(:planning)))
+}
+
+test "a count goes through its stages in order" {
+  (from, to) = (each(Stage.all), each(Stage.all))
+  is_in_order = from != :closed and Int(to) - Int(from) is 0 | 1
+  expect is_allowed("cora", from, db => db.counts.put("winter", Count {
+    ..count_at(to),
+    name: "New",
+  })) == is_in_order
+
+  expect is_allowed("cora", from, db => db.counts.put("spring", count_at(to))) == (to is :planning)
 }

@@ -8,6 +8,7 @@ import server/backend { User }
 import server/members
 import server/saved_state { Tx }
 import server/store
+import ../share/stages { Action, Stage }
 import ./roles { Role }
 import ./rows { Count, Name }
 

@@ -5,7 +5,7 @@ import ../../src/account
 import ../../src/counts { Summary }
 import ./count_forms { NewCountDialog }
 import ./layout { Empty, Shell }
-import ./stages { StageBadge }
+import ./stage_views { StageBadge }
 
 view HomeScreen() at "/" in Shell {
   live all_counts = await Server.counts.list()
@@ -39,7 +39,7 @@ view HomeScreen() at "/" in Shell {
 view CountCard(count: Summary) {
   <article class="card count-card">
     <hgroup>
-      <h2>{count.details.name}</h2>
+      <h2><a href="/counts/{count.id}">{count.details.name}</a></h2>
       <p>"Night of {locale.date(count.details.night, :full)}"</p>
     </hgroup>
     <div class="row"><StageBadge stage={count.stage}/></div>

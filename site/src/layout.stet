@@ -76,6 +76,13 @@ pub view LongField(label: Str, hint: Str, ...textarea) {
   </div>
 }
 
+pub view DialogButtons(submit: Str, on.cancel) {
+  <footer>
+    <button type="button" on.click={on.cancel()}>"Cancel"</button>
+    <button class="primary">{submit}</button>
+  </footer>
+}
+
 // Takes the place of a list that has nothing in it.
 pub view Empty(title: Str, children: view()) {
   <div class="empty"><h2>{title}</h2><p>children()</p></div>

@@ -1,5 +1,5 @@
 // How a count's stages are named and drawn.
-import ../../src/rows { Stage }
+import ../../share/stages { Stage }
 
 table stage_name(stage: Stage) -> Str {
   :planning  => "Planning"
@@ -12,4 +12,14 @@ pub view StageBadge(stage: Stage) {
   <span class="badge" class.warning={stage is :night | :follow_up} class.success={stage is :closed}>
     {stage_name(stage)}
   </span>
+}
+
+pub view StageSteps(current: Stage) {
+  <ol class="stage-steps" aria-label="Stages">
+    for stage in Stage.all key stage {
+      <li class.passed={Int(stage) < Int(current)} aria-current={if stage == current { "step" }}>
+        {stage_name(stage)}
+      </li>
+    }
+  </ol>
 }

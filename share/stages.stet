@@ -1,0 +1,22 @@
+// A count's stages, and what can be done in each. The server refuses by this table, and the page
+// hides its buttons by it.
+pub type Stage = planning | night | follow_up | closed
+
+pub type Action = delete_count | set_up
+
+pub table Stage.next(self) -> Stage? {
+  :planning  => :night
+  :night     => :follow_up
+  :follow_up => :closed
+  :closed    => none
+}
+
+// Returns why something can't be done at this stage, or none if it can. The first match wins.
+pub table Stage.refusal(self, action: Action) -> Str? {
+  :closed   | _             => "This count has closed, so it can't be changed."
+  _         | :set_up       => none
+  :planning | :delete_count => none
+  _         | :delete_count => "A count can't be deleted once its night has started."
+}
+
+pub fn Stage.allows(self, action: Action) -> Bool { @refusal(action) is none }

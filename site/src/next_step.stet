@@ -1,0 +1,58 @@
+// Tells a coordinator what a stage is for, and lets them move on to the next.
+import calls
+import widgets/dialog
+import ../../share/stages { Stage }
+import ../../src/counts { Summary }
+import ../../src/progress { Progress }
+
+data Guide { title: Str, advice: Str, button: Str, consequence: Str }
+
+fn guide_for(stage: Stage) -> Guide? {
+  match stage {
+    :planning => Guide {
+      title: "Get ready for the night",
+      advice: "Split the city into zones, give each a team, and place decoys along their routes.",
+      button: "Start the night",
+      consequence: "Teams can then send their totals, and the count can no longer be deleted.",
+    }
+    :night => Guide {
+      title: "The teams are out counting",
+      advice: "In the morning, open the follow-up to ask each decoy whether they were counted.",
+      button: "Open the follow-up",
+      consequence: "Decoys can then answer, and none can be added, moved or removed.",
+    }
+    :follow_up => Guide {
+      title: "The decoys are answering",
+      advice: "Close the count once every total is in and you've heard from all the decoys you can.",
+      button: "Close the count",
+      consequence: "Nothing can change afterward. Counters and decoys will see the results.",
+    }
+    :closed => none
+  }
+}
+
+pub view NextStep(count: Summary, progress: Progress) {
+  live decision = calls.deciding_on(progress.standing)
+
+  guide = guide_for(progress.standing.stage) else return
+
+  <section class="card stack">
+    <hgroup><h2>{guide.title}</h2><p>{guide.advice}</p></hgroup>
+    <div class="row">
+      <button
+        class="primary"
+        on.click={
+          if await dialog.confirm(
+            "{guide.button}?",
+            detail: guide.consequence,
+            accept: "Yes, go ahead",
+          ) {
+            await Server.progress.advance(count.id, @decision.seen)
+          }
+        }
+      >
+        {guide.button}
+      </button>
+    </div>
+  </section>
+}

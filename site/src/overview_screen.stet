@@ -1,0 +1,30 @@
+// A count's first screen shows each person what they have to do next.
+import ../../src/counts { Summary }
+import ./count_forms { CountButtons }
+import ./count_layout { CountLayout }
+import ./next_step { NextStep }
+import ../../src/progress
+
+view OverviewScreen(id: Text) at "/counts/{id}" in CountLayout {
+  live count = await Server.counts.one(id)
+  live progress = await Server.progress.of(id)
+
+  <div class="overview">
+    <div class="stack">
+      if @progress is some(progress) { <NextStep count={@count} progress={progress}/> }
+    </div>
+    <Briefing count={@count}/>
+  </div>
+}
+
+view Briefing(count: Summary) {
+  <aside class="card stack">
+    <h2>"Briefing"</h2>
+    if count.details.briefing.is_blank() {
+      <p class="muted">"There's no briefing for this count."</p>
+    } else {
+      <p class="typed">{count.details.briefing}</p>
+    }
+    if count.is_run_by_me { <CountButtons count={count}/> }
+  </aside>
+}
