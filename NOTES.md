@@ -36,3 +36,5 @@ An account is a volunteer's, a coordinator's or an admin's. In each count, a vol
 
 ## Other rules
 - Estimates are rounded to the nearest person, and a half rounds up.
+- No two zones of a count have the same name, whatever their case or spacing.
+- A count can only be deleted while it's being planned.

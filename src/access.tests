@@ -34,6 +34,7 @@ const only_for_coordinators: List<Text> = [
   "/_calls/people/*",
   "/_calls/counts/* except /_calls/counts/list /_calls/counts/one",
   "/_calls/progress/advance",
+  "/_calls/zones/*",
 ]
 
 // List what a lower role may use after `except`, so that a route that's added later is refused too.

@@ -52,5 +52,5 @@ export mutation update(
 
 export mutation delete(user: User, edit db: State, count_id: Text, seen: Seen<Details>) {
   seen.check_unchanged(Details(db.count_to_change(user, count_id, :delete_count)))
-  db.counts.remove(count_id)
+  db.delete_count(count_id)
 }

@@ -9,3 +9,5 @@ pub type Note = Text where it.char_count() <= 1_000, "Keep this to 1,000 charact
 
 // `briefing` is shown to everyone who has a job in the count.
 pub data Count { name: Name, night: time.Date, briefing: Note, stage: Stage }
+
+pub data Zone { name: Name, route: Note }

@@ -35,3 +35,18 @@ fn is_allowed_step(from: Stage?, to: Stage?) -> Bool {
     else => from == to
   }
 }
+
+fn set_up_rules(before: State, after: State, edit tx: Tx) {
+  zones = after.zones.all_changes(before.zones, (key, _, _) => before.may_set_up(tx, key.0))
+  kept_zones = tx.keeps_rule("only a coordinator changes zones, until the close", zones)
+  proved require kept_zones
+}
+
+// The rules have their own helpers, so that a slip in access.stet can't loosen them too.
+
+fn State.stage_of(self, count_id: Str) -> Stage? { @counts.get(count_id)?.stage }
+
+fn State.may_set_up(self, tx: Tx, count_id: Str) -> Bool {
+  tx.role >= Role.coordinator.rank()
+    and @stage_of(count_id) is some(:planning | :night | :follow_up)
+}

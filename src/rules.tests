@@ -2,6 +2,8 @@
 // one were weakened.
 import time
 
+const some_zone = Zone { name: "A zone", route: "" }
+
 fn count_at(stage: Stage) -> Count {
   Count { name: "Winter", night: time.date(Moment.epoch()), briefing: "", stage }
 }
@@ -9,6 +11,7 @@ fn count_at(stage: Stage) -> Count {
 fn sample_at(stage: Stage) -> State {
   var sample = State {}
   sample.counts.insert("winter", count_at(stage))
+  sample.zones.insert(("winter", "harbor"), some_zone)
   sample
 }
 
@@ -41,4 +44,11 @@ test "a count goes through its stages in order" {
   })) == is_in_order
 
   expect is_allowed("cora", from, db => db.counts.put("spring", count_at(to))) == (to is :planning)
+}
+
+test "only a coordinator changes zones, until the close" {
+  (person, stage) = (each("cora", "ann"), each(Stage.all))
+  expected = person == "cora" and stage != :closed
+  expect is_allowed(person, stage, db => db.zones.put(("winter", "park"), some_zone)) == expected
+  expect not is_allowed(person, stage, db => db.zones.put(("no count", "park"), some_zone))
 }

@@ -4,6 +4,7 @@ import time
 import server/scenarios { TestClient }
 import ./counts { Details }
 import ./progress { Standing }
+import ./zones { ZoneDetails }
 
 pub fn details(name: Str, night: Str = "2027-03-01") -> Details {
   Details { name, night: time.Date.parse(night) else panic("that isn't a date") }
@@ -19,4 +20,8 @@ pub fn standing(coordinator: TestClient, count_id: Str) -> Standing {
 
 pub fn advance(coordinator: TestClient, count_id: Str) {
   coordinator.send(Server.progress.advance(count_id, Seen.of(standing(coordinator, count_id))))
+}
+
+pub fn new_zone(coordinator: TestClient, count_id: Str, name: Str) -> Text {
+  coordinator.send(Server.zones.add(count_id, ZoneDetails { name }))
 }

@@ -10,11 +10,15 @@ import server/saved_state { Tx }
 import server/store
 import ../share/stages { Action, Stage }
 import ./roles { Role }
-import ./rows { Count, Name }
+import ./rows { Count, Name, Zone }
+
+// A count's id, and then a zone's or a person's. That keeps each count's rows next to each other.
+type InCount = (Text, Text)
 
 pub type State {
   pub names: store.Table<Text, Name> = store.Table(),  // by person
   pub counts: store.Table<Text, Count> = store.Table(),
+  pub zones: store.Table<InCount, Zone> = store.Table(),
 }
 
 pub State is store.Tables
@@ -38,9 +42,24 @@ pub State is saved_state.Stored {
   // This runs after every change. If a rule is broken, nothing is saved.
   fn rules(before: State, after: State, edit tx: Tx) {
     // A new table won't compile until it's listed here, as a reminder to give it rules.
-    State { names: _, counts: _ } = after
+    State { names: _, counts: _, zones: _ } = after
 
     name_rules(before, after, edit tx)
     count_rules(before, after, edit tx)
+    set_up_rules(before, after, edit tx)
   }
+}
+
+pub fn State.zone_ids(self, count_id: Str) -> List<Text> {
+  @zones.all().under(count_id).keys().map(key => key.1)
+}
+
+pub fn State.zone(self, count_id: Str, zone_id: Str) -> Zone {
+  @zones.get((count_id, zone_id)) else fail calls.not_found("That zone has been removed.")
+}
+
+// Only a count that's being planned is deleted, so it has just the rows that planning adds.
+pub fn State.delete_count(edit self, count_id: Str) {
+  for key in @zones.all().under(count_id).keys() { @zones.remove(key) }
+  @counts.remove(count_id)
 }

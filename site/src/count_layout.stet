@@ -1,11 +1,27 @@
-// The heading that goes above each of a count's screens.
+// The heading and the tabs that go above each of a count's screens.
 import locale
+import router
+import widgets/tabs
 import ./layout { Shell }
 import ./stage_views { StageSteps }
 import ../../src/counts
 
+table Section | title: Str {
+  overview    | "Overview"
+  zones       | "Zones"
+}
+
 pub view CountLayout(id: Text, children: view()) at "/counts/{id}" in Shell {
   live count = await Server.counts.one(id)
+  live section = Section.from_name(router.segments().get(2) else "") else :overview
+
+  fn open(chosen: Section) {
+    if chosen is :overview {
+      router.push("/counts/{id}")
+    } else {
+      router.push("/counts/{id}/{chosen.name}")
+    }
+  }
 
   <title>{@count.details.name}</title>
   <header class="count-header">
@@ -15,5 +31,18 @@ pub view CountLayout(id: Text, children: view()) at "/counts/{id}" in Shell {
     </hgroup>
     <StageSteps current={@count.stage}/>
   </header>
-  children()
+  if @count.is_run_by_me {
+    <tabs.Tabs
+      id="sections"
+      aria-label="Sections"
+      items={Section.all}
+      selected={@section}
+      on.select={open(value)}
+    >
+      view label(tab) { {tab.title} }
+    </tabs.Tabs>
+    <tabs.Panel id="sections" class="stack">children()</tabs.Panel>
+  } else {
+    children()
+  }
 }

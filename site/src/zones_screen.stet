@@ -1,0 +1,94 @@
+// A coordinator's table of a count's zones.
+import calls
+import fields
+import icons { Icon }
+import extra/data_table { DataTable }
+import widgets/dialog
+import widgets/menus
+import ../../share/stages { Stage }
+import ../../src/counts
+import ../../src/zones { ListedZone }
+import ./count_layout { CountLayout }
+import ./zone_forms { EditZoneDialog, NewZoneDialog }
+
+// The table sorts and searches by these fields.
+data Row { id: Text, name: Text, route: Text }
+
+Row is fields.Fields
+
+fn Row.new(zone: ListedZone) -> Row {
+  Row { id: zone.id, name: zone.details.name, route: zone.details.route }
+}
+
+type ZoneForm = details
+
+view ZonesScreen(id: Text) at "/counts/{id}/zones" in CountLayout {
+  live count = await Server.counts.one(id)
+  live listed = await Server.zones.list(id)
+  live by_id = Map.of(@listed, zone => (zone.id, zone))
+  live columns = [
+    data_table.column("name", "Zone", cell_class: "wrap", also_shows: ["route"]),
+    data_table.actions_column("Actions"),
+  ]
+  live table =
+    data_table.table(@listed.map(zone => Row(zone)), row => row.id, @columns, default_sort: "name")
+  var is_adding = false
+  var open: (ZoneForm, Text)? = none
+
+  <DataTable table={@table} label="All zones" empty="No zones yet. Add one for each team's route.">
+    view buttons() {
+      if @count.stage.allows(:set_up) {
+        <button class="primary" on.click={@is_adding = true}>
+          <Icon name={icons.plus}/>"Add a zone"
+        </button>
+      }
+    }
+    view cell(row, field) {
+      zone = @by_id.get(row.id) else return
+      <Cell
+        count_id={id}
+        stage={@count.stage}
+        zone={zone}
+        field={field}
+        on.open={@open = (value, row.id)}
+      />
+    }
+  </DataTable>
+  if @is_adding {
+    <NewZoneDialog count_id={id} on.close={@is_adding = false}/>
+  }
+  if @open is some((kind, zone_id)) and @by_id.get(zone_id) is some(zone) {
+    match kind {
+      :details => <EditZoneDialog count_id={id} zone={zone} on.close={@open = none}/>
+    }
+  }
+}
+
+view Cell(count_id: Str, stage: Stage, zone: ListedZone, field: Str, on.open: ZoneForm) {
+  match field {
+    "name" => <div class="two-lines">
+      <strong>{zone.details.name}</strong><small>{zone.details.route}</small>
+    </div>
+    else => if stage.allows(:set_up) {
+      <ZoneMenu count_id={count_id} zone={zone} on.open={on.open(value)}/>
+    }
+  }
+}
+
+view ZoneMenu(count_id: Str, zone: ListedZone, on.open: ZoneForm) {
+  live decision = calls.deciding_on(zone.details)
+
+  action remove() {
+    skip if running
+
+    if await dialog.confirm("Remove {zone.details.name}?", accept: "Remove", is_destructive: true) {
+      await Server.zones.remove(count_id, zone.id, @decision.seen)
+    }
+  }
+
+  <menus.Menu aria-label="More for {zone.details.name}" class="ghost icon">
+    view label() { <Icon name={icons.ellipsis}/> }
+    <menus.MenuItem on.click={on.open(:details)}>"Edit name and route"</menus.MenuItem>
+    <menus.MenuItem on.click={remove()}>"Remove zone"</menus.MenuItem>
+  </menus.Menu>
+}

@@ -1,0 +1,69 @@
+// The zones that a coordinator splits a count into.
+import calls { Edit, Seen }
+import unicode
+import server/backend { Tx, User }
+import ./rows { Name, Note, Zone }
+import ./state { State }
+
+pub data ZoneDetails { name: Name, route: Note = "" }
+pub data ListedZone { key id: Text, details: ZoneDetails }
+
+pub fn ZoneDetails.new(zone: Zone) -> ZoneDetails {
+  ZoneDetails { name: zone.name, route: zone.route }
+}
+
+export query list(user: User, db: State, count_id: Text) -> List<ListedZone> {
+  _ = db.count_to_run(user, count_id)
+  db.zone_ids(count_id).map(id => ListedZone { id, details: ZoneDetails(db.zone(count_id, id)) })
+}
+
+export mutation add(
+  user: User,
+  edit db: State,
+  edit tx: Tx,
+  count_id: Text,
+  details: ZoneDetails,
+) -> Text {
+  _ = db.count_to_change(user, count_id, :set_up)
+  zone_id = tx.new_id()
+  save(edit db, count_id, zone_id, details)
+  zone_id
+}
+
+export mutation update(
+  user: User,
+  edit db: State,
+  count_id: Text,
+  zone_id: Text,
+  change: Edit<ZoneDetails>,
+) -> ZoneDetails {
+  _ = db.count_to_change(user, count_id, :set_up)
+  details = change.over(ZoneDetails(db.zone(count_id, zone_id)))
+  save(edit db, count_id, zone_id, details)
+  details
+}
+
+export mutation remove(
+  user: User,
+  edit db: State,
+  count_id: Text,
+  zone_id: Text,
+  seen: Seen<ZoneDetails>,
+) {
+  _ = db.count_to_change(user, count_id, :set_up)
+  seen.check_unchanged(ZoneDetails(db.zone(count_id, zone_id)))
+  db.zones.remove((count_id, zone_id))
+}
+
+fn save(edit db: State, count_id: Str, zone_id: Str, details: ZoneDetails) {
+  if zone_named(db, count_id, details.name) is some(other_id) and other_id != zone_id {
+    fail calls.invalid("Another zone has that name.", field: "name")
+  }
+
+  db.zones.put((count_id, zone_id), Zone { name: details.name, route: details.route })
+}
+
+fn zone_named(db: State, count_id: Str, name: Str) -> Text? {
+  wanted = unicode.name_key(name)
+  db.zone_ids(count_id).first_where(id => unicode.name_key(db.zone(count_id, id).name) == wanted)
+}
