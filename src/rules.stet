@@ -2,26 +2,39 @@
 // `proved require` has `stet prove` show that no mutation can break it.
 part of state
 
-fn name_rules(before: State, after: State, edit tx: Tx) {
-  only_own = after.names.all_changes(before.names, (person_id, _, _) => person_id == tx.user_id)
-  tx.guard_rule(
-    "only a coordinator can set someone else's name",
-    only_own or tx.role >= Role.coordinator.rank(),
-  )
-}
+pub State is saved_state.Stored {
+  keeps_members = true
+  keeps_jobs = true
+  staff_role = Role.coordinator.rank()  // The lowest rank for an export that takes `Staff`.
 
-fn count_rules(before: State, after: State, edit tx: Tx) {
-  by_coordinator =
-    after.counts.all_changes(before.counts, (_, _, _) => tx.role >= Role.coordinator.rank())
-  kept_by_coordinator = tx.keeps_rule("only a coordinator changes a count", by_coordinator)
-  proved require kept_by_coordinator
+  fn rules(before: State, after: State, edit tx: Tx) {
+    // A new table won't compile until it's listed here, as a reminder to give it a rule.
+    State { names, counts, zones } = after
 
-  in_order = after.counts.all_changes(before.counts, (_, old_count, new_count) => {
-    is_allowed_step(old_count?.stage, new_count?.stage)
-  })
+    own_name = names.all_changes(before.names, (person_id, _, _) => person_id == tx.user_id)
+    tx.guard_rule(
+      "only a coordinator can set someone else's name",
+      own_name or tx.role >= Role.coordinator.rank(),
+    )
 
-  kept_in_order = tx.keeps_rule("a count goes through its stages in order", in_order)
-  proved require kept_in_order
+    kept_counts = tx.keeps_rule(
+      "only a coordinator changes a count",
+      counts.all_changes(before.counts, (_, _, _) => tx.role >= Role.coordinator.rank()),
+    )
+    proved require kept_counts
+
+    kept_stages = tx.keeps_rule(
+      "a count goes through its stages in order",
+      counts.all_changes(before.counts, (_, from, to) => is_allowed_step(from?.stage, to?.stage)),
+    )
+    proved require kept_stages
+
+    kept_zones = tx.keeps_rule(
+      "only a coordinator changes zones, until the close",
+      zones.all_changes(before.zones, (key, _, _) => before.may_set_up(tx, key.0)),
+    )
+    proved require kept_zones
+  }
 }
 
 // A count's stage is none before it's added, and after it's deleted.
@@ -34,12 +47,6 @@ fn is_allowed_step(from: Stage?, to: Stage?) -> Bool {
     (some(:closed), _) => false
     else => from == to
   }
-}
-
-fn set_up_rules(before: State, after: State, edit tx: Tx) {
-  zones = after.zones.all_changes(before.zones, (key, _, _) => before.may_set_up(tx, key.0))
-  kept_zones = tx.keeps_rule("only a coordinator changes zones, until the close", zones)
-  proved require kept_zones
 }
 
 // The rules have their own helpers, so that a slip in access.stet can't loosen them too.

@@ -34,22 +34,6 @@ pub const store_options: saved_state.Options = saved_state.Options {
   },
 }
 
-pub State is saved_state.Stored {
-  keeps_members = true
-  keeps_jobs = true
-  staff_role = Role.coordinator.rank()  // The lowest rank for an export that takes `Staff`.
-
-  // This runs after every change. If a rule is broken, nothing is saved.
-  fn rules(before: State, after: State, edit tx: Tx) {
-    // A new table won't compile until it's listed here, as a reminder to give it rules.
-    State { names: _, counts: _, zones: _ } = after
-
-    name_rules(before, after, edit tx)
-    count_rules(before, after, edit tx)
-    set_up_rules(before, after, edit tx)
-  }
-}
-
 pub fn State.zone_ids(self, count_id: Str) -> List<Text> {
   @zones.all().under(count_id).keys().map(key => key.1)
 }
