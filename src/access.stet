@@ -2,15 +2,25 @@
 // test the user themselves.
 part of state
 
+pub type Job = counter
+
 fn is_coordinator(user: User) -> Bool { user.role >= Role.coordinator.rank() }
 
 pub fn check_coordinator(user: User) {
   if not is_coordinator(user) { fail calls.forbidden("Only a coordinator can do that.") }
 }
 
+pub fn State.own_job(self, user: User, count_id: Str) -> Job? {
+  if @counters.has((count_id, user.id)) { :counter } else { none }
+}
+
 // Returns none if there's no such count, or if the user has no part in it.
 pub fn State.find_count(self, user: User, count_id: Str) -> Count? {
-  if is_coordinator(user) { @counts.get(count_id) } else { none }
+  if is_coordinator(user) or @own_job(user, count_id) is not none {
+    @counts.get(count_id)
+  } else {
+    none
+  }
 }
 
 // A stranger gets the same answer whether or not the count exists.
@@ -19,10 +29,17 @@ pub fn State.count(self, user: User, count_id: Str) -> Count {
     else fail calls.not_found("That count doesn't exist, or you don't have a job in it.")
 }
 
-pub fn State.runs(self, user: User, _count_id: Str) -> Bool { is_coordinator(user) }
+// A counter who has been made a coordinator is still just a counter in their own count.
+pub fn State.runs(self, user: User, count_id: Str) -> Bool {
+  is_coordinator(user) and not @counters.has((count_id, user.id))
+}
 
 pub fn State.count_to_run(self, user: User, count_id: Str) -> Count {
   check_coordinator(user)
+  if not @runs(user, count_id) {
+    fail calls.forbidden("You're a counter in this count, so another coordinator has to run it.")
+  }
+
   @count(user, count_id)
 }
 
@@ -34,4 +51,23 @@ pub fn State.count_to_change(self, user: User, count_id: Str, action: Action) ->
 
 fn check_stage(count: Count, action: Action) {
   if count.stage.refusal(action) is some(reason) { fail calls.forbidden(reason) }
+}
+
+// ## Jobs
+
+pub fn State.own_zone_id(self, user: User, count_id: Str) -> Text? {
+  _ = @count(user, count_id)
+  @counters.get((count_id, user.id))?.zone_id
+}
+
+pub fn State.people_with_jobs(self, user: User, count_id: Str) -> Set<Text> {
+  _ = @count_to_run(user, count_id)
+  Set.of(@counters.all().under(count_id).keys().map(key => key.1))
+}
+
+pub fn State.check_has_no_job(self, user: User, count_id: Str, person_id: Str) {
+  _ = @count_to_run(user, count_id)
+  if @counters.has((count_id, person_id)) {
+    fail calls.invalid("That person is already on a team in this count.")
+  }
 }

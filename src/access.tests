@@ -3,7 +3,9 @@ import server/scenarios { anonymous }
 import server/two_worlds
 import ./account { joined, signed_in }
 import ./main { play }
-import ./people { invited }
+import ./people { id_of, invited }
+import ./scenes { new_count, new_zone }
+import ./teams
 
 // This fails if a user can see or change what's another's, or use what's only for staff. It finds
 // each export by itself, including any that's added later.
@@ -35,6 +37,8 @@ const only_for_coordinators: List<Text> = [
   "/_calls/counts/* except /_calls/counts/list /_calls/counts/one",
   "/_calls/progress/advance",
   "/_calls/zones/*",
+  "/_calls/teams/* except /_calls/teams/own_zone",
+  "/_calls/volunteers/*",
 ]
 
 // List what a lower role may use after `except`, so that a route that's added later is refused too.
@@ -50,6 +54,11 @@ fn set_up_users(name: Str) -> Customer {
   expect signed_out.post("/_calls/sign_out", "").status() == 204
   ((clerk, _), (leaver, leaver_id)) =
     (invited("clerk-{name}", :coordinator), invited("left-{name}", :coordinator))
+
+  count_id = new_count(admin, "Count of {name}")
+  zone_id = new_zone(admin, count_id, "Zone of {name}")
+  admin.send(Server.teams.add(count_id, zone_id, id_of(admin, name)))
+
   Customer {
     people: [user],
     staff: [copy admin, copy clerk],  // They may see every user's data.

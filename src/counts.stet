@@ -4,19 +4,25 @@ import time
 import server/backend { Tx, User }
 import ../share/stages { Stage }
 import ./rows { Count, Name, Note }
-import ./state { State }
+import ./state { Job, State }
 
 pub data Details { name: Name, night: time.Date, briefing: Note = "" }
 
 // A count, as one person sees it.
-pub data Summary { key id: Text, details: Details, stage: Stage, is_run_by_me: Bool }
+pub data Summary { key id: Text, details: Details, stage: Stage, my_job: Job?, is_run_by_me: Bool }
 
 fn Details.new(count: Count) -> Details {
   Details { name: count.name, night: count.night, briefing: count.briefing }
 }
 
 fn summary(db: State, user: User, id: Str, count: Count) -> Summary {
-  Summary { id, details: Details(count), stage: count.stage, is_run_by_me: db.runs(user, id) }
+  Summary {
+    id,
+    details: Details(count),
+    stage: count.stage,
+    my_job: db.own_job(user, id),
+    is_run_by_me: db.runs(user, id),
+  }
 }
 
 // The counts that the user has a part in, with the latest night first.

@@ -8,6 +8,8 @@ import ./people
 import ./progress
 import ./reset
 import ./state { database }
+import ./teams
+import ./volunteers
 import ./zones
 
 // To keep one user from filling the server, add `calls_per_tenant` (`stet doc OVERLOAD`).
@@ -25,6 +27,8 @@ pub fn add(edit router: backend.Router) {
   people.add_routes(edit router)
   progress.add_routes(edit router)
   reset.add_routes(edit router)
+  teams.add_routes(edit router)
+  volunteers.add_routes(edit router)
   zones.add_routes(edit router)
   backend.add_sign_out(edit router, database)
   router.background(() => account_mail.send_codes(database))

@@ -1,6 +1,10 @@
 // The rows that the server saves. A form shows the message that follows each `where`.
 import time
+import server/store
 import ../share/stages { Stage }
+
+// A count's id, and then a zone's or a person's. That keeps each count's rows next to each other.
+pub type InCount = (Text, Text)
 
 pub type Name = Text
   where not it.is_blank() and it.char_count() <= 100, "Enter a name of up to 100 characters."
@@ -11,3 +15,11 @@ pub type Note = Text where it.char_count() <= 1_000, "Keep this to 1,000 charact
 pub data Count { name: Name, night: time.Date, briefing: Note, stage: Stage }
 
 pub data Zone { name: Name, route: Note }
+
+pub data Counter { zone_id: Text }
+
+pub data CounterIndexes { zone: store.Index<InCount> }
+
+pub CounterIndexes is store.Indexes<InCount, Counter> {
+  fn add_keys(edit self, key: InCount, counter: Counter) { @zone.add((key.0, counter.zone_id)) }
+}

@@ -9,7 +9,7 @@ pub State is saved_state.Stored {
 
   fn rules(before: State, after: State, edit tx: Tx) {
     // A new table won't compile until it's listed here, as a reminder to give it a rule.
-    State { names, counts, zones } = after
+    State { names, counts, zones, counters } = after
 
     own_name = names.all_changes(before.names, (person_id, _, _) => person_id == tx.user_id)
     tx.guard_rule(
@@ -19,7 +19,7 @@ pub State is saved_state.Stored {
 
     kept_counts = tx.keeps_rule(
       "only a coordinator changes a count",
-      counts.all_changes(before.counts, (_, _, _) => tx.role >= Role.coordinator.rank()),
+      counts.all_changes(before.counts, (count_id, _, _) => before.is_run_by(tx, count_id)),
     )
     proved require kept_counts
 
@@ -34,6 +34,26 @@ pub State is saved_state.Stored {
       zones.all_changes(before.zones, (key, _, _) => before.may_set_up(tx, key.0)),
     )
     proved require kept_zones
+
+    kept_teams = tx.keeps_rule(
+      "only a coordinator changes teams, until the close",
+      counters.all_changes(before.counters, (key, _, _) => before.may_set_up(tx, key.0)),
+    )
+    proved require kept_teams
+  }
+
+  // These are about how the rows agree, so a new release also tests the rows that it starts with.
+  fn invariants(before: State, after: State, edit checks: saved_state.Checks) {
+    State { zones, counters, .. } = after
+
+    checks.guard_rule(
+      "a counter's zone exists",
+      counters.all_changes(before.counters, (key, _, row) => after.has_zone(key.0, row?.zone_id)),
+    )
+    checks.guard_rule(
+      "a zone that's removed leaves nothing behind",
+      zones.all_changes(before.zones, (key, _, zone) => zone is not none or after.is_unused(key)),
+    )
   }
 }
 
@@ -53,7 +73,19 @@ fn is_allowed_step(from: Stage?, to: Stage?) -> Bool {
 
 fn State.stage_of(self, count_id: Str) -> Stage? { @counts.get(count_id)?.stage }
 
+fn State.is_run_by(self, tx: Tx, count_id: Str) -> Bool {
+  tx.role >= Role.coordinator.rank() and not @counters.has((count_id, tx.user_id))
+}
+
 fn State.may_set_up(self, tx: Tx, count_id: Str) -> Bool {
-  tx.role >= Role.coordinator.rank()
-    and @stage_of(count_id) is some(:planning | :night | :follow_up)
+  @is_run_by(tx, count_id) and @stage_of(count_id) is some(:planning | :night | :follow_up)
+}
+
+// A row that has been removed names no zone, and passes.
+fn State.has_zone(self, count_id: Str, zone_id: Text?) -> Bool {
+  @zones.has((count_id, zone_id else return true))
+}
+
+fn State.is_unused(self, zone_key: InCount) -> Bool {
+  @counters.count_by(it => it.zone, zone_key) == 0
 }

@@ -3,21 +3,24 @@
 import time
 
 const some_zone = Zone { name: "A zone", route: "" }
+const at_harbor = Counter { zone_id: "harbor" }
 
 fn count_at(stage: Stage) -> Count {
   Count { name: "Winter", night: time.date(Moment.epoch()), briefing: "", stage }
 }
 
+// Ann counts the harbor. So does Promoted, who has since been made a coordinator.
 fn sample_at(stage: Stage) -> State {
   var sample = State {}
   sample.counts.insert("winter", count_at(stage))
   sample.zones.insert(("winter", "harbor"), some_zone)
+  for id in ["ann", "promoted"] { sample.counters.insert(("winter", id), at_harbor) }
   sample
 }
 
 // Returns whether the rules let someone make this edit to the sample. Cora is a coordinator.
 fn is_allowed(person_id: Str, stage: Stage, make_edit: fn(edit State)) -> Bool {
-  role: Role = if person_id == "cora" { :coordinator } else { :volunteer }
+  role: Role = if person_id is "cora" | "promoted" { :coordinator } else { :volunteer }
   before = sample_at(stage)
   var after = copy before, tx = saved_state.fake_tx(person_id, Moment.epoch(), role.rank())
   make_edit(edit after)
@@ -32,6 +35,7 @@ test "only a coordinator can set someone else's name" {
 
 test "only a coordinator changes a count" {
   expect is_allowed("cora", :planning, db => db.counts.put("spring", count_at(:planning)))
+  expect not is_allowed("promoted", :planning, db => db.counts.put("winter", count_at(:night)))
   expect not is_allowed("ann", :planning, db => db.counts.put("spring", count_at(:planning)))
 }
 
@@ -46,9 +50,17 @@ test "a count goes through its stages in order" {
   expect is_allowed("cora", from, db => db.counts.put("spring", count_at(to))) == (to is :planning)
 }
 
-test "only a coordinator changes zones, until the close" {
-  (person, stage) = (each("cora", "ann"), each(Stage.all))
+test "only a coordinator changes zones or teams, until the close" {
+  (person, stage) = (each("cora", "ann", "promoted"), each(Stage.all))
   expected = person == "cora" and stage != :closed
   expect is_allowed(person, stage, db => db.zones.put(("winter", "park"), some_zone)) == expected
+  expect is_allowed(person, stage, db => db.counters.remove(("winter", "promoted"))) == expected
   expect not is_allowed(person, stage, db => db.zones.put(("no count", "park"), some_zone))
+}
+
+test "no row is left in a zone that doesn't exist" {
+  expect not is_allowed("cora", :night, db => db.zones.remove(("winter", "harbor")))
+  expect not is_allowed("cora", :night, db => db.counters.put(("winter", "ed"), Counter {
+    zone_id: "moon",
+  }))
 }

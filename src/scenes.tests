@@ -2,8 +2,11 @@
 import calls { Seen }
 import time
 import server/scenarios { TestClient }
+import ./account { signed_in }
 import ./counts { Details }
+import ./people { invited }
 import ./progress { Standing }
+import ./teams
 import ./zones { ZoneDetails }
 
 pub fn details(name: Str, night: Str = "2027-03-01") -> Details {
@@ -24,4 +27,25 @@ pub fn advance(coordinator: TestClient, count_id: Str) {
 
 pub fn new_zone(coordinator: TestClient, count_id: Str, name: Str) -> Text {
   coordinator.send(Server.zones.add(count_id, ZoneDetails { name }))
+}
+
+// Cora runs this count. Ann counts the harbor, and Bo the station.
+pub data Scene {
+  id: Text,
+  harbor: Text,
+  station: Text,
+  cora: TestClient,
+  ann: TestClient,
+  ann_id: Text,
+  bo: TestClient,
+}
+
+pub fn planned() -> Scene {
+  cora = signed_in("admin")
+  id = new_count(cora)
+  (harbor, station) = (new_zone(cora, id, "Harbor"), new_zone(cora, id, "Station"))
+  ((ann, ann_id), (bo, bo_id)) = (invited("ann"), invited("bo"))
+  cora.send(Server.teams.add(id, harbor, ann_id))
+  cora.send(Server.teams.add(id, station, bo_id))
+  Scene { id, harbor, station, cora, ann, ann_id, bo }
 }

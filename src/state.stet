@@ -10,15 +10,13 @@ import server/saved_state { Tx }
 import server/store
 import ../share/stages { Action, Stage }
 import ./roles { Role }
-import ./rows { Count, Name, Zone }
-
-// A count's id, and then a zone's or a person's. That keeps each count's rows next to each other.
-type InCount = (Text, Text)
+import ./rows { Count, Counter, CounterIndexes, InCount, Name, Zone }
 
 pub type State {
   pub names: store.Table<Text, Name> = store.Table(),  // by person
   pub counts: store.Table<Text, Count> = store.Table(),
   pub zones: store.Table<InCount, Zone> = store.Table(),
+  pub counters: store.Table<InCount, Counter, store.InMemory, CounterIndexes> = store.Table(),
 }
 
 pub State is store.Tables
@@ -42,8 +40,13 @@ pub fn State.zone(self, count_id: Str, zone_id: Str) -> Zone {
   @zones.get((count_id, zone_id)) else fail calls.not_found("That zone has been removed.")
 }
 
+pub fn State.team_ids(self, count_id: Str, zone_id: Str) -> List<Text> {
+  @counters.all_with_key(it => it.zone, (count_id, zone_id)).keys().map(key => key.1)
+}
+
 // Only a count that's being planned is deleted, so it has just the rows that planning adds.
 pub fn State.delete_count(edit self, count_id: Str) {
+  for key in @counters.all().under(count_id).keys() { @counters.remove(key) }
   for key in @zones.all().under(count_id).keys() { @zones.remove(key) }
   @counts.remove(count_id)
 }

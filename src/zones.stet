@@ -4,9 +4,11 @@ import unicode
 import server/backend { Tx, User }
 import ./rows { Name, Note, Zone }
 import ./state { State }
+import ./teams
+import ./volunteers { Volunteer }
 
 pub data ZoneDetails { name: Name, route: Note = "" }
-pub data ListedZone { key id: Text, details: ZoneDetails }
+pub data ListedZone { key id: Text, details: ZoneDetails, team: List<Volunteer> }
 
 pub fn ZoneDetails.new(zone: Zone) -> ZoneDetails {
   ZoneDetails { name: zone.name, route: zone.route }
@@ -14,7 +16,11 @@ pub fn ZoneDetails.new(zone: Zone) -> ZoneDetails {
 
 export query list(user: User, db: State, count_id: Text) -> List<ListedZone> {
   _ = db.count_to_run(user, count_id)
-  db.zone_ids(count_id).map(id => ListedZone { id, details: ZoneDetails(db.zone(count_id, id)) })
+  db.zone_ids(count_id).map(id => ListedZone {
+    id,
+    details: ZoneDetails(db.zone(count_id, id)),
+    team: teams.team_of(db, count_id, id),
+  })
 }
 
 export mutation add(
@@ -52,6 +58,7 @@ export mutation remove(
 ) {
   _ = db.count_to_change(user, count_id, :set_up)
   seen.check_unchanged(ZoneDetails(db.zone(count_id, zone_id)))
+  for person_id in db.team_ids(count_id, zone_id) { db.counters.remove((count_id, person_id)) }
   db.zones.remove((count_id, zone_id))
 }
 

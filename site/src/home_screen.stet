@@ -42,6 +42,9 @@ view CountCard(count: Summary) {
       <h2><a href="/counts/{count.id}">{count.details.name}</a></h2>
       <p>"Night of {locale.date(count.details.night, :full)}"</p>
     </hgroup>
-    <div class="row"><StageBadge stage={count.stage}/></div>
+    <div class="row">
+      <StageBadge stage={count.stage}/>
+      if count.my_job is some(job) { <span class="badge primary">"You're a {job.name}"</span> }
+    </div>
   </article>
 }

@@ -9,18 +9,20 @@ import ../../share/stages { Stage }
 import ../../src/counts
 import ../../src/zones { ListedZone }
 import ./count_layout { CountLayout }
+import ./team_form { TeamDialog }
 import ./zone_forms { EditZoneDialog, NewZoneDialog }
 
 // The table sorts and searches by these fields.
-data Row { id: Text, name: Text, route: Text }
+data Row { id: Text, name: Text, route: Text, team: Text }
 
 Row is fields.Fields
 
 fn Row.new(zone: ListedZone) -> Row {
-  Row { id: zone.id, name: zone.details.name, route: zone.details.route }
+  team = zone.team.map(person => person.name).join(", ")
+  Row { id: zone.id, name: zone.details.name, route: zone.details.route, team }
 }
 
-type ZoneForm = details
+type ZoneForm = details | team
 
 view ZonesScreen(id: Text) at "/counts/{id}/zones" in CountLayout {
   live count = await Server.counts.one(id)
@@ -28,6 +30,7 @@ view ZonesScreen(id: Text) at "/counts/{id}/zones" in CountLayout {
   live by_id = Map.of(@listed, zone => (zone.id, zone))
   live columns = [
     data_table.column("name", "Zone", cell_class: "wrap", also_shows: ["route"]),
+    data_table.column("team", "Team", cell_class: "wrap team"),
     data_table.actions_column("Actions"),
   ]
   live table =
@@ -59,6 +62,7 @@ view ZonesScreen(id: Text) at "/counts/{id}/zones" in CountLayout {
   }
   if @open is some((kind, zone_id)) and @by_id.get(zone_id) is some(zone) {
     match kind {
+      :team => <TeamDialog count_id={id} zone={zone} on.close={@open = none}/>
       :details => <EditZoneDialog count_id={id} zone={zone} on.close={@open = none}/>
     }
   }
@@ -69,6 +73,16 @@ view Cell(count_id: Str, stage: Stage, zone: ListedZone, field: Str, on.open: Zo
     "name" => <div class="two-lines">
       <strong>{zone.details.name}</strong><small>{zone.details.route}</small>
     </div>
+    "team" if zone.team.is_empty() and stage.allows(:set_up) => {
+      <button
+        class="link"
+        aria-label="Choose the team for {zone.details.name}"
+        on.click={on.open(:team)}
+      >
+        "Choose the team"
+      </button>
+    }
+    "team" => "{Row(zone).team}"
     else => if stage.allows(:set_up) {
       <ZoneMenu count_id={count_id} zone={zone} on.open={on.open(value)}/>
     }
@@ -88,6 +102,7 @@ view ZoneMenu(count_id: Str, zone: ListedZone, on.open: ZoneForm) {
 
   <menus.Menu aria-label="More for {zone.details.name}" class="ghost icon">
     view label() { <Icon name={icons.ellipsis}/> }
+    <menus.MenuItem on.click={on.open(:team)}>"Change the team"</menus.MenuItem>
     <menus.MenuItem on.click={on.open(:details)}>"Edit name and route"</menus.MenuItem>
     <menus.MenuItem on.click={remove()}>"Remove zone"</menus.MenuItem>
   </menus.Menu>

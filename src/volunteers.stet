@@ -1,0 +1,49 @@
+// The volunteers whom a coordinator can give a job in a count.
+import calls
+import text_search
+import server/backend { Tx, User }
+import server/members { Member }
+import ./account
+import ./roles { Role }
+import ./state { database, State }
+
+pub data Volunteer { key id: Text, name: Text }
+pub data Candidate { id: Text, name: Text, email: Text, is_invited: Bool }
+
+const max_candidates = 50
+
+pub fn Volunteer.new(db: State, id: Str) -> Volunteer {
+  Volunteer { id, name: account.name_of(db, id) }
+}
+
+// Those who have no job in the count yet, and whose name or address has `search` in it.
+export query available(user: User, count_id: Text, search: Text) -> List<Candidate> {
+  db = database.state()
+  busy = db.people_with_jobs(user, count_id)
+  var found = List<Candidate>()
+  for member in database.members().list().items {
+    if busy.has(member.id) or unfit_reason(member) is not none { continue }
+    name = account.name_of(db, member.id)
+    if text_search.contains("{name} {member.name}", search) {
+      found.push(Candidate { id: member.id, name, email: member.name, is_invited: member.invited })
+    }
+  }
+
+  found.sort_by(candidate => text_search.fold(candidate.name))
+  found.truncate(max_candidates)
+  found
+}
+
+pub fn check_is_volunteer(tx: Tx, person_id: Str) {
+  member = tx.members.get(person_id) else fail calls.invalid("That person has no account.")
+  if unfit_reason(member) is some(reason) { fail calls.invalid(reason) }
+}
+
+fn unfit_reason(member: Member) -> Literal? {
+  if member.disabled { return "That person's account is disabled." }
+  if member.role >= Role.coordinator.rank() {
+    return "A coordinator can see the decoys, so can't be a counter or a decoy."
+  }
+
+  none
+}
