@@ -2,7 +2,7 @@
 // hides its buttons by it.
 pub type Stage = planning | night | follow_up | closed
 
-pub type Action = delete_count | set_up
+pub type Action = delete_count | set_up | place_decoys
 
 pub table Stage.next(self) -> Stage? {
   :planning  => :night
@@ -13,10 +13,12 @@ pub table Stage.next(self) -> Stage? {
 
 // Returns why something can't be done at this stage, or none if it can. The first match wins.
 pub table Stage.refusal(self, action: Action) -> Str? {
-  :closed   | _             => "This count has closed, so it can't be changed."
-  _         | :set_up       => none
-  :planning | :delete_count => none
-  _         | :delete_count => "A count can't be deleted once its night has started."
+  :closed             | _             => "This count has closed, so it can't be changed."
+  _                   | :set_up       => none
+  :planning           | :delete_count => none
+  _                   | :delete_count => "A count can't be deleted once its night has started."
+  :planning or :night | :place_decoys => none
+  _                   | :place_decoys => "Decoys can't be added, moved or removed once the follow-up is open."
 }
 
 pub fn Stage.allows(self, action: Action) -> Bool { @refusal(action) is none }

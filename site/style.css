@@ -43,3 +43,14 @@ fieldset[name=code] { display: contents }
 .two-lines { display: grid; overflow-wrap: anywhere }
 .two-lines strong { font-weight: 600 }
 .two-lines small { color: var(--muted-foreground); font-weight: 400 }
+
+.aside { display: flex; gap: 0.5rem; align-items: center; color: var(--muted-foreground); font-size: 0.9rem }
+.aside svg { flex: none }
+.eyebrow { color: var(--muted-foreground); font-size: 0.85rem; font-weight: 600 }
+.labeled { display: grid; gap: 0.375rem }
+
+.job h2 { font-size: 1.5rem; line-height: 1.25 }
+.facts { display: grid; grid-template-columns: auto minmax(0, 1fr); gap: 0.5rem 1.25rem; margin: 0 }
+.facts > * { margin: 0; font-size: inherit }
+.facts dt { color: var(--muted-foreground) }
+.instructions { margin: 0; padding-inline-start: 1.2rem; list-style: disc }

@@ -2,7 +2,7 @@
 // test the user themselves.
 part of state
 
-pub type Job = counter
+pub type Job = counter | decoy
 
 fn is_coordinator(user: User) -> Bool { user.role >= Role.coordinator.rank() }
 
@@ -11,7 +11,9 @@ pub fn check_coordinator(user: User) {
 }
 
 pub fn State.own_job(self, user: User, count_id: Str) -> Job? {
-  if @counters.has((count_id, user.id)) { :counter } else { none }
+  if @counters.has((count_id, user.id)) { return :counter }
+  if @placements.has((count_id, user.id)) { return :decoy }
+  none
 }
 
 // Returns none if there's no such count, or if the user has no part in it.
@@ -62,7 +64,8 @@ pub fn State.own_zone_id(self, user: User, count_id: Str) -> Text? {
 
 pub fn State.people_with_jobs(self, user: User, count_id: Str) -> Set<Text> {
   _ = @count_to_run(user, count_id)
-  Set.of(@counters.all().under(count_id).keys().map(key => key.1))
+  keys = @counters.all().under(count_id).keys() + @placements.all().under(count_id).keys()
+  Set.of(keys.map(key => key.1))
 }
 
 pub fn State.check_has_no_job(self, user: User, count_id: Str, person_id: Str) {
@@ -70,4 +73,41 @@ pub fn State.check_has_no_job(self, user: User, count_id: Str, person_id: Str) {
   if @counters.has((count_id, person_id)) {
     fail calls.invalid("That person is already on a team in this count.")
   }
+
+  if @placements.has((count_id, person_id)) {
+    fail calls.invalid("That person is already a decoy in this count.")
+  }
+}
+
+// ## Decoys
+
+// All that's saved about one decoy.
+pub data Decoy { person_id: Text, placement: Placement }
+
+fn State.find_decoy(self, key: InCount) -> Decoy? {
+  Decoy { person_id: key.1, placement: try @placements.get(key) }
+}
+
+pub fn State.decoys(self, user: User, count_id: Str) -> List<Decoy> {
+  if @count(user, count_id).stage is not :closed and not @runs(user, count_id) {
+    fail calls.forbidden("The decoys and the results are hidden until the count closes.")
+  }
+
+  @placements.all().under(count_id).keys().filter_map(key => @find_decoy(key))
+}
+
+pub fn State.own_decoy(self, user: User, count_id: Str) -> Decoy? {
+  _ = @count(user, count_id)
+  if @own_job(user, count_id) != :decoy { return none }
+  @find_decoy((count_id, user.id))
+}
+
+pub fn State.decoys_in_zone(self, user: User, count_id: Str, zone_id: Str) -> Int {
+  _ = @count_to_run(user, count_id)
+  @placements.count_by(it => it.zone, (count_id, zone_id))
+}
+
+pub fn State.placement_to_change(self, user: User, count_id: Str, person_id: Str) -> Placement {
+  _ = @count_to_change(user, count_id, :place_decoys)
+  @placements.get((count_id, person_id)) else fail calls.not_found("That decoy has been removed.")
 }

@@ -37,6 +37,7 @@ const only_for_coordinators: List<Text> = [
   "/_calls/counts/* except /_calls/counts/list /_calls/counts/one",
   "/_calls/progress/advance",
   "/_calls/zones/*",
+  "/_calls/decoys/* except /_calls/decoys/list /_calls/decoys/own",
   "/_calls/teams/* except /_calls/teams/own_zone",
   "/_calls/volunteers/*",
 ]

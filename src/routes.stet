@@ -4,6 +4,7 @@ import server/http
 import ./account
 import ./account_mail
 import ./counts
+import ./decoys
 import ./people
 import ./progress
 import ./reset
@@ -24,6 +25,7 @@ pub fn config() -> http.Config {
 pub fn add(edit router: backend.Router) {
   account.add_routes(edit router)
   counts.add_routes(edit router)
+  decoys.add_routes(edit router)
   people.add_routes(edit router)
   progress.add_routes(edit router)
   reset.add_routes(edit router)

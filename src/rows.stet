@@ -11,6 +11,9 @@ pub type Name = Text
 
 pub type Note = Text where it.char_count() <= 1_000, "Keep this to 1,000 characters."
 
+pub type Spot = Text
+  where not it.is_blank() and it.char_count() <= 300, "Describe the spot in up to 300 characters."
+
 // `briefing` is shown to everyone who has a job in the count.
 pub data Count { name: Name, night: time.Date, briefing: Note, stage: Stage }
 
@@ -22,4 +25,15 @@ pub data CounterIndexes { zone: store.Index<InCount> }
 
 pub CounterIndexes is store.Indexes<InCount, Counter> {
   fn add_keys(edit self, key: InCount, counter: Counter) { @zone.add((key.0, counter.zone_id)) }
+}
+
+// Where a decoy waits.
+pub data Placement { zone_id: Text, spot: Spot }
+
+pub data PlacementIndexes { zone: store.Index<InCount> }
+
+pub PlacementIndexes is store.Indexes<InCount, Placement> {
+  fn add_keys(edit self, key: InCount, placement: Placement) {
+    @zone.add((key.0, placement.zone_id))
+  }
 }

@@ -9,7 +9,7 @@ pub State is saved_state.Stored {
 
   fn rules(before: State, after: State, edit tx: Tx) {
     // A new table won't compile until it's listed here, as a reminder to give it a rule.
-    State { names, counts, zones, counters } = after
+    State { names, counts, zones, counters, placements } = after
 
     own_name = names.all_changes(before.names, (person_id, _, _) => person_id == tx.user_id)
     tx.guard_rule(
@@ -40,12 +40,32 @@ pub State is saved_state.Stored {
       counters.all_changes(before.counters, (key, _, _) => before.may_set_up(tx, key.0)),
     )
     proved require kept_teams
+
+    kept_placements = tx.keeps_rule(
+      "only a coordinator places decoys, until the follow-up",
+      placements.all_changes(before.placements, (key, _, _) => before.may_place(tx, key.0)),
+    )
+    proved require kept_placements
   }
 
   // These are about how the rows agree, so a new release also tests the rows that it starts with.
   fn invariants(before: State, after: State, edit checks: saved_state.Checks) {
-    State { zones, counters, .. } = after
+    State { zones, counters, placements, .. } = after
 
+    kept_one_job = checks.keeps_rule(
+      "nobody is both a counter and a decoy",
+      counters.all_changes(before.counters, (key, _, _) => not after.has_both_jobs(key))
+        and placements.all_changes(before.placements, (key, _, _) => not after.has_both_jobs(key)),
+    )
+    proved require kept_one_job
+
+    checks.guard_rule(
+      "a decoy's zone exists",
+      placements.all_changes(
+        before.placements,
+        (key, _, row) => after.has_zone(key.0, row?.zone_id),
+      ),
+    )
     checks.guard_rule(
       "a counter's zone exists",
       counters.all_changes(before.counters, (key, _, row) => after.has_zone(key.0, row?.zone_id)),
@@ -81,6 +101,12 @@ fn State.may_set_up(self, tx: Tx, count_id: Str) -> Bool {
   @is_run_by(tx, count_id) and @stage_of(count_id) is some(:planning | :night | :follow_up)
 }
 
+fn State.may_place(self, tx: Tx, count_id: Str) -> Bool {
+  @is_run_by(tx, count_id) and @stage_of(count_id) is some(:planning | :night)
+}
+
+fn State.has_both_jobs(self, key: InCount) -> Bool { @counters.has(key) and @placements.has(key) }
+
 // A row that has been removed names no zone, and passes.
 fn State.has_zone(self, count_id: Str, zone_id: Text?) -> Bool {
   @zones.has((count_id, zone_id else return true))
@@ -88,4 +114,5 @@ fn State.has_zone(self, count_id: Str, zone_id: Text?) -> Bool {
 
 fn State.is_unused(self, zone_key: InCount) -> Bool {
   @counters.count_by(it => it.zone, zone_key) == 0
+    and @placements.count_by(it => it.zone, zone_key) == 0
 }

@@ -4,17 +4,19 @@ import time
 
 const some_zone = Zone { name: "A zone", route: "" }
 const at_harbor = Counter { zone_id: "harbor" }
+const on_bench = Placement { zone_id: "harbor", spot: "A bench" }
 
 fn count_at(stage: Stage) -> Count {
   Count { name: "Winter", night: time.date(Moment.epoch()), briefing: "", stage }
 }
 
-// Ann counts the harbor. So does Promoted, who has since been made a coordinator.
+// Ann counts the harbor. So does Promoted, who has since been made a coordinator. Cy is a decoy.
 fn sample_at(stage: Stage) -> State {
   var sample = State {}
   sample.counts.insert("winter", count_at(stage))
   sample.zones.insert(("winter", "harbor"), some_zone)
   for id in ["ann", "promoted"] { sample.counters.insert(("winter", id), at_harbor) }
+  sample.placements.insert(("winter", "cy"), on_bench)
   sample
 }
 
@@ -59,8 +61,22 @@ test "only a coordinator changes zones or teams, until the close" {
 }
 
 test "no row is left in a zone that doesn't exist" {
+  on_moon = Placement { ..on_bench, zone_id: "moon" }
+  expect not is_allowed("cora", :night, db => db.placements.put(("winter", "ed"), on_moon))
   expect not is_allowed("cora", :night, db => db.zones.remove(("winter", "harbor")))
   expect not is_allowed("cora", :night, db => db.counters.put(("winter", "ed"), Counter {
     zone_id: "moon",
   }))
+}
+
+test "only a coordinator places decoys, until the follow-up" {
+  (person, stage) = (each("cora", "cy", "promoted"), each(Stage.all))
+  expected = person == "cora" and stage is :planning | :night
+  expect is_allowed(person, stage, db => db.placements.put(("winter", "ed"), on_bench)) == expected
+  expect is_allowed(person, stage, db => db.remove_decoy("winter", "cy")) == expected
+}
+
+test "nobody is both a counter and a decoy" {
+  expect not is_allowed("cora", :night, db => db.placements.put(("winter", "ann"), on_bench))
+  expect not is_allowed("cora", :night, db => db.counters.put(("winter", "cy"), at_harbor))
 }

@@ -8,6 +8,7 @@ import ./people { invited }
 import ./progress { Standing }
 import ./teams
 import ./zones { ZoneDetails }
+import ./decoys { Position }
 
 pub fn details(name: Str, night: Str = "2027-03-01") -> Details {
   Details { name, night: time.Date.parse(night) else panic("that isn't a date") }
@@ -29,7 +30,8 @@ pub fn new_zone(coordinator: TestClient, count_id: Str, name: Str) -> Text {
   coordinator.send(Server.zones.add(count_id, ZoneDetails { name }))
 }
 
-// Cora runs this count. Ann counts the harbor, and Bo the station.
+// Cora runs this count. Ann counts the harbor, and Bo the station. Cy is a decoy at the harbor, and
+// Di at the station.
 pub data Scene {
   id: Text,
   harbor: Text,
@@ -38,6 +40,9 @@ pub data Scene {
   ann: TestClient,
   ann_id: Text,
   bo: TestClient,
+  cy: TestClient,
+  cy_id: Text,
+  di: TestClient,
 }
 
 pub fn planned() -> Scene {
@@ -47,5 +52,8 @@ pub fn planned() -> Scene {
   ((ann, ann_id), (bo, bo_id)) = (invited("ann"), invited("bo"))
   cora.send(Server.teams.add(id, harbor, ann_id))
   cora.send(Server.teams.add(id, station, bo_id))
-  Scene { id, harbor, station, cora, ann, ann_id, bo }
+  ((cy, cy_id), (di, di_id)) = (invited("cy"), invited("di"))
+  cora.send(Server.decoys.place(id, cy_id, Position { zone_id: harbor, spot: "Pier bench" }))
+  cora.send(Server.decoys.place(id, di_id, Position { zone_id: station, spot: "Ticket hall" }))
+  Scene { id, harbor, station, cora, ann, ann_id, bo, cy, cy_id, di }
 }

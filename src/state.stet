@@ -10,13 +10,19 @@ import server/saved_state { Tx }
 import server/store
 import ../share/stages { Action, Stage }
 import ./roles { Role }
-import ./rows { Count, Counter, CounterIndexes, InCount, Name, Zone }
+import ./rows {
+  Count, Counter, CounterIndexes, InCount, Name, Placement, PlacementIndexes, Spot, Zone,
+}
 
 pub type State {
   pub names: store.Table<Text, Name> = store.Table(),  // by person
   pub counts: store.Table<Text, Count> = store.Table(),
   pub zones: store.Table<InCount, Zone> = store.Table(),
   pub counters: store.Table<InCount, Counter, store.InMemory, CounterIndexes> = store.Table(),
+
+  // What follows is secret. Even a key says who is a decoy, so each table is private as a whole,
+  // and other modules can only read it through access.stet.
+  placements: store.Table<InCount, Placement, store.InMemory, PlacementIndexes> = store.Table(),
 }
 
 pub State is store.Tables
@@ -44,8 +50,18 @@ pub fn State.team_ids(self, count_id: Str, zone_id: Str) -> List<Text> {
   @counters.all_with_key(it => it.zone, (count_id, zone_id)).keys().map(key => key.1)
 }
 
+pub fn State.place_decoy(edit self, count_id: Str, person_id: Str, zone_id: Str, spot: Spot) {
+  _ = @zone(count_id, zone_id)
+  @placements.put((count_id, person_id), Placement { zone_id, spot })
+}
+
+pub fn State.remove_decoy(edit self, count_id: Str, person_id: Str) {
+  @placements.remove((count_id, person_id))
+}
+
 // Only a count that's being planned is deleted, so it has just the rows that planning adds.
 pub fn State.delete_count(edit self, count_id: Str) {
+  for key in @placements.all().under(count_id).keys() { @placements.remove(key) }
   for key in @counters.all().under(count_id).keys() { @counters.remove(key) }
   for key in @zones.all().under(count_id).keys() { @zones.remove(key) }
   @counts.remove(count_id)

@@ -8,7 +8,7 @@ import ./teams
 import ./volunteers { Volunteer }
 
 pub data ZoneDetails { name: Name, route: Note = "" }
-pub data ListedZone { key id: Text, details: ZoneDetails, team: List<Volunteer> }
+pub data ListedZone { key id: Text, details: ZoneDetails, team: List<Volunteer>, decoys: Int }
 
 pub fn ZoneDetails.new(zone: Zone) -> ZoneDetails {
   ZoneDetails { name: zone.name, route: zone.route }
@@ -20,6 +20,7 @@ export query list(user: User, db: State, count_id: Text) -> List<ListedZone> {
     id,
     details: ZoneDetails(db.zone(count_id, id)),
     team: teams.team_of(db, count_id, id),
+    decoys: db.decoys_in_zone(user, count_id, id),
   })
 }
 
@@ -58,6 +59,10 @@ export mutation remove(
 ) {
   _ = db.count_to_change(user, count_id, :set_up)
   seen.check_unchanged(ZoneDetails(db.zone(count_id, zone_id)))
+  if db.decoys_in_zone(user, count_id, zone_id) > 0 {
+    fail calls.invalid("A zone can't be removed while it has decoys.")
+  }
+
   for person_id in db.team_ids(count_id, zone_id) { db.counters.remove((count_id, person_id)) }
   db.zones.remove((count_id, zone_id))
 }

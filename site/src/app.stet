@@ -3,6 +3,7 @@
 import calls { CallError }
 import site
 import ./account_screen
+import ./decoys_screen
 import ./home_screen
 import ./layout { Layout }
 import ./overview_screen

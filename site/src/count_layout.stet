@@ -9,6 +9,7 @@ import ../../src/counts
 table Section | title: Str {
   overview    | "Overview"
   zones       | "Zones"
+  decoys      | "Decoys"
 }
 
 pub view CountLayout(id: Text, children: view()) at "/counts/{id}" in Shell {

@@ -3,18 +3,22 @@ import ../../src/counts { Summary }
 import ./count_forms { CountButtons }
 import ./count_layout { CountLayout }
 import ./counter_card { CounterCard }
+import ./decoy_card { DecoyCard }
 import ./next_step { NextStep }
 import ../../src/progress
 import ../../src/teams
+import ../../src/decoys
 
 view OverviewScreen(id: Text) at "/counts/{id}" in CountLayout {
   live count = await Server.counts.one(id)
   live progress = await Server.progress.of(id)
   live zone = await Server.teams.own_zone(id)
+  live decoy = await Server.decoys.own(id)
 
   <div class="overview">
     <div class="stack">
       if @zone is some(zone) { <CounterCard zone={zone}/> }
+      if @decoy is some(decoy) { <DecoyCard count={@count} decoy={decoy}/> }
       if @progress is some(progress) { <NextStep count={@count} progress={progress}/> }
     </div>
     <Briefing count={@count}/>

@@ -13,13 +13,13 @@ import ./team_form { TeamDialog }
 import ./zone_forms { EditZoneDialog, NewZoneDialog }
 
 // The table sorts and searches by these fields.
-data Row { id: Text, name: Text, route: Text, team: Text }
+data Row { id: Text, name: Text, route: Text, team: Text, decoys: Int }
 
 Row is fields.Fields
 
 fn Row.new(zone: ListedZone) -> Row {
   team = zone.team.map(person => person.name).join(", ")
-  Row { id: zone.id, name: zone.details.name, route: zone.details.route, team }
+  Row { id: zone.id, name: zone.details.name, route: zone.details.route, team, decoys: zone.decoys }
 }
 
 type ZoneForm = details | team
@@ -31,6 +31,7 @@ view ZonesScreen(id: Text) at "/counts/{id}/zones" in CountLayout {
   live columns = [
     data_table.column("name", "Zone", cell_class: "wrap", also_shows: ["route"]),
     data_table.column("team", "Team", cell_class: "wrap team"),
+    data_table.column("decoys", "Decoys placed"),
     data_table.actions_column("Actions"),
   ]
   live table =
@@ -83,6 +84,7 @@ view Cell(count_id: Str, stage: Stage, zone: ListedZone, field: Str, on.open: Zo
       </button>
     }
     "team" => "{Row(zone).team}"
+    "decoys" => "{zone.decoys}"
     else => if stage.allows(:set_up) {
       <ZoneMenu count_id={count_id} zone={zone} on.open={on.open(value)}/>
     }

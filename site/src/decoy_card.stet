@@ -1,0 +1,27 @@
+// What a decoy sees of their own part.
+import icons { Icon }
+import ../../src/counts { Summary }
+import ../../src/decoys { ListedDecoy }
+
+pub view DecoyCard(count: Summary, decoy: ListedDecoy) {
+  <section class="card stack job">
+    <hgroup>
+      <p class="eyebrow">"Your spot as a decoy, in {decoy.zone_name}"</p>
+      <h2 class="typed">{decoy.position.spot}</h2>
+    </hgroup>
+    if count.stage is :planning | :night { <Instructions/> }
+    if count.stage is not :closed {
+      <p class="aside">
+        <Icon name={icons.eye_off}/>"Counters can't see this. Please don't tell them."
+      </p>
+    }
+  </section>
+}
+
+view Instructions() {
+  <ul class="instructions">
+    <li>"Stay at your spot for the hours of the count, unless you feel unsafe."</li>
+    <li>"Don't hide from a team, and don't wave one over."</li>
+    <li>"Watch whether they count you. We'll ask you here in the morning."</li>
+  </ul>
+}

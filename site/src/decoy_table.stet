@@ -1,0 +1,56 @@
+// A count's decoys, with the columns that matter at its stage.
+import fields
+import extra/data_table { Column, DataTable }
+import ../../share/stages { Stage }
+import ../../src/decoys { ListedDecoy }
+
+// The table sorts and searches by these fields.
+data Row { id: Text, name: Text, zone: Text, spot: Text }
+
+Row is fields.Fields
+
+fn Row.new(decoy: ListedDecoy) -> Row {
+  Row { id: decoy.person_id, name: decoy.name, zone: decoy.zone_name, spot: decoy.position.spot }
+}
+
+fn columns_at(stage: Stage) -> List<Column> {
+  var columns: List<Column> = [
+    data_table.column("name", "Decoy"),
+    data_table.column("zone", "Zone", filter: true),
+    data_table.column("spot", "Spot", cell_class: "wrap"),
+  ]
+  if stage.allows(:place_decoys) { columns.push(data_table.actions_column("Actions")) }
+  columns
+}
+
+pub view DecoyTable(
+  listed: List<ListedDecoy>,
+  stage: Stage,
+  buttons: view(),
+  menu: view(ListedDecoy),
+) {
+  live by_id = Map.of(listed, decoy => (decoy.person_id, decoy))
+  live columns = columns_at(stage)
+  live table = data_table.table(
+    listed.map(decoy => Row(decoy)),
+    row => row.id,
+    @columns,
+    default_sort: "zone,name",
+  )
+
+  <DataTable
+    table={@table}
+    label="All decoys"
+    empty="No decoys have been placed."
+    class="decoys"
+    buttons={buttons}
+  >
+    view cell(row, field) {
+      decoy = @by_id.get(row.id) else return
+      match field {
+        "actions" => menu(decoy)
+        else => "{@table.cell_text(row, field)}"
+      }
+    }
+  </DataTable>
+}

@@ -1,0 +1,73 @@
+// Where a coordinator places a count's decoys.
+import calls
+import icons { Icon }
+import widgets/dialog
+import widgets/menus
+import ../../src/counts
+import ../../src/decoys { ListedDecoy }
+import ../../src/zones
+import ./count_layout { CountLayout }
+import ./decoy_forms { MoveDecoyDialog, PlaceDecoyDialog }
+import ./decoy_table { DecoyTable }
+
+view DecoysScreen(id: Text) at "/counts/{id}/decoys" in CountLayout {
+  live count = await Server.counts.one(id)
+  live listed = await Server.decoys.list(id)
+  live all_zones = await Server.zones.list(id)
+  live may_place = @count.stage.allows(:place_decoys)
+  var is_placing = false
+  var moving_id: Text? = none
+
+  if @count.stage is not :closed {
+    <p class="aside">
+      <Icon name={icons.eye_off}/>"Counters can't see any of this until the count closes."
+    </p>
+  }
+  <DecoyTable listed={@listed} stage={@count.stage}>
+    view buttons() {
+      if @may_place and @all_zones.is_empty() {
+        <a class="button" href="/counts/{id}/zones">"Add a zone first"</a>
+      } else if @may_place {
+        <button class="primary" on.click={@is_placing = true}>
+          <Icon name={icons.plus}/>"Place a decoy"
+        </button>
+      }
+    }
+    view menu(decoy) {
+      <DecoyMenu count_id={id} decoy={decoy} on.move={@moving_id = decoy.person_id}/>
+    }
+  </DecoyTable>
+  if @is_placing {
+    <PlaceDecoyDialog count_id={id} all_zones={@all_zones} on.close={@is_placing = false}/>
+  }
+  if @listed.first_where(it => it.person_id == @moving_id) is some(decoy) {
+    <MoveDecoyDialog
+      count_id={id}
+      decoy={decoy}
+      all_zones={@all_zones}
+      on.close={@moving_id = none}
+    />
+  }
+}
+
+view DecoyMenu(count_id: Str, decoy: ListedDecoy, on.move) {
+  live decision = calls.deciding_on(decoy.position)
+
+  action remove() {
+    skip if running
+
+    if await dialog.confirm(
+      "Remove {decoy.name} as a decoy?",
+      accept: "Remove",
+      is_destructive: true,
+    ) {
+      await Server.decoys.remove(count_id, decoy.person_id, @decision.seen)
+    }
+  }
+
+  <menus.Menu aria-label="More for {decoy.name}" class="ghost icon">
+    view label() { <Icon name={icons.ellipsis}/> }
+    <menus.MenuItem on.click={on.move()}>"Move to another spot"</menus.MenuItem>
+    <menus.MenuItem on.click={remove()}>"Remove decoy"</menus.MenuItem>
+  </menus.Menu>
+}

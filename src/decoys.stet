@@ -1,0 +1,69 @@
+// Placing decoys along the teams' routes.
+import calls { Edit, Seen }
+import server/backend { Tx, User }
+import ./account
+import ./rows { Placement, Spot }
+import ./state { Decoy, State }
+import ./volunteers
+
+pub data Position { zone_id: Text, spot: Spot }
+pub data ListedDecoy { key person_id: Text, name: Text, zone_name: Text, position: Position }
+
+fn Position.new(placement: Placement) -> Position {
+  Position { zone_id: placement.zone_id, spot: placement.spot }
+}
+
+fn ListedDecoy.new(db: State, count_id: Str, decoy: Decoy) -> ListedDecoy {
+  ListedDecoy {
+    person_id: decoy.person_id,
+    name: account.name_of(db, decoy.person_id),
+    zone_name: db.zone(count_id, decoy.placement.zone_id).name,
+    position: Position(decoy.placement),
+  }
+}
+
+export query list(user: User, db: State, count_id: Text) -> List<ListedDecoy> {
+  db.decoys(user, count_id).map(decoy => ListedDecoy(db, count_id, decoy))
+}
+
+// This is none if the user has some other part in the count.
+export query own(user: User, db: State, count_id: Text) -> ListedDecoy? {
+  ListedDecoy(db, count_id, try db.own_decoy(user, count_id))
+}
+
+export mutation place(
+  user: User,
+  edit db: State,
+  edit tx: Tx,
+  count_id: Text,
+  person_id: Text,
+  position: Position,
+) {
+  _ = db.count_to_change(user, count_id, :place_decoys)
+  volunteers.check_is_volunteer(tx, person_id)
+  db.check_has_no_job(user, count_id, person_id)
+  db.place_decoy(count_id, person_id, position.zone_id, position.spot)
+}
+
+export mutation move(
+  user: User,
+  edit db: State,
+  count_id: Text,
+  person_id: Text,
+  change: Edit<Position>,
+) -> Position {
+  position = change.over(Position(db.placement_to_change(user, count_id, person_id)))
+  db.place_decoy(count_id, person_id, position.zone_id, position.spot)
+  position
+}
+
+export mutation remove(
+  user: User,
+  edit db: State,
+  count_id: Text,
+  person_id: Text,
+  seen: Seen<Position>,
+) {
+  seen.check_unchanged(Position(db.placement_to_change(user, count_id, person_id)))
+  db.remove_decoy(count_id, person_id)
+}
