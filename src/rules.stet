@@ -10,16 +10,16 @@ pub State is saved_state.Stored {
   fn rules(before: State, after: State, edit tx: Tx) {
     // A new table won't compile until it's listed here, as a reminder to give it a rule.
     State { names, counts, zones, counters, placements } = after
+    by_coordinator = tx.role >= Role.coordinator.rank()
 
     own_name = names.all_changes(before.names, (person_id, _, _) => person_id == tx.user_id)
-    tx.guard_rule(
-      "only a coordinator can set someone else's name",
-      own_name or tx.role >= Role.coordinator.rank(),
-    )
+    tx.guard_rule("only a coordinator can set someone else's name", own_name or by_coordinator)
 
     kept_counts = tx.keeps_rule(
       "only a coordinator changes a count",
-      counts.all_changes(before.counts, (count_id, _, _) => before.is_run_by(tx, count_id)),
+      counts.all_changes(before.counts, (count_id, was, _) => {
+        if was is none { by_coordinator } else { before.is_run_by(tx, count_id) }
+      }),
     )
     proved require kept_counts
 
@@ -54,8 +54,14 @@ pub State is saved_state.Stored {
 
     kept_one_job = checks.keeps_rule(
       "nobody is both a counter and a decoy",
-      counters.all_changes(before.counters, (key, _, _) => not after.has_both_jobs(key))
-        and placements.all_changes(before.placements, (key, _, _) => not after.has_both_jobs(key)),
+      counters.all_changes(
+        before.counters,
+        (key, was, _) => was is not none or not placements.has(key),
+      )
+        and placements.all_changes(
+          before.placements,
+          (key, was, _) => was is not none or not counters.has(key),
+        ),
     )
     proved require kept_one_job
 
@@ -104,8 +110,6 @@ fn State.may_set_up(self, tx: Tx, count_id: Str) -> Bool {
 fn State.may_place(self, tx: Tx, count_id: Str) -> Bool {
   @is_run_by(tx, count_id) and @stage_of(count_id) is some(:planning | :night)
 }
-
-fn State.has_both_jobs(self, key: InCount) -> Bool { @counters.has(key) and @placements.has(key) }
 
 // A row that has been removed names no zone, and passes.
 fn State.has_zone(self, count_id: Str, zone_id: Text?) -> Bool {
