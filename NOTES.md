@@ -40,4 +40,5 @@ An account is a volunteer's, a coordinator's or an admin's. In each count, a vol
 - A count can only be deleted while it's being planned.
 - Anyone can create a volunteer's account. Only a volunteer whose account isn't disabled can be given a job, and they can be given one before they accept an invitation.
 - Disabling an account, or withdrawing an invitation, leaves that person's jobs and name in place.
-- Removing a zone frees its team. A zone that has decoys can't be removed.
+- Removing a zone frees its team. A zone that has decoys or a total can't be removed.
+- A total is from 0 to 99,999. Sending another replaces it, and only a coordinator can clear one.

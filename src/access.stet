@@ -79,6 +79,19 @@ pub fn State.check_has_no_job(self, user: User, count_id: Str, person_id: Str) {
   }
 }
 
+// ## Totals
+
+// Returns none if the zone has no total yet.
+pub fn State.total_to_change(self, user: User, count_id: Str, zone_id: Str) -> Total? {
+  if @own_zone_id(user, count_id) != zone_id and not @runs(user, count_id) {
+    fail calls.forbidden("You can only send the total for your own zone.")
+  }
+
+  check_stage(@count(user, count_id), :send_total)
+  _ = @zone(count_id, zone_id)
+  @totals.get((count_id, zone_id))
+}
+
 // ## Decoys
 
 // All that's saved about one decoy.

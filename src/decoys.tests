@@ -75,6 +75,6 @@ test "a decoy needs a zone, which then can't be removed" with scenarios {
       and e.message == "That zone has been removed."
     harbor = Seen.of(ZoneDetails { name: "Harbor" })
     expect count.cora.send(Server.zones.remove(count.id, count.harbor, harbor)) fails e
-      and e.message == "A zone can't be removed while it has decoys."
+      and e.message == "A zone can't be removed while it has decoys or a total."
   })
 }

@@ -10,6 +10,7 @@ import ./progress
 import ./reset
 import ./state { database }
 import ./teams
+import ./totals
 import ./volunteers
 import ./zones
 
@@ -30,6 +31,7 @@ pub fn add(edit router: backend.Router) {
   progress.add_routes(edit router)
   reset.add_routes(edit router)
   teams.add_routes(edit router)
+  totals.add_routes(edit router)
   volunteers.add_routes(edit router)
   zones.add_routes(edit router)
   backend.add_sign_out(edit router, database)

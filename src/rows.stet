@@ -14,6 +14,8 @@ pub type Note = Text where it.char_count() <= 1_000, "Keep this to 1,000 charact
 pub type Spot = Text
   where not it.is_blank() and it.char_count() <= 300, "Describe the spot in up to 300 characters."
 
+pub type Headcount = Int where 0 <= it <= 99_999, "Enter a whole number from 0 to 99,999."
+
 // `briefing` is shown to everyone who has a job in the count.
 pub data Count { name: Name, night: time.Date, briefing: Note, stage: Stage }
 
@@ -26,6 +28,9 @@ pub data CounterIndexes { zone: store.Index<InCount> }
 pub CounterIndexes is store.Indexes<InCount, Counter> {
   fn add_keys(edit self, key: InCount, counter: Counter) { @zone.add((key.0, counter.zone_id)) }
 }
+
+// Everyone whom a team counted, decoys included. It has no text, so it can't hold their names.
+pub data Total { people: Headcount, sender_id: Text, sent_at: Moment }
 
 // Where a decoy waits.
 pub data Placement { zone_id: Text, spot: Spot }

@@ -9,7 +9,7 @@ pub State is saved_state.Stored {
 
   fn rules(before: State, after: State, edit tx: Tx) {
     // A new table won't compile until it's listed here, as a reminder to give it a rule.
-    State { names, counts, zones, counters, placements } = after
+    State { names, counts, zones, counters, totals, placements } = after
     by_coordinator = tx.role >= Role.coordinator.rank()
 
     own_name = names.all_changes(before.names, (person_id, _, _) => person_id == tx.user_id)
@@ -41,6 +41,12 @@ pub State is saved_state.Stored {
     )
     proved require kept_teams
 
+    kept_totals = tx.keeps_rule(
+      "only its team or a coordinator sends a zone's total, from the night until the close",
+      totals.all_changes(before.totals, (key, _, _) => before.may_send_total(tx, key.0, key.1)),
+    )
+    proved require kept_totals
+
     kept_placements = tx.keeps_rule(
       "only a coordinator places decoys, until the follow-up",
       placements.all_changes(before.placements, (key, _, _) => before.may_place(tx, key.0)),
@@ -50,7 +56,7 @@ pub State is saved_state.Stored {
 
   // These are about how the rows agree, so a new release also tests the rows that it starts with.
   fn invariants(before: State, after: State, edit checks: saved_state.Checks) {
-    State { zones, counters, placements, .. } = after
+    State { zones, counters, totals, placements, .. } = after
 
     kept_one_job = checks.keeps_rule(
       "nobody is both a counter and a decoy",
@@ -65,6 +71,10 @@ pub State is saved_state.Stored {
     )
     proved require kept_one_job
 
+    checks.guard_rule(
+      "a total's zone exists",
+      totals.all_changes(before.totals, (key, _, total) => total is none or zones.has(key)),
+    )
     checks.guard_rule(
       "a decoy's zone exists",
       placements.all_changes(
@@ -107,6 +117,11 @@ fn State.may_set_up(self, tx: Tx, count_id: Str) -> Bool {
   @is_run_by(tx, count_id) and @stage_of(count_id) is some(:planning | :night | :follow_up)
 }
 
+fn State.may_send_total(self, tx: Tx, count_id: Str, zone_id: Str) -> Bool {
+  is_on_team = @counters.get((count_id, tx.user_id))?.zone_id == zone_id
+  (is_on_team or @is_run_by(tx, count_id)) and @stage_of(count_id) is some(:night | :follow_up)
+}
+
 fn State.may_place(self, tx: Tx, count_id: Str) -> Bool {
   @is_run_by(tx, count_id) and @stage_of(count_id) is some(:planning | :night)
 }
@@ -117,6 +132,7 @@ fn State.has_zone(self, count_id: Str, zone_id: Text?) -> Bool {
 }
 
 fn State.is_unused(self, zone_key: InCount) -> Bool {
-  @counters.count_by(it => it.zone, zone_key) == 0
+  not @totals.has(zone_key)
+    and @counters.count_by(it => it.zone, zone_key) == 0
     and @placements.count_by(it => it.zone, zone_key) == 0
 }

@@ -3,6 +3,7 @@
 import time
 
 const some_zone = Zone { name: "A zone", route: "" }
+const some_total = Total { people: 7, sender_id: "ann", sent_at: Moment.epoch() }
 const at_harbor = Counter { zone_id: "harbor" }
 const on_bench = Placement { zone_id: "harbor", spot: "A bench" }
 
@@ -14,7 +15,7 @@ fn count_at(stage: Stage) -> Count {
 fn sample_at(stage: Stage) -> State {
   var sample = State {}
   sample.counts.insert("winter", count_at(stage))
-  sample.zones.insert(("winter", "harbor"), some_zone)
+  for id in ["harbor", "station"] { sample.zones.insert(("winter", id), some_zone) }
   for id in ["ann", "promoted"] { sample.counters.insert(("winter", id), at_harbor) }
   sample.placements.insert(("winter", "cy"), on_bench)
   sample
@@ -63,6 +64,7 @@ test "only a coordinator changes zones or teams, until the close" {
 test "no row is left in a zone that doesn't exist" {
   on_moon = Placement { ..on_bench, zone_id: "moon" }
   expect not is_allowed("cora", :night, db => db.placements.put(("winter", "ed"), on_moon))
+  expect not is_allowed("cora", :night, db => db.totals.put(("winter", "moon"), some_total))
   expect not is_allowed("cora", :night, db => db.zones.remove(("winter", "harbor")))
   expect not is_allowed("cora", :night, db => db.counters.put(("winter", "ed"), Counter {
     zone_id: "moon",
@@ -79,4 +81,12 @@ test "only a coordinator places decoys, until the follow-up" {
 test "nobody is both a counter and a decoy" {
   expect not is_allowed("cora", :night, db => db.placements.put(("winter", "ann"), on_bench))
   expect not is_allowed("cora", :night, db => db.counters.put(("winter", "cy"), at_harbor))
+}
+
+test "only its team or a coordinator sends a zone's total, from the night until the close" {
+  (person, stage, zone) =
+    (each("cora", "ann", "promoted", "cy"), each(Stage.all), each("harbor", "station"))
+  is_theirs = person == "cora" or (person != "cy" and zone == "harbor")
+  expect is_allowed(person, stage, db => db.totals.put(("winter", zone), some_total))
+    == (is_theirs and stage is :night | :follow_up)
 }

@@ -1,5 +1,5 @@
 // Helpers that set the scene for the other tests.
-import calls { Seen }
+import calls { Edit, ExportCall, Seen }
 import time
 import server/scenarios { TestClient }
 import ./account { signed_in }
@@ -7,6 +7,7 @@ import ./counts { Details }
 import ./people { invited }
 import ./progress { Standing }
 import ./teams
+import ./totals { Tally }
 import ./zones { ZoneDetails }
 import ./decoys { Position }
 
@@ -56,4 +57,14 @@ pub fn planned() -> Scene {
   cora.send(Server.decoys.place(id, cy_id, Position { zone_id: harbor, spot: "Pier bench" }))
   cora.send(Server.decoys.place(id, di_id, Position { zone_id: station, spot: "Ticket hall" }))
   Scene { id, harbor, station, cora, ann, ann_id, bo, cy, cy_id, di }
+}
+
+pub fn under_way() -> Scene {
+  count = planned()
+  advance(count.cora, count.id)
+  count
+}
+
+pub fn first_total(count_id: Str, zone_id: Str, people: Int) -> ExportCall<Tally> {
+  Server.totals.send(count_id, zone_id, Edit.of(Tally { people: none }, Tally { people }))
 }

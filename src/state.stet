@@ -11,7 +11,7 @@ import server/store
 import ../share/stages { Action, Stage }
 import ./roles { Role }
 import ./rows {
-  Count, Counter, CounterIndexes, InCount, Name, Placement, PlacementIndexes, Spot, Zone,
+  Count, Counter, CounterIndexes, InCount, Name, Placement, PlacementIndexes, Spot, Total, Zone,
 }
 
 pub type State {
@@ -19,6 +19,7 @@ pub type State {
   pub counts: store.Table<Text, Count> = store.Table(),
   pub zones: store.Table<InCount, Zone> = store.Table(),
   pub counters: store.Table<InCount, Counter, store.InMemory, CounterIndexes> = store.Table(),
+  pub totals: store.Table<InCount, Total> = store.Table(),  // by zone
 
   // What follows is secret. Even a key says who is a decoy, so each table is private as a whole,
   // and other modules can only read it through access.stet.

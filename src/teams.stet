@@ -3,11 +3,12 @@ import calls
 import server/backend { Tx, User }
 import ./rows { Counter }
 import ./state { State }
+import ./totals { SentTotal }
 import ./volunteers { Volunteer }
 import ./zones { ZoneDetails }
 
 // All that a counter is told about a count until it closes.
-pub data OwnZone { id: Text, details: ZoneDetails, team: List<Volunteer> }
+pub data OwnZone { id: Text, details: ZoneDetails, team: List<Volunteer>, total: SentTotal? }
 
 pub fn team_of(db: State, count_id: Str, zone_id: Str) -> List<Volunteer> {
   db.team_ids(count_id, zone_id).map(id => Volunteer(db, id)).sorted_by(person => person.name)
@@ -16,7 +17,12 @@ pub fn team_of(db: State, count_id: Str, zone_id: Str) -> List<Volunteer> {
 // This is none if the user has some other part in the count.
 export query own_zone(user: User, db: State, count_id: Text) -> OwnZone? {
   id = try db.own_zone_id(user, count_id)
-  OwnZone { id, details: ZoneDetails(db.zone(count_id, id)), team: team_of(db, count_id, id) }
+  OwnZone {
+    id,
+    details: ZoneDetails(db.zone(count_id, id)),
+    team: team_of(db, count_id, id),
+    total: totals.sent_for(db, count_id, id),
+  }
 }
 
 export mutation add(

@@ -5,10 +5,18 @@ import server/backend { Tx, User }
 import ./rows { Name, Note, Zone }
 import ./state { State }
 import ./teams
+import ./totals { SentTotal }
 import ./volunteers { Volunteer }
 
 pub data ZoneDetails { name: Name, route: Note = "" }
-pub data ListedZone { key id: Text, details: ZoneDetails, team: List<Volunteer>, decoys: Int }
+
+pub data ListedZone {
+  key id: Text,
+  details: ZoneDetails,
+  team: List<Volunteer>,
+  decoys: Int,
+  total: SentTotal?,
+}
 
 pub fn ZoneDetails.new(zone: Zone) -> ZoneDetails {
   ZoneDetails { name: zone.name, route: zone.route }
@@ -21,6 +29,7 @@ export query list(user: User, db: State, count_id: Text) -> List<ListedZone> {
     details: ZoneDetails(db.zone(count_id, id)),
     team: teams.team_of(db, count_id, id),
     decoys: db.decoys_in_zone(user, count_id, id),
+    total: totals.sent_for(db, count_id, id),
   })
 }
 
@@ -59,8 +68,8 @@ export mutation remove(
 ) {
   _ = db.count_to_change(user, count_id, :set_up)
   seen.check_unchanged(ZoneDetails(db.zone(count_id, zone_id)))
-  if db.decoys_in_zone(user, count_id, zone_id) > 0 {
-    fail calls.invalid("A zone can't be removed while it has decoys.")
+  if db.decoys_in_zone(user, count_id, zone_id) > 0 or db.totals.has((count_id, zone_id)) {
+    fail calls.invalid("A zone can't be removed while it has decoys or a total.")
   }
 
   for person_id in db.team_ids(count_id, zone_id) { db.counters.remove((count_id, person_id)) }

@@ -17,7 +17,7 @@ view OverviewScreen(id: Text) at "/counts/{id}" in CountLayout {
 
   <div class="overview">
     <div class="stack">
-      if @zone is some(zone) { <CounterCard zone={zone}/> }
+      if @zone is some(zone) { <CounterCard count={@count} zone={zone}/> }
       if @decoy is some(decoy) { <DecoyCard count={@count} decoy={decoy}/> }
       if @progress is some(progress) { <NextStep count={@count} progress={progress}/> }
     </div>

@@ -7,22 +7,31 @@ import widgets/dialog
 import widgets/menus
 import ../../share/stages { Stage }
 import ../../src/counts
+import ../../src/rows { Headcount }
 import ../../src/zones { ListedZone }
 import ./count_layout { CountLayout }
 import ./team_form { TeamDialog }
+import ./total_form { TotalDialog }
 import ./zone_forms { EditZoneDialog, NewZoneDialog }
 
 // The table sorts and searches by these fields.
-data Row { id: Text, name: Text, route: Text, team: Text, decoys: Int }
+data Row { id: Text, name: Text, route: Text, team: Text, decoys: Int, total: Headcount? }
 
 Row is fields.Fields
 
 fn Row.new(zone: ListedZone) -> Row {
   team = zone.team.map(person => person.name).join(", ")
-  Row { id: zone.id, name: zone.details.name, route: zone.details.route, team, decoys: zone.decoys }
+  Row {
+    id: zone.id,
+    name: zone.details.name,
+    route: zone.details.route,
+    team,
+    decoys: zone.decoys,
+    total: zone.total?.people,
+  }
 }
 
-type ZoneForm = details | team
+type ZoneForm = details | team | total
 
 view ZonesScreen(id: Text) at "/counts/{id}/zones" in CountLayout {
   live count = await Server.counts.one(id)
@@ -32,6 +41,7 @@ view ZonesScreen(id: Text) at "/counts/{id}/zones" in CountLayout {
     data_table.column("name", "Zone", cell_class: "wrap", also_shows: ["route"]),
     data_table.column("team", "Team", cell_class: "wrap team"),
     data_table.column("decoys", "Decoys placed"),
+    data_table.column("total", "Total"),
     data_table.actions_column("Actions"),
   ]
   live table =
@@ -64,6 +74,7 @@ view ZonesScreen(id: Text) at "/counts/{id}/zones" in CountLayout {
   if @open is some((kind, zone_id)) and @by_id.get(zone_id) is some(zone) {
     match kind {
       :team => <TeamDialog count_id={id} zone={zone} on.close={@open = none}/>
+      :total => <TotalDialog count_id={id} zone={zone} on.close={@open = none}/>
       :details => <EditZoneDialog count_id={id} zone={zone} on.close={@open = none}/>
     }
   }
@@ -85,13 +96,18 @@ view Cell(count_id: Str, stage: Stage, zone: ListedZone, field: Str, on.open: Zo
     }
     "team" => "{Row(zone).team}"
     "decoys" => "{zone.decoys}"
+    "total" => match zone.total {
+      some(total) => "{total.people.with_commas()}"
+      none if stage is :planning => "–"
+      none => <span class="badge warning">"Waiting"</span>
+    }
     else => if stage.allows(:set_up) {
-      <ZoneMenu count_id={count_id} zone={zone} on.open={on.open(value)}/>
+      <ZoneMenu count_id={count_id} stage={stage} zone={zone} on.open={on.open(value)}/>
     }
   }
 }
 
-view ZoneMenu(count_id: Str, zone: ListedZone, on.open: ZoneForm) {
+view ZoneMenu(count_id: Str, stage: Stage, zone: ListedZone, on.open: ZoneForm) {
   live decision = calls.deciding_on(zone.details)
 
   action remove() {
@@ -104,6 +120,9 @@ view ZoneMenu(count_id: Str, zone: ListedZone, on.open: ZoneForm) {
 
   <menus.Menu aria-label="More for {zone.details.name}" class="ghost icon">
     view label() { <Icon name={icons.ellipsis}/> }
+    if stage.allows(:send_total) {
+      <menus.MenuItem on.click={on.open(:total)}>"Enter the total"</menus.MenuItem>
+    }
     <menus.MenuItem on.click={on.open(:team)}>"Change the team"</menus.MenuItem>
     <menus.MenuItem on.click={on.open(:details)}>"Edit name and route"</menus.MenuItem>
     <menus.MenuItem on.click={remove()}>"Remove zone"</menus.MenuItem>
