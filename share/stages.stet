@@ -2,7 +2,7 @@
 // hides its buttons by it.
 pub type Stage = planning | night | follow_up | closed
 
-pub type Action = delete_count | set_up | place_decoys | send_total
+pub type Action = delete_count | set_up | place_decoys | send_total | answer
 
 pub table Stage.next(self) -> Stage? {
   :planning  => :night
@@ -21,6 +21,8 @@ pub table Stage.refusal(self, action: Action) -> Str? {
   _                   | :place_decoys => "Decoys can't be added, moved or removed once the follow-up is open."
   :planning           | :send_total   => "Totals can be sent once the night has started."
   _                   | :send_total   => none
+  :follow_up          | :answer       => none
+  _                   | :answer       => "You can answer once the follow-up is open."
 }
 
 pub fn Stage.allows(self, action: Action) -> Bool { @refusal(action) is none }

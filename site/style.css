@@ -62,3 +62,20 @@ fieldset[name=code] { display: contents }
 .tally input { font-size: 2.25rem; font-weight: 600; text-align: center }
 .tally svg { width: 1.75rem; height: 1.75rem }
 .tally-status { display: flex; flex-wrap: wrap; gap: 0 1rem; justify-content: center; min-height: 1lh; color: var(--muted-foreground) }
+
+.follow-up h2 { font-size: 1.5rem }
+.choices { display: grid; gap: 0.5rem; margin: 0; padding: 0; border: 0 }
+.choice {
+  display: grid;
+  grid-template-columns: auto minmax(0, 1fr) auto;
+  gap: 0.875rem;
+  align-items: center;
+  width: 100%;
+  padding: 0.875rem 1rem;
+  border: 1px solid var(--border);
+  border-radius: var(--radius);
+}
+.choice svg { width: 1.5rem; height: 1.5rem; color: var(--primary-text) }
+.choice strong { font-size: 1.05rem }
+label.choice:hover { background: var(--muted); cursor: pointer }
+.choice:has(:checked) { border-color: var(--primary); box-shadow: 0 0 0 1px var(--primary) }

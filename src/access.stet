@@ -95,10 +95,10 @@ pub fn State.total_to_change(self, user: User, count_id: Str, zone_id: Str) -> T
 // ## Decoys
 
 // All that's saved about one decoy.
-pub data Decoy { person_id: Text, placement: Placement }
+pub data Decoy { person_id: Text, placement: Placement, reply: Reply? }
 
 fn State.find_decoy(self, key: InCount) -> Decoy? {
-  Decoy { person_id: key.1, placement: try @placements.get(key) }
+  Decoy { person_id: key.1, placement: try @placements.get(key), reply: @replies.get(key) }
 }
 
 pub fn State.decoys(self, user: User, count_id: Str) -> List<Decoy> {
@@ -113,6 +113,16 @@ pub fn State.own_decoy(self, user: User, count_id: Str) -> Decoy? {
   _ = @count(user, count_id)
   if @own_job(user, count_id) != :decoy { return none }
   @find_decoy((count_id, user.id))
+}
+
+pub fn State.own_decoy_to_change(self, user: User, count_id: Str, action: Action) -> Decoy {
+  decoy = @own_decoy(user, count_id) else fail calls.forbidden("You aren't a decoy in this count.")
+  check_stage(@count(user, count_id), action)
+  decoy
+}
+
+pub fn State.has_yet_to_answer(self, user: User, count_id: Str) -> Bool {
+  @own_job(user, count_id) == :decoy and not @replies.has((count_id, user.id))
 }
 
 pub fn State.decoys_in_zone(self, user: User, count_id: Str, zone_id: Str) -> Int {

@@ -9,7 +9,14 @@ import ./state { Job, State }
 pub data Details { name: Name, night: time.Date, briefing: Note = "" }
 
 // A count, as one person sees it.
-pub data Summary { key id: Text, details: Details, stage: Stage, my_job: Job?, is_run_by_me: Bool }
+pub data Summary {
+  key id: Text,
+  details: Details,
+  stage: Stage,
+  my_job: Job?,
+  is_run_by_me: Bool,
+  needs_my_answer: Bool,
+}
 
 fn Details.new(count: Count) -> Details {
   Details { name: count.name, night: count.night, briefing: count.briefing }
@@ -22,6 +29,7 @@ fn summary(db: State, user: User, id: Str, count: Count) -> Summary {
     stage: count.stage,
     my_job: db.own_job(user, id),
     is_run_by_me: db.runs(user, id),
+    needs_my_answer: count.stage.allows(:answer) and db.has_yet_to_answer(user, id),
   }
 }
 

@@ -2,12 +2,20 @@
 import calls { Edit, Seen }
 import server/backend { Tx, User }
 import ./account
+import ./replies { Response }
 import ./rows { Placement, Spot }
 import ./state { Decoy, State }
 import ./volunteers
 
 pub data Position { zone_id: Text, spot: Spot }
-pub data ListedDecoy { key person_id: Text, name: Text, zone_name: Text, position: Position }
+
+pub data ListedDecoy {
+  key person_id: Text,
+  name: Text,
+  zone_name: Text,
+  position: Position,
+  response: Response,
+}
 
 fn Position.new(placement: Placement) -> Position {
   Position { zone_id: placement.zone_id, spot: placement.spot }
@@ -19,6 +27,7 @@ fn ListedDecoy.new(db: State, count_id: Str, decoy: Decoy) -> ListedDecoy {
     name: account.name_of(db, decoy.person_id),
     zone_name: db.zone(count_id, decoy.placement.zone_id).name,
     position: Position(decoy.placement),
+    response: Response(decoy.reply),
   }
 }
 

@@ -7,6 +7,7 @@ import ./counts
 import ./decoys
 import ./people
 import ./progress
+import ./replies
 import ./reset
 import ./state { database }
 import ./teams
@@ -29,6 +30,7 @@ pub fn add(edit router: backend.Router) {
   decoys.add_routes(edit router)
   people.add_routes(edit router)
   progress.add_routes(edit router)
+  replies.add_routes(edit router)
   reset.add_routes(edit router)
   teams.add_routes(edit router)
   totals.add_routes(edit router)

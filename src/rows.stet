@@ -42,3 +42,7 @@ pub PlacementIndexes is store.Indexes<InCount, Placement> {
     @zone.add((key.0, placement.zone_id))
   }
 }
+
+pub type Answer = counted | missed | unsure | absent
+
+pub data Reply { answer: Answer, note: Note, sent_at: Moment }

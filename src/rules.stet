@@ -9,7 +9,7 @@ pub State is saved_state.Stored {
 
   fn rules(before: State, after: State, edit tx: Tx) {
     // A new table won't compile until it's listed here, as a reminder to give it a rule.
-    State { names, counts, zones, counters, totals, placements } = after
+    State { names, counts, zones, counters, totals, placements, replies } = after
     by_coordinator = tx.role >= Role.coordinator.rank()
 
     own_name = names.all_changes(before.names, (person_id, _, _) => person_id == tx.user_id)
@@ -52,6 +52,14 @@ pub State is saved_state.Stored {
       placements.all_changes(before.placements, (key, _, _) => before.may_place(tx, key.0)),
     )
     proved require kept_placements
+
+    kept_replies = tx.keeps_rule(
+      "only a decoy gives their answer, during the follow-up",
+      replies.all_changes(before.replies, (key, _, _) => {
+        before.is_own_decoy(tx, key) and before.stage_of(key.0) == :follow_up
+      }),
+    )
+    proved require kept_replies
   }
 
   // These are about how the rows agree, so a new release also tests the rows that it starts with.
@@ -124,6 +132,10 @@ fn State.may_send_total(self, tx: Tx, count_id: Str, zone_id: Str) -> Bool {
 
 fn State.may_place(self, tx: Tx, count_id: Str) -> Bool {
   @is_run_by(tx, count_id) and @stage_of(count_id) is some(:planning | :night)
+}
+
+fn State.is_own_decoy(self, tx: Tx, key: InCount) -> Bool {
+  key.1 == tx.user_id and @placements.has(key)
 }
 
 // A row that has been removed names no zone, and passes.

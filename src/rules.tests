@@ -90,3 +90,10 @@ test "only its team or a coordinator sends a zone's total, from the night until 
   expect is_allowed(person, stage, db => db.totals.put(("winter", zone), some_total))
     == (is_theirs and stage is :night | :follow_up)
 }
+
+test "only a decoy gives their answer, during the follow-up" {
+  (person, whose, stage) = (each("cy", "cora", "ann"), each("cy", "ann"), each(Stage.all))
+  reply = Reply { answer: :counted, note: "", sent_at: Moment.epoch() }
+  expect is_allowed(person, stage, db => db.put_reply("winter", whose, reply))
+    == (person == "cy" and whose == "cy" and stage is :follow_up)
+}

@@ -6,6 +6,8 @@ import ./account { signed_in }
 import ./counts { Details }
 import ./people { invited }
 import ./progress { Standing }
+import ./replies { Response }
+import ./rows { Answer }
 import ./teams
 import ./totals { Tally }
 import ./zones { ZoneDetails }
@@ -65,6 +67,16 @@ pub fn under_way() -> Scene {
   count
 }
 
+pub fn next_morning() -> Scene {
+  count = under_way()
+  advance(count.cora, count.id)
+  count
+}
+
 pub fn first_total(count_id: Str, zone_id: Str, people: Int) -> ExportCall<Tally> {
   Server.totals.send(count_id, zone_id, Edit.of(Tally { people: none }, Tally { people }))
+}
+
+pub fn first_answer(count_id: Str, answer: Answer, note: Str = "") -> ExportCall<Response> {
+  Server.replies.send(count_id, Edit.of(Response { answer: none }, Response { answer, note }))
 }

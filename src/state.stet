@@ -11,7 +11,8 @@ import server/store
 import ../share/stages { Action, Stage }
 import ./roles { Role }
 import ./rows {
-  Count, Counter, CounterIndexes, InCount, Name, Placement, PlacementIndexes, Spot, Total, Zone,
+  Count, Counter, CounterIndexes, InCount, Name, Placement, PlacementIndexes, Reply, Spot, Total,
+  Zone,
 }
 
 pub type State {
@@ -24,6 +25,7 @@ pub type State {
   // What follows is secret. Even a key says who is a decoy, so each table is private as a whole,
   // and other modules can only read it through access.stet.
   placements: store.Table<InCount, Placement, store.InMemory, PlacementIndexes> = store.Table(),
+  replies: store.Table<InCount, Reply> = store.Table(),
 }
 
 pub State is store.Tables
@@ -58,6 +60,10 @@ pub fn State.place_decoy(edit self, count_id: Str, person_id: Str, zone_id: Str,
 
 pub fn State.remove_decoy(edit self, count_id: Str, person_id: Str) {
   @placements.remove((count_id, person_id))
+}
+
+pub fn State.put_reply(edit self, count_id: Str, person_id: Str, reply: Reply) {
+  @replies.put((count_id, person_id), reply)
 }
 
 // Only a count that's being planned is deleted, so it has just the rows that planning adds.

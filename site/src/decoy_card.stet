@@ -2,8 +2,12 @@
 import icons { Icon }
 import ../../src/counts { Summary }
 import ../../src/decoys { ListedDecoy }
+import ./follow_up_form { FollowUp }
 
 pub view DecoyCard(count: Summary, decoy: ListedDecoy) {
+  if count.stage is :follow_up | :closed {
+    <FollowUp count_id={count.id} response={decoy.response} is_open={count.stage.allows(:answer)}/>
+  }
   <section class="card stack job">
     <hgroup>
       <p class="eyebrow">"Your spot as a decoy, in {decoy.zone_name}"</p>

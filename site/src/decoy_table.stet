@@ -3,14 +3,22 @@ import fields
 import extra/data_table { Column, DataTable }
 import ../../share/stages { Stage }
 import ../../src/decoys { ListedDecoy }
+import ./answers { AnswerBadge, answer_name }
 
 // The table sorts and searches by these fields.
-data Row { id: Text, name: Text, zone: Text, spot: Text }
+data Row { id: Text, name: Text, zone: Text, spot: Text, answer: Text, note: Text }
 
 Row is fields.Fields
 
 fn Row.new(decoy: ListedDecoy) -> Row {
-  Row { id: decoy.person_id, name: decoy.name, zone: decoy.zone_name, spot: decoy.position.spot }
+  Row {
+    id: decoy.person_id,
+    name: decoy.name,
+    zone: decoy.zone_name,
+    spot: decoy.position.spot,
+    answer: answer_name(decoy.response.answer),
+    note: decoy.response.note,
+  }
 }
 
 fn columns_at(stage: Stage) -> List<Column> {
@@ -19,6 +27,11 @@ fn columns_at(stage: Stage) -> List<Column> {
     data_table.column("zone", "Zone", filter: true),
     data_table.column("spot", "Spot", cell_class: "wrap"),
   ]
+  if stage is :follow_up | :closed {
+    columns.push(data_table.column("answer", "Answer", filter: true))
+    columns.push(data_table.column("note", "Note", cell_class: "wrap"))
+  }
+
   if stage.allows(:place_decoys) { columns.push(data_table.actions_column("Actions")) }
   columns
 }
@@ -48,6 +61,7 @@ pub view DecoyTable(
     view cell(row, field) {
       decoy = @by_id.get(row.id) else return
       match field {
+        "answer" => <AnswerBadge answer={decoy.response.answer}/>
         "actions" => menu(decoy)
         else => "{@table.cell_text(row, field)}"
       }

@@ -44,7 +44,11 @@ view CountCard(count: Summary) {
     </hgroup>
     <div class="row">
       <StageBadge stage={count.stage}/>
-      if count.my_job is some(job) { <span class="badge primary">"You're a {job.name}"</span> }
+      if count.needs_my_answer {
+        <span class="badge danger">"Your answer is needed"</span>
+      } else if count.my_job is some(job) {
+        <span class="badge primary">"You're a {job.name}"</span>
+      }
     </div>
   </article>
 }
