@@ -18,6 +18,7 @@
 .sign-in-again > .row { order: -1 }
 .sign-in-again::backdrop { background: var(--background) }
 fieldset[name=code] { display: contents }
+.refusal { max-width: 36rem; margin: 2rem auto }
 .short-form { max-width: 28rem }
 
 .count-cards { display: grid; gap: 1rem; grid-template-columns: repeat(auto-fill, minmax(min(100%, 20rem), 1fr)) }
@@ -79,3 +80,14 @@ fieldset[name=code] { display: contents }
 .choice strong { font-size: 1.05rem }
 label.choice:hover { background: var(--muted); cursor: pointer }
 .choice:has(:checked) { border-color: var(--primary); box-shadow: 0 0 0 1px var(--primary) }
+
+.night-sky {
+  padding: clamp(1.25rem, 4vw, 2.25rem);
+  border: 0;
+  border-radius: calc(var(--radius) * 1.5);
+  background: radial-gradient(40rem 16rem at 100% 0, #343a8c, transparent), #14173a;
+  color: #f3f4ff;
+  print-color-adjust: exact;
+}
+.night-sky :is(h1, h2) { color: inherit }
+.night-sky .eyebrow { color: #bcc2ee }

@@ -9,6 +9,7 @@ import ./people
 import ./progress
 import ./replies
 import ./reset
+import ./results
 import ./state { database }
 import ./teams
 import ./totals
@@ -32,6 +33,7 @@ pub fn add(edit router: backend.Router) {
   progress.add_routes(edit router)
   replies.add_routes(edit router)
   reset.add_routes(edit router)
+  results.add_routes(edit router)
   teams.add_routes(edit router)
   totals.add_routes(edit router)
   volunteers.add_routes(edit router)

@@ -80,3 +80,8 @@ pub fn first_total(count_id: Str, zone_id: Str, people: Int) -> ExportCall<Tally
 pub fn first_answer(count_id: Str, answer: Answer, note: Str = "") -> ExportCall<Response> {
   Server.replies.send(count_id, Edit.of(Response { answer: none }, Response { answer, note }))
 }
+
+pub fn send_totals(count: Scene, harbor: Int, station: Int) {
+  _ = count.ann.send(first_total(count.id, count.harbor, harbor))
+  _ = count.bo.send(first_total(count.id, count.station, station))
+}

@@ -9,6 +9,7 @@ import ./layout { Layout }
 import ./overview_screen
 import ./people_screen
 import ./reset_screens
+import ./results_screen
 import ./sign_in { SignInForm }
 import ./zones_screen
 
@@ -22,9 +23,9 @@ view ErrorPage(error: CallError) at else in Layout {
   if error.kind is :signed_out and not Server.session_ended {
     <main class="flow narrow"><SignInForm/></main>
   } else {
-    <main class="flow narrow">
-      <h1>{error.message}</h1>
+    <div class="empty refusal">
+      <h2>{error.message}</h2>
       <a href="/">"Go to your counts"</a>
-    </main>
+    </div>
   }
 }

@@ -4,16 +4,23 @@ import router
 import widgets/tabs
 import ./layout { Shell }
 import ./stage_views { StageSteps }
-import ../../src/counts
+import ../../src/counts { Summary }
 
 table Section | title: Str {
   overview    | "Overview"
   zones       | "Zones"
   decoys      | "Decoys"
+  results     | "Results"
+}
+
+fn sections_of(count: Summary) -> List<Section> {
+  if count.is_run_by_me { return Section.all }
+  if count.stage is :closed { [:overview, :decoys, :results] } else { [:overview] }
 }
 
 pub view CountLayout(id: Text, children: view()) at "/counts/{id}" in Shell {
   live count = await Server.counts.one(id)
+  live sections = sections_of(@count)
   live section = Section.from_name(router.segments().get(2) else "") else :overview
 
   fn open(chosen: Section) {
@@ -32,11 +39,11 @@ pub view CountLayout(id: Text, children: view()) at "/counts/{id}" in Shell {
     </hgroup>
     <StageSteps current={@count.stage}/>
   </header>
-  if @count.is_run_by_me {
+  if @sections.size > 1 {
     <tabs.Tabs
       id="sections"
       aria-label="Sections"
-      items={Section.all}
+      items={@sections}
       selected={@section}
       on.select={open(value)}
     >

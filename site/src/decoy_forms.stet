@@ -4,11 +4,11 @@ import widgets/combobox
 import widgets/dialog
 import ../../src/decoys { ListedDecoy, Position }
 import ../../src/volunteers
-import ../../src/zones { ListedZone }
+import ../../src/zones
 import ./layout { DialogButtons, LongField }
 import ./team_form { option_for }
 
-pub view PlaceDecoyDialog(count_id: Str, all_zones: [ListedZone], on.close) {
+pub view PlaceDecoyDialog(count_id: Str, on.close) {
   var draft = Draft<Position>.blank()
   var search = ""
   live found = Server.volunteers.available(count_id, @search)
@@ -36,13 +36,13 @@ pub view PlaceDecoyDialog(count_id: Str, all_zones: [ListedZone], on.close) {
           required
         />
       </div>
-      <PositionFields position={edit @draft} all_zones={all_zones}/>
+      <PositionFields count_id={count_id} position={edit @draft}/>
       <DialogButtons submit="Place decoy" on.cancel={on.close()}/>
     </form>
   </dialog.Dialog>
 }
 
-pub view MoveDecoyDialog(count_id: Str, decoy: ListedDecoy, all_zones: [ListedZone], on.close) {
+pub view MoveDecoyDialog(count_id: Str, decoy: ListedDecoy, on.close) {
   var draft = Draft.of(decoy.position)
 
   <dialog.Dialog aria-label="Move a decoy" on.close={on.close()}>
@@ -56,18 +56,24 @@ pub view MoveDecoyDialog(count_id: Str, decoy: ListedDecoy, all_zones: [ListedZo
       }
     >
       <h2>"Move {decoy.name}"</h2>
-      <PositionFields position={edit @draft} all_zones={all_zones}/>
+      <PositionFields count_id={count_id} position={edit @draft}/>
       <DialogButtons submit="Save" on.cancel={on.close()}/>
     </form>
   </dialog.Dialog>
 }
 
-view PositionFields(edit position: Draft<Position>, all_zones: [ListedZone]) {
+view PositionFields(count_id: Str, edit position: Draft<Position>) {
+  live found = Server.zones.list(count_id)
+
+  all_zones = @found else return
+
   <div>
     <label>
       "In zone"
       <select value={edit @position.zone_id} required>
-        <option value="">"Choose a zone"</option>
+        <option value="">
+          if all_zones.is_empty() { "Add a zone first, under Zones" } else { "Choose a zone" }
+        </option>
         for zone in all_zones.sorted_by(it => it.details.name) {
           <option value={zone.id}>{zone.details.name}</option>
         }

@@ -5,7 +5,6 @@ import widgets/dialog
 import widgets/menus
 import ../../src/counts
 import ../../src/decoys { ListedDecoy }
-import ../../src/zones
 import ./count_layout { CountLayout }
 import ./decoy_forms { MoveDecoyDialog, PlaceDecoyDialog }
 import ./decoy_table { DecoyTable }
@@ -13,8 +12,6 @@ import ./decoy_table { DecoyTable }
 view DecoysScreen(id: Text) at "/counts/{id}/decoys" in CountLayout {
   live count = await Server.counts.one(id)
   live listed = await Server.decoys.list(id)
-  live all_zones = await Server.zones.list(id)
-  live may_place = @count.stage.allows(:place_decoys)
   var is_placing = false
   var moving_id: Text? = none
 
@@ -25,9 +22,7 @@ view DecoysScreen(id: Text) at "/counts/{id}/decoys" in CountLayout {
   }
   <DecoyTable listed={@listed} stage={@count.stage}>
     view buttons() {
-      if @may_place and @all_zones.is_empty() {
-        <a class="button" href="/counts/{id}/zones">"Add a zone first"</a>
-      } else if @may_place {
+      if @count.stage.allows(:place_decoys) {
         <button class="primary" on.click={@is_placing = true}>
           <Icon name={icons.plus}/>"Place a decoy"
         </button>
@@ -38,15 +33,10 @@ view DecoysScreen(id: Text) at "/counts/{id}/decoys" in CountLayout {
     }
   </DecoyTable>
   if @is_placing {
-    <PlaceDecoyDialog count_id={id} all_zones={@all_zones} on.close={@is_placing = false}/>
+    <PlaceDecoyDialog count_id={id} on.close={@is_placing = false}/>
   }
   if @listed.first_where(it => it.person_id == @moving_id) is some(decoy) {
-    <MoveDecoyDialog
-      count_id={id}
-      decoy={decoy}
-      all_zones={@all_zones}
-      on.close={@moving_id = none}
-    />
+    <MoveDecoyDialog count_id={id} decoy={decoy} on.close={@moving_id = none}/>
   }
 }
 

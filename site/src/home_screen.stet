@@ -37,9 +37,15 @@ view HomeScreen() at "/" in Shell {
 }
 
 view CountCard(count: Summary) {
+  live address: Href = if count.stage is :closed {
+    "/counts/{count.id}/results"
+  } else {
+    "/counts/{count.id}"
+  }
+
   <article class="card count-card">
     <hgroup>
-      <h2><a href="/counts/{count.id}">{count.details.name}</a></h2>
+      <h2><a href={@address}>{count.details.name}</a></h2>
       <p>"Night of {locale.date(count.details.night, :full)}"</p>
     </hgroup>
     <div class="row">

@@ -1,0 +1,20 @@
+.headline { display: grid; gap: 1.5rem }
+.headline h2 { font-size: 1.5rem }
+
+.figure { display: grid; gap: 0.5rem 2rem; align-items: end }
+@media (min-width: 40rem) { .figure { grid-template-columns: 12rem minmax(0, 1fr) } }
+.figure-value { display: grid; overflow-wrap: anywhere }
+.figure-value strong { font: 600 3.25rem/1.05 var(--font-heading) }
+.figure-value em { font: 400 2rem/1.6 var(--font-heading) }
+
+.bar { display: flex; height: 1.75rem }
+.seen { background: #a9b3ff }
+.unseen { background: repeating-linear-gradient(135deg, var(--lamp) 0 6px, #b9771c 6px 9px) }
+.bar-caption { display: flex; flex-wrap: wrap; gap: 0 1rem; margin-top: 0.4rem }
+.lamp { color: var(--lamp); font-weight: 600 }
+
+.working { display: grid; grid-template-columns: 1fr; gap: 0; margin: 0 }
+.working div { display: flex; justify-content: space-between; gap: 1rem; padding-block: 0.4rem }
+.working :is(dt, dd) { margin: 0; color: inherit; font: inherit }
+.working dd { font-variant-numeric: tabular-nums; white-space: nowrap }
+.working .sum { border-top: 1px solid var(--border); font-weight: 600 }

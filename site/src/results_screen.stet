@@ -1,0 +1,38 @@
+// A count's estimates, and how they were reached.
+import ../../src/counts { Summary }
+import ../../src/results { Results }
+import ./count_layout { CountLayout }
+import ./estimate_views { Headline, Working }
+import ./layout { Empty }
+
+view ResultsScreen(id: Text) at "/counts/{id}/results" in CountLayout {
+  live count = await Server.counts.one(id)
+  live found = await Server.results.of(id)
+
+  if @found is some(report) {
+    <Report count={@count} report={report}/>
+  } else {
+    <Empty title="No estimate yet">
+      "It shows here once the follow-up is open and every zone has a total."
+    </Empty>
+  }
+}
+
+view Report(count: Summary, report: Results) {
+  <Headline estimate={report.estimate} is_final={count.stage is :closed}/>
+  <p class="aside">
+    "The range only reflects the uncertain decoys, and isn't a margin of error. The true number may be outside it, most of all if there were few decoys or people slept out of sight."
+  </p>
+  <div class="columns">
+    <Working
+      title="The low estimate"
+      assumption="Every uncertain decoy was found."
+      case={report.estimate.low}
+    />
+    <Working
+      title="The high estimate"
+      assumption="Every uncertain decoy was missed."
+      case={report.estimate.high}
+    />
+  </div>
+}

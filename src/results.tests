@@ -1,0 +1,101 @@
+// Each expected figure here was worked out by hand.
+import test_tabs { css }
+import server/scenarios
+import ./account { joined }
+import ./decoys { Position }
+import ./main { play }
+import ./people { invited }
+import ./scenes { Scene, advance, first_answer, first_total, next_morning, send_totals, under_way }
+
+// The harbor's total is 60. Of its decoys, two were counted, one is unsure and one wasn't there.
+// The station's is 25. One was counted, two were missed and one never answers.
+fn answered() -> Scene {
+  count = under_way()
+  (harbor, station) = (count.harbor, count.station)
+  more = [
+    ("ed", harbor),
+    ("flo", harbor),
+    ("gus", harbor),
+    ("hal", station),
+    ("ivy", station),
+    ("jo", station),
+  ]
+  people = more.map(((name, zone_id)) => {
+    (person, id) = invited(name)
+    count.cora.send(Server.decoys.place(count.id, id, Position { zone_id, spot: "Steps" }))
+    person
+  })
+
+  advance(count.cora, count.id)
+  send_totals(count, 60, 25)
+  answers: List<Answer> = [:counted, :unsure, :absent, :counted, :missed, :missed]
+  for i, person in people { _ = person.send(first_answer(count.id, answers[i])) }
+  _ = count.cy.send(first_answer(count.id, :counted))
+  count
+}
+
+test "the results show both estimates and their working" with scenarios, test_tabs {
+  play(() => {
+    count = answered()
+    tab = count.cora.open_tab("/counts/{count.id}/results")
+    expect tab.is_visible("Provisional, until the count closes")
+    expect tab.texts(css(".figure")) == [
+      "Low estimate 112 80 seen by the teams about 32 missed",
+      "High estimate 191 82 seen by the teams about 109 missed",
+    ]
+    expect tab.texts(css(".working dd"))
+      == ["85", "− 5", "80", "÷ 5/7", "112", "85", "− 3", "82", "÷ 3/7", "191"]
+    expect tab.is_visible("Share of decoys found (71%)")
+      and tab.is_visible("Share of decoys found (43%)")
+    for (bar, width) in [
+      (":nth-of-type(1) .seen", "41.8%"),
+      (":nth-of-type(1) .unseen", "16.7%"),
+      (":nth-of-type(2) .seen", "42.9%"),
+      (":nth-of-type(2) .unseen", "57"),
+    ] {
+      expect (tab.attribute(css(".figure{bar}"), "style") else "").contains(width)
+    }
+  })
+}
+
+test "a case in which no decoy was found shows no figure" with scenarios, test_tabs {
+  play(() => {
+    count = next_morning()
+    (answer, low) = each((Answer.unsure, "18"), (Answer.missed, "No figure"))
+    send_totals(count, 6, 4)
+    _ = count.cy.send(first_answer(count.id, answer))
+    _ = count.di.send(first_answer(count.id, :missed))
+    tab = count.cora.open_tab("/counts/{count.id}/results")
+    expect tab.texts(css(".figure-value")) == ["Low estimate {low}", "High estimate No figure"]
+    expect tab.texts(css(".working div:last-child dd")) == [low, "No figure"]
+  })
+}
+
+test "there's no estimate while a zone has no total" with scenarios, test_tabs {
+  play(() => {
+    count = next_morning()
+    _ = count.ann.send(first_total(count.id, count.harbor, 6))
+    expect count.cora.open_tab("/counts/{count.id}/results").is_visible("No estimate yet")
+  })
+}
+
+test "a counter sees the decoys and the results after the close, but a stranger never does"
+    with scenarios, test_tabs {
+  play(() => {
+    count = answered()
+    tab = count.ann.open_tab("/counts/{count.id}/{each("decoys", "results")}")
+    expect tab.is_visible("The decoys and the results are hidden until the count closes.")
+
+    advance(count.cora, count.id)
+    tab.visit("/")
+    tab.click("Winter count")
+    expect tab.is_visible("Final estimate") and tab.texts(css(".figure strong")) == ["112", "191"]
+    expect tab.texts(css("[role=tab]")) == ["Overview", "Decoys", "Results"]
+    tab.click("Decoys")
+    expect tab.texts(css("tbody tr"))[0] == "cy Harbor Pier bench Counted"
+
+    stranger = joined("mal")
+    expect stranger.send(Server.results.of(count.id)) fails e and e.kind is :not_found
+    expect stranger.send(Server.decoys.list(count.id)) fails e and e.kind is :not_found
+  })
+}
