@@ -58,6 +58,29 @@ test "the results show both estimates and their working" with scenarios, test_ta
   })
 }
 
+test "the results show each answer and each zone" with scenarios, test_tabs {
+  play(() => {
+    count = answered()
+    tab = count.cora.open_tab("/counts/{count.id}/results")
+    expect tab.texts(css(".legend li"))
+      == ["3 counted", "1 not sure", "1 with no answer", "2 missed", "1 not at their spot"]
+    expect tab.count(css(".dots .dot")) == 8 and tab.count(css(".dots .missed")) == 2
+    expect tab.texts(css("tbody tr")) == ["Harbor 60 2 1 0 57 to 58", "Station 25 1 1 2 23 to 24"]
+    expect tab.count(css(".alert")) == 0
+  })
+}
+
+test "a total that's too small for its decoys is pointed out" with scenarios, test_tabs {
+  play(() => {
+    count = next_morning()
+    send_totals(count, 0, 1)
+    for decoy in [copy count.cy, copy count.di] { _ = decoy.send(first_answer(count.id, :counted)) }
+    tab = count.cora.open_tab("/counts/{count.id}/results")
+    expect tab.has_text(css(".alert"), "In Harbor, the total is smaller")
+    expect tab.texts(css(".working dd"))[..5] == ["1", "− 1", "0", "÷ 2/2", "0"]
+  })
+}
+
 test "a case in which no decoy was found shows no figure" with scenarios, test_tabs {
   play(() => {
     count = next_morning()

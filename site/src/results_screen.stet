@@ -2,8 +2,10 @@
 import ../../src/counts { Summary }
 import ../../src/results { Results }
 import ./count_layout { CountLayout }
+import ./decoy_dots { DecoyDots }
 import ./estimate_views { Headline, Working }
 import ./layout { Empty }
+import ./zone_results { Mismatches, ZoneResults }
 
 view ResultsScreen(id: Text) at "/counts/{id}/results" in CountLayout {
   live count = await Server.counts.one(id)
@@ -23,6 +25,16 @@ view Report(count: Summary, report: Results) {
   <p class="aside">
     "The range only reflects the uncertain decoys, and isn't a margin of error. The true number may be outside it, most of all if there were few decoys or people slept out of sight."
   </p>
+  <section class="card stack">
+    <hgroup>
+      <h2>"What the decoys said"</h2>
+      <p>
+        "A decoy who isn't sure, or gave no answer, is uncertain. One who wasn't at their spot is left out."
+      </p>
+    </hgroup>
+    <DecoyDots answers={report.answers}/>
+  </section>
+  <Mismatches zones={report.zones}/>
   <div class="columns">
     <Working
       title="The low estimate"
@@ -35,4 +47,6 @@ view Report(count: Summary, report: Results) {
       case={report.estimate.high}
     />
   </div>
+  <h2>"Zone by zone"</h2>
+  <ZoneResults zones={report.zones}/>
 }
