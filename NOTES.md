@@ -42,3 +42,5 @@ An account is a volunteer's, a coordinator's or an admin's. In each count, a vol
 - Disabling an account, or withdrawing an invitation, leaves that person's jobs and name in place.
 - Removing a zone frees its team. A zone that has decoys or a total can't be removed.
 - A total is from 0 to 99,999. Sending another replaces it, and only a coordinator can clear one.
+- A count needs at least one zone before it can move on. One whose date has passed can still be run, with a warning, so that a paper count can be entered later.
+- A coordinator sees a provisional estimate during the follow-up, once every zone has a total.

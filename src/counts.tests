@@ -2,7 +2,7 @@ import test_tabs { css, open_tab }
 import server/scenarios { anonymous }
 import ./account { join_by_form, joined, signed_in }
 import ./main { play }
-import ./scenes { advance, details, new_count }
+import ./scenes { advance, details, new_count, new_zone }
 
 test "a coordinator plans counts, and sees the latest night first" with scenarios, test_tabs {
   play(() => {
@@ -68,6 +68,7 @@ test "a count isn't edited from a stale screen, or deleted once it has started" 
     expect cora.send(Server.counts.update(id, Edit.of(details("First"), details("Third")))) fails e
       and e.code == "changed_elsewhere"
 
+    _ = new_zone(cora, id, "Harbor")
     advance(cora, id)
     expect cora.send(Server.counts.delete(id, Seen.of(details("Second")))) fails e
       and e.message == "A count can't be deleted once its night has started."

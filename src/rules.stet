@@ -29,6 +29,14 @@ pub State is saved_state.Stored {
     )
     proved require kept_stages
 
+    kept_closing = tx.keeps_rule(
+      "a count closes only when every zone has a total",
+      counts.all_changes(before.counts, (count_id, _, count) => {
+        count?.stage != :closed or zones.all().under(count_id).keys().all(key => totals.has(key))
+      }),
+    )
+    proved require kept_closing
+
     kept_zones = tx.keeps_rule(
       "only a coordinator changes zones, until the close",
       zones.all_changes(before.zones, (key, _, _) => before.may_set_up(tx, key.0)),

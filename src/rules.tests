@@ -15,7 +15,11 @@ fn count_at(stage: Stage) -> Count {
 fn sample_at(stage: Stage) -> State {
   var sample = State {}
   sample.counts.insert("winter", count_at(stage))
-  for id in ["harbor", "station"] { sample.zones.insert(("winter", id), some_zone) }
+  for id in ["harbor", "station"] {
+    sample.zones.insert(("winter", id), some_zone)
+    sample.totals.insert(("winter", id), Total { ..some_total, people: 3 })
+  }
+
   for id in ["ann", "promoted"] { sample.counters.insert(("winter", id), at_harbor) }
   sample.placements.insert(("winter", "cy"), on_bench)
   sample
@@ -96,4 +100,11 @@ test "only a decoy gives their answer, during the follow-up" {
   reply = Reply { answer: :counted, note: "", sent_at: Moment.epoch() }
   expect is_allowed(person, stage, db => db.put_reply("winter", whose, reply))
     == (person == "cy" and whose == "cy" and stage is :follow_up)
+}
+
+test "a count closes only when every zone has a total" {
+  expect not is_allowed("cora", :follow_up, db => {
+    db.totals.remove(("winter", "station"))
+    db.counts.put("winter", count_at(:closed))
+  })
 }

@@ -1,9 +1,11 @@
 // Tells a coordinator what a stage is for, and lets them move on to the next.
 import calls
+import locale
 import widgets/dialog
 import ../../share/stages { Stage }
 import ../../src/counts { Summary }
 import ../../src/progress { Progress }
+import ./progress_views { ProgressFigures }
 
 data Guide { title: Str, advice: Str, button: Str, consequence: Str }
 
@@ -33,11 +35,18 @@ fn guide_for(stage: Stage) -> Guide? {
 
 pub view NextStep(count: Summary, progress: Progress) {
   live decision = calls.deciding_on(progress.standing)
+  var today = locale.local_date(Clock.now())
 
   guide = guide_for(progress.standing.stage) else return
 
   <section class="card stack">
     <hgroup><h2>{guide.title}</h2><p>{guide.advice}</p></hgroup>
+    <ProgressFigures count_id={count.id} progress={progress}/>
+    if count.stage is :planning
+        and @today is some(today)
+        and count.details.night < (today.plus_days(-1) else today) {
+      <p class="alert warning">"This count's date has passed. Check it before you start."</p>
+    }
     <div class="row">
       <button
         class="primary"

@@ -4,6 +4,7 @@ import ./count_forms { CountButtons }
 import ./count_layout { CountLayout }
 import ./counter_card { CounterCard }
 import ./decoy_card { DecoyCard }
+import ./estimate_views { Headline }
 import ./next_step { NextStep }
 import ../../src/progress
 import ../../src/teams
@@ -20,6 +21,9 @@ view OverviewScreen(id: Text) at "/counts/{id}" in CountLayout {
       if @zone is some(zone) { <CounterCard count={@count} zone={zone}/> }
       if @decoy is some(decoy) { <DecoyCard count={@count} decoy={decoy}/> }
       if @progress is some(progress) { <NextStep count={@count} progress={progress}/> }
+      if @progress?.standing.estimate is some(estimate) {
+        <Headline estimate={estimate} is_final={@count.stage is :closed}/>
+      }
     </div>
     <Briefing count={@count}/>
   </div>
