@@ -11,6 +11,8 @@ pub table Stage.next(self) -> Stage? {
   :closed    => none
 }
 
+pub fn Stage.is_under_way(self) -> Bool { self is :night | :follow_up }
+
 // Returns why something can't be done at this stage, or none if it can. The first match wins.
 pub table Stage.refusal(self, action: Action) -> Str? {
   :closed             | _             => "This count has closed, so it can't be changed."

@@ -5,10 +5,14 @@
 
 :root {
   --lamp: #e9a23b;
+  --night: #14173a;
   --radius: 10px;
   --font-size: 15px;
-  --font-heading: "Iowan Old Style", Charter, Georgia, serif;
 }
+
+.shell > header { background: var(--night); color: #f3f4ff }
+.brand svg { background: var(--lamp); color: var(--night) }
+.alert { max-width: none }
 
 
 .sign-in { width: 100%; max-width: 24rem; margin-inline: auto }
@@ -23,6 +27,8 @@ fieldset[name=code] { display: contents }
 
 .count-cards { display: grid; gap: 1rem; grid-template-columns: repeat(auto-fill, minmax(min(100%, 20rem), 1fr)) }
 .count-card { position: relative; display: grid; gap: 1rem; align-content: space-between }
+.count-card.night-sky { grid-column: 1 / -1 }
+.count-card.night-sky h2 { font-size: 1.75rem }
 .count-card:hover { border-color: var(--primary) }
 .count-card h2 a { color: inherit; text-decoration: none }
 .count-card h2 a::after { content: ""; position: absolute; inset: 0 }
@@ -49,6 +55,7 @@ fieldset[name=code] { display: contents }
 .aside svg { flex: none }
 .eyebrow { color: var(--muted-foreground); font-size: 0.85rem; font-weight: 600 }
 .labeled { display: grid; gap: 0.375rem }
+.labeled input { width: 100% }
 
 .job h2 { font-size: 1.5rem; line-height: 1.25 }
 .facts { display: grid; grid-template-columns: auto minmax(0, 1fr); gap: 0.5rem 1.25rem; margin: 0 }
@@ -67,8 +74,7 @@ fieldset[name=code] { display: contents }
 .follow-up h2 { font-size: 1.5rem }
 .choices { display: grid; gap: 0.5rem; margin: 0; padding: 0; border: 0 }
 .choice {
-  display: grid;
-  grid-template-columns: auto minmax(0, 1fr) auto;
+  display: flex;
   gap: 0.875rem;
   align-items: center;
   width: 100%;
@@ -76,7 +82,8 @@ fieldset[name=code] { display: contents }
   border: 1px solid var(--border);
   border-radius: var(--radius);
 }
-.choice svg { width: 1.5rem; height: 1.5rem; color: var(--primary-text) }
+.choice .two-lines { flex: 1 }
+.choice svg { flex: none; width: 1.5rem; height: 1.5rem; color: var(--primary-text) }
 .choice strong { font-size: 1.05rem }
 label.choice:hover { background: var(--muted); cursor: pointer }
 .choice:has(:checked) { border-color: var(--primary); box-shadow: 0 0 0 1px var(--primary) }
@@ -85,9 +92,11 @@ label.choice:hover { background: var(--muted); cursor: pointer }
   padding: clamp(1.25rem, 4vw, 2.25rem);
   border: 0;
   border-radius: calc(var(--radius) * 1.5);
-  background: radial-gradient(40rem 16rem at 100% 0, #343a8c, transparent), #14173a;
+  background: radial-gradient(40rem 16rem at 100% 0, #343a8c, transparent), var(--night);
   color: #f3f4ff;
   print-color-adjust: exact;
 }
 .night-sky :is(h1, h2) { color: inherit }
 .night-sky .eyebrow { color: #bcc2ee }
+
+.badge.unanswered { background: none; outline: 1px dashed; outline-offset: -1px }

@@ -33,11 +33,11 @@ fn summary(db: State, user: User, id: Str, count: Count) -> Summary {
   }
 }
 
-// The counts that the user has a part in, with the latest night first.
+// The counts that the user has a part in. Any that are under way come first, and then the latest.
 export query list(user: User, db: State) -> List<Summary> {
   found =
     db.counts.all().keys().filter_map(id => summary(db, user, id, try db.find_count(user, id)))
-  found.sorted_by(count => count.details.night).reversed()
+  found.sorted_by(count => (count.stage.is_under_way(), count.details.night)).reversed()
 }
 
 export query one(user: User, db: State, count_id: Text) -> Summary {

@@ -2,7 +2,7 @@ import test_tabs { css, open_tab }
 import server/scenarios { anonymous }
 import ./account { join_by_form, joined, signed_in }
 import ./main { play }
-import ./scenes { advance, details, new_count, new_zone }
+import ./scenes { advance, details, new_count, new_zone, under_way }
 
 test "a coordinator plans counts, and sees the latest night first" with scenarios, test_tabs {
   play(() => {
@@ -19,6 +19,15 @@ test "a coordinator plans counts, and sees the latest night first" with scenario
     }
 
     expect tab.texts(css(".count-card h2")) == ["Autumn", "Summer", "Spring"]
+  })
+}
+
+test "a count that's under way is listed above a later one" with scenarios {
+  play(() => {
+    count = under_way()
+    later = count.cora.send(Server.counts.add(details("Summer", "2027-07-13")))
+    expect count.cora.send(Server.counts.list()).map(it => it.id) == [count.id, later]
+    expect count.ann.send(Server.counts.list()).map(it => it.id) == [count.id]
   })
 }
 

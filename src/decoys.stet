@@ -32,7 +32,9 @@ fn ListedDecoy.new(db: State, count_id: Str, decoy: Decoy) -> ListedDecoy {
 }
 
 export query list(user: User, db: State, count_id: Text) -> List<ListedDecoy> {
-  db.decoys(user, count_id).map(decoy => ListedDecoy(db, count_id, decoy))
+  db.decoys(user, count_id)
+    .map(decoy => ListedDecoy(db, count_id, decoy))
+    .sorted_by(decoy => decoy.name)
 }
 
 // This is none if the user has some other part in the count.

@@ -36,9 +36,9 @@ pub view AnswerIcon(answer: Answer) {
 pub view AnswerBadge(answer: Answer?) {
   <span
     class="badge"
-    class.success={answer == :counted}
-    class.danger={answer == :missed}
-    class.warning={answer == :unsure}
+    class.primary={answer == :counted}
+    class.warning={answer == :missed}
+    class.unanswered={answer is none}
   >
     {answer_name(answer)}
   </span>

@@ -44,12 +44,8 @@ pub view DecoyTable(
 ) {
   live by_id = Map.of(listed, decoy => (decoy.person_id, decoy))
   live columns = columns_at(stage)
-  live table = data_table.table(
-    listed.map(decoy => Row(decoy)),
-    row => row.id,
-    @columns,
-    default_sort: "zone,name",
-  )
+  live table =
+    data_table.table(listed.map(decoy => Row(decoy)), row => row.id, @columns, default_sort: "zone")
 
   <DataTable
     table={@table}

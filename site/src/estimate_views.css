@@ -4,8 +4,8 @@
 .figure { display: grid; gap: 0.5rem 2rem; align-items: end }
 @media (min-width: 40rem) { .figure { grid-template-columns: 12rem minmax(0, 1fr) } }
 .figure-value { display: grid; overflow-wrap: anywhere }
-.figure-value strong { font: 600 3.25rem/1.05 var(--font-heading) }
-.figure-value em { font: 400 2rem/1.6 var(--font-heading) }
+.figure-value strong { font-size: 3.25rem; font-weight: 700; line-height: 1.05 }
+.figure-value em { font-size: 2rem; font-style: normal }
 
 .bar { display: flex; height: 1.75rem }
 .seen { background: #a9b3ff }

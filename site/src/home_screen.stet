@@ -43,7 +43,11 @@ view CountCard(count: Summary) {
     "/counts/{count.id}"
   }
 
-  <article class="card count-card">
+  <article
+    class="card count-card"
+    class.night-sky={count.stage.is_under_way()}
+    class.dark={count.stage.is_under_way()}
+  >
     <hgroup>
       <h2><a href={@address}>{count.details.name}</a></h2>
       <p>"Night of {locale.date(count.details.night, :full)}"</p>

@@ -11,5 +11,5 @@
 }
 .meter:hover { border-color: var(--primary) }
 .meter span { color: var(--muted-foreground); font-size: 0.9rem }
-.meter strong { font: 600 1.75rem/1.2 var(--font-heading) }
+.meter strong { font-size: 1.75rem; line-height: 1.2 }
 .meter progress { width: 100%; margin-top: 0.25rem }

@@ -9,7 +9,7 @@ table stage_name(stage: Stage) -> Str {
 }
 
 pub view StageBadge(stage: Stage) {
-  <span class="badge" class.warning={stage is :night | :follow_up} class.success={stage is :closed}>
+  <span class="badge" class.warning={stage.is_under_way()} class.success={stage is :closed}>
     {stage_name(stage)}
   </span>
 }
