@@ -2,9 +2,10 @@ import server/access_test { Customer }
 import server/scenarios { anonymous }
 import server/two_worlds
 import ./account { joined, signed_in }
+import ./decoys { Position }
 import ./main { play }
 import ./people { id_of, invited }
-import ./scenes { new_count, new_zone }
+import ./scenes { advance, first_answer, first_total, new_count, new_zone }
 import ./teams
 
 // This fails if a user can see or change what's another's, or use what's only for staff. It finds
@@ -56,15 +57,30 @@ fn set_up_users(name: Str) -> Customer {
   ((clerk, _), (leaver, leaver_id)) =
     (invited("clerk-{name}", :coordinator), invited("left-{name}", :coordinator))
 
-  count_id = new_count(admin, "Count of {name}")
-  zone_id = new_zone(admin, count_id, "Zone of {name}")
-  admin.send(Server.teams.add(count_id, zone_id, id_of(admin, name)))
+  friend = joined("friend-{name}")
+
+  // The two users take part in a count that has closed, and swap jobs for one that hasn't.
+  advance(admin, run_until_follow_up(name, name, "friend-{name}"))
+  _ = run_until_follow_up(name, "friend-{name}", name)
 
   Customer {
-    people: [user],
+    people: [user, friend],
     staff: [copy admin, copy clerk],  // They may see every user's data.
     staff_only: only_for_coordinators,
     refused: [(signed_out, "/_calls/account/my_name"), (clerk, only_for_admins)],
     leavers: [(leaver, admin.new_call(Server.people.set_disabled(leaver_id, true)))],
   }
+}
+
+fn run_until_follow_up(name: Str, counter: Str, decoy: Str) -> Text {
+  admin = signed_in("admin")
+  id = new_count(admin, "Count of {name}")
+  zone_id = new_zone(admin, id, "Zone of {name}")
+  admin.send(Server.teams.add(id, zone_id, id_of(admin, counter)))
+  position = Position { zone_id, spot: "Spot of {name}" }
+  admin.send(Server.decoys.place(id, id_of(admin, decoy), position))
+  for _ in 0..2 { advance(admin, id) }
+  _ = signed_in(counter).send(first_total(id, zone_id, 7))
+  _ = signed_in(decoy).send(first_answer(id, :counted, "Note of {name}"))
+  id
 }
