@@ -16,7 +16,7 @@ An account is a volunteer's, a coordinator's or an admin's. In each count, a vol
 | Who | Sees before the close | Does |
 |-|-|-|
 | A counter | Their own zone, its team and its total | Sends and corrects that total |
-| A decoy | Their own spot and answer | Answers the follow-up |
+| A decoy | Their own spot and answer | Says when they're at their spot and when they're home, and answers the follow-up |
 | A coordinator | Everything | Sets up counts, places decoys, enters a total for a team, moves a count on, invites volunteers |
 | An admin | What a coordinator sees | What a coordinator does, and gives out roles |
 | Anyone else | Nothing, even after the close | Nothing |
@@ -26,7 +26,7 @@ An account is a volunteer's, a coordinator's or an admin's. In each count, a vol
 3. Only a coordinator who isn't on one of its teams can set up a count or move it on.
 4. A count goes from planning to the night, to the follow-up, to closed. It never skips a stage or goes back.
 5. A zone has one total, which is a number with no names. Only its team or a coordinator can send it, between the start of the night and the close.
-6. Only a decoy can give their answer, and only during the follow-up.
+6. Only a decoy can give their answer, and only during the follow-up. Only they can say where they are.
 7. Once the follow-up opens, no decoy is added, moved or removed, so nobody can pick the answers that they like.
 8. A count closes only when every zone has a total, and nothing in it changes afterward.
 9. Found decoys are taken out of their zone's total. What's left is divided by the share of decoys who were found.
@@ -44,3 +44,4 @@ An account is a volunteer's, a coordinator's or an admin's. In each count, a vol
 - A total is from 0 to 99,999. Sending another replaces it, and only a coordinator can clear one.
 - A count needs at least one zone before it can move on. One whose date has passed can still be run, with a warning, so that a paper count can be entered later.
 - A coordinator sees a provisional estimate during the follow-up, once every zone has a total.
+- Checking in is optional, and has no effect on the estimates. During the follow-up, coordinators are warned of each decoy who reached their spot and hasn't said that they're home.

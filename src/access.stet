@@ -95,10 +95,15 @@ pub fn State.total_to_change(self, user: User, count_id: Str, zone_id: Str) -> T
 // ## Decoys
 
 // All that's saved about one decoy.
-pub data Decoy { person_id: Text, placement: Placement, reply: Reply? }
+pub data Decoy { person_id: Text, placement: Placement, check_in: CheckIn?, reply: Reply? }
 
 fn State.find_decoy(self, key: InCount) -> Decoy? {
-  Decoy { person_id: key.1, placement: try @placements.get(key), reply: @replies.get(key) }
+  Decoy {
+    person_id: key.1,
+    placement: try @placements.get(key),
+    check_in: @check_ins.get(key),
+    reply: @replies.get(key),
+  }
 }
 
 pub fn State.decoys(self, user: User, count_id: Str) -> List<Decoy> {

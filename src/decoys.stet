@@ -2,6 +2,7 @@
 import calls { Edit, Seen }
 import server/backend { Tx, User }
 import ./account
+import ./check_ins { LastHeard }
 import ./replies { Response }
 import ./rows { Placement, Spot }
 import ./state { Decoy, State }
@@ -14,6 +15,7 @@ pub data ListedDecoy {
   name: Text,
   zone_name: Text,
   position: Position,
+  last_heard: LastHeard?,
   response: Response,
 }
 
@@ -27,6 +29,7 @@ fn ListedDecoy.new(db: State, count_id: Str, decoy: Decoy) -> ListedDecoy {
     name: account.name_of(db, decoy.person_id),
     zone_name: db.zone(count_id, decoy.placement.zone_id).name,
     position: Position(decoy.placement),
+    last_heard: decoy.check_in.map(check_in => LastHeard(check_in)),
     response: Response(decoy.reply),
   }
 }

@@ -3,6 +3,7 @@ import calls { Seen }
 import server/backend { User }
 import ../share/estimate { Estimate }
 import ../share/stages { Stage }
+import ./account
 import ./results { AnswerCounts }
 import ./rows { Count }
 import ./state { State }
@@ -16,6 +17,8 @@ pub data Progress {
   zones_without_team: List<Text>,
   zones_without_total: List<Text>,
   decoys: Int,
+  decoys_not_checked_in: Int,
+  decoys_still_out: List<Text>,
   answers: AnswerCounts,
 }
 
@@ -36,12 +39,15 @@ export query of(user: User, db: State, count_id: Text) -> Progress? {
   if not db.runs(user, count_id) { return none }
 
   decoys = db.decoys(user, count_id)
+  still_out = decoys.filter(decoy => decoy.check_in?.whereabouts == :at_spot)
   Progress {
     standing: Standing(db, user, count_id),
     zones: db.zones.count_under(count_id),
     zones_without_team: zone_names(db, count_id, id => db.team_ids(count_id, id).is_empty()),
     zones_without_total: zone_names(db, count_id, id => not db.totals.has((count_id, id))),
     decoys: decoys.size,
+    decoys_not_checked_in: decoys.count(decoy => decoy.check_in is none),
+    decoys_still_out: still_out.map(decoy => account.name_of(db, decoy.person_id)).sorted(),
     answers: AnswerCounts(decoys),
   }
 }

@@ -34,7 +34,7 @@ test "a coordinator takes a count through its stages" with scenarios, test_tabs 
       "Count night",
       "Zones with a team 2 of 3",
       "Totals in 1 of 3",
-      "Decoys placed 2",
+      "Decoys checked in 0 of 2",
       "No team yet for Park.",
       "No total yet for Park and Station.",
     ]

@@ -19,8 +19,10 @@ test "a decoy answers and changes their mind, and the coordinator sees it"
     phone.type("What happened? (optional)", "Torches at 2.")
     phone.click("Send my answer")
     wait(5s)  // Another person's change takes a moment to reach a page.
-    expect office.texts(css("tbody tr"))
-      == ["cy Harbor Pier bench Counted Torches at 2.", "di Station Ticket hall No answer"]
+    expect office.texts(css("tbody tr")) == [
+      "cy Harbor Pier bench Not checked in Counted Torches at 2.",
+      "di Station Ticket hall Not checked in No answer",
+    ]
 
     phone.click("Change my answer")
     phone.click("I'm not sure")

@@ -3,6 +3,7 @@ import server/backend
 import server/http
 import ./account
 import ./account_mail
+import ./check_ins
 import ./counts
 import ./decoys
 import ./people
@@ -27,6 +28,7 @@ pub fn config() -> http.Config {
 // A file's add_routes serves its queries and mutations.
 pub fn add(edit router: backend.Router) {
   account.add_routes(edit router)
+  check_ins.add_routes(edit router)
   counts.add_routes(edit router)
   decoys.add_routes(edit router)
   people.add_routes(edit router)

@@ -43,6 +43,10 @@ pub PlacementIndexes is store.Indexes<InCount, Placement> {
   }
 }
 
+pub type Whereabouts = at_spot | home
+
+pub data CheckIn { whereabouts: Whereabouts, sent_at: Moment }
+
 pub type Answer = counted | missed | unsure | absent
 
 pub data Reply { answer: Answer, note: Note, sent_at: Moment }

@@ -9,7 +9,7 @@ pub State is saved_state.Stored {
 
   fn rules(before: State, after: State, edit tx: Tx) {
     // A new table won't compile until it's listed here, as a reminder to give it a rule.
-    State { names, counts, zones, counters, totals, placements, replies } = after
+    State { names, counts, zones, counters, totals, placements, check_ins, replies } = after
     by_coordinator = tx.role >= Role.coordinator.rank()
 
     own_name = names.all_changes(before.names, (person_id, _, _) => person_id == tx.user_id)
@@ -60,6 +60,19 @@ pub State is saved_state.Stored {
       placements.all_changes(before.placements, (key, _, _) => before.may_place(tx, key.0)),
     )
     proved require kept_placements
+
+    // A check-in goes when its decoy is removed.
+    kept_check_ins = tx.keeps_rule(
+      "only a decoy says where they are, from the night until the close",
+      check_ins.all_changes(before.check_ins, (key, _, check_in) => {
+        if check_in is none {
+          return not placements.has(key) and before.may_place(tx, key.0)
+        }
+
+        before.is_own_decoy(tx, key) and before.stage_of(key.0) is some(:night | :follow_up)
+      }),
+    )
+    proved require kept_check_ins
 
     kept_replies = tx.keeps_rule(
       "only a decoy gives their answer, during the follow-up",

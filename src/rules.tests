@@ -22,6 +22,7 @@ fn sample_at(stage: Stage) -> State {
 
   for id in ["ann", "promoted"] { sample.counters.insert(("winter", id), at_harbor) }
   sample.placements.insert(("winter", "cy"), on_bench)
+  sample.put_check_in("winter", "cy", CheckIn { whereabouts: :at_spot, sent_at: Moment.epoch() })
   sample
 }
 
@@ -107,4 +108,12 @@ test "a count closes only when every zone has a total" {
     db.totals.remove(("winter", "station"))
     db.counts.put("winter", count_at(:closed))
   })
+}
+
+test "only a decoy says where they are, from the night until the close" {
+  (person, stage) = (each("cy", "cora"), each(Stage.all))
+  home = CheckIn { whereabouts: :home, sent_at: Moment.epoch() }
+  expect is_allowed(person, stage, db => db.put_check_in("winter", "cy", home))
+    == (person == "cy" and stage is :night | :follow_up)
+  expect not is_allowed(person, stage, db => db.check_ins.remove(("winter", "cy")))
 }

@@ -7,17 +7,18 @@ import ./decoys { Position }
 import ./main { play }
 import ./people { invited }
 import ./scenes { first_answer, next_morning, send_totals, under_way }
+import ./check_ins
 
-test "counters and other decoys can't tell that a decoy has been placed" with scenarios {
+test "counters and other decoys can't tell that a decoy is in place" with scenarios {
   set_time_limit(10m)
   two_worlds.run(play, worlds => {
-    (count, (_, ed)) = (under_way(), invited("ed"))
-    placing = Server.decoys.place(count.id, ed, Position { zone_id: count.harbor, spot: "Steps" })
-    _ = worlds.secretly(
-      owner: count.cora,
-      outsiders: [count.ann, count.cy],
-      () => count.cora.post_call(placing),
-    )
+    (count, (ed, ed_id)) = (under_way(), invited("ed"))
+    placing =
+      Server.decoys.place(count.id, ed_id, Position { zone_id: count.harbor, spot: "Steps" })
+    _ = worlds.secretly(owner: count.cora, outsiders: [count.ann, count.cy], () => {
+      count.cora.send(placing)
+      ed.post_call(Server.check_ins.send(count.id, :at_spot))
+    })
   })
 }
 

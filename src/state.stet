@@ -11,8 +11,8 @@ import server/store
 import ../share/stages { Action, Stage }
 import ./roles { Role }
 import ./rows {
-  Count, Counter, CounterIndexes, InCount, Name, Placement, PlacementIndexes, Reply, Spot, Total,
-  Zone,
+  CheckIn, Count, Counter, CounterIndexes, InCount, Name, Placement, PlacementIndexes, Reply, Spot,
+  Total, Zone,
 }
 
 pub type State {
@@ -25,6 +25,7 @@ pub type State {
   // What follows is secret. Even a key says who is a decoy, so each table is private as a whole,
   // and other modules can only read it through access.stet.
   placements: store.Table<InCount, Placement, store.InMemory, PlacementIndexes> = store.Table(),
+  check_ins: store.Table<InCount, CheckIn> = store.Table(),
   replies: store.Table<InCount, Reply> = store.Table(),
 }
 
@@ -60,6 +61,11 @@ pub fn State.place_decoy(edit self, count_id: Str, person_id: Str, zone_id: Str,
 
 pub fn State.remove_decoy(edit self, count_id: Str, person_id: Str) {
   @placements.remove((count_id, person_id))
+  @check_ins.remove((count_id, person_id))
+}
+
+pub fn State.put_check_in(edit self, count_id: Str, person_id: Str, check_in: CheckIn) {
+  @check_ins.put((count_id, person_id), check_in)
 }
 
 pub fn State.put_reply(edit self, count_id: Str, person_id: Str, reply: Reply) {

@@ -2,6 +2,7 @@
 import icons { Icon }
 import ../../src/counts { Summary }
 import ../../src/decoys { ListedDecoy }
+import ./check_in_card { CheckInCard }
 import ./follow_up_form { FollowUp }
 
 pub view DecoyCard(count: Summary, decoy: ListedDecoy) {
@@ -20,6 +21,12 @@ pub view DecoyCard(count: Summary, decoy: ListedDecoy) {
       </p>
     }
   </section>
+
+  // By the morning, there's only something to say for a decoy who hasn't said that they're home.
+  if count.stage is :night
+      or (count.stage is :follow_up and decoy.last_heard?.whereabouts == :at_spot) {
+    <CheckInCard count_id={count.id} heard={decoy.last_heard}/>
+  }
 }
 
 view Instructions() {

@@ -4,9 +4,18 @@ import extra/data_table { Column, DataTable }
 import ../../share/stages { Stage }
 import ../../src/decoys { ListedDecoy }
 import ./answers { AnswerBadge, answer_name }
+import ./check_in_card { CheckInStatus, whereabouts_name }
 
 // The table sorts and searches by these fields.
-data Row { id: Text, name: Text, zone: Text, spot: Text, answer: Text, note: Text }
+data Row {
+  id: Text,
+  name: Text,
+  zone: Text,
+  spot: Text,
+  whereabouts: Text,
+  answer: Text,
+  note: Text,
+}
 
 Row is fields.Fields
 
@@ -16,6 +25,7 @@ fn Row.new(decoy: ListedDecoy) -> Row {
     name: decoy.name,
     zone: decoy.zone_name,
     spot: decoy.position.spot,
+    whereabouts: whereabouts_name(decoy.last_heard?.whereabouts),
     answer: answer_name(decoy.response.answer),
     note: decoy.response.note,
   }
@@ -27,6 +37,10 @@ fn columns_at(stage: Stage) -> List<Column> {
     data_table.column("zone", "Zone", filter: true),
     data_table.column("spot", "Spot", cell_class: "wrap"),
   ]
+  if stage.is_under_way() {
+    columns.push(data_table.column("whereabouts", "Whereabouts", filter: true))
+  }
+
   if stage is :follow_up | :closed {
     columns.push(data_table.column("answer", "Answer", filter: true))
     columns.push(data_table.column("note", "Note", cell_class: "wrap"))
@@ -57,6 +71,7 @@ pub view DecoyTable(
     view cell(row, field) {
       decoy = @by_id.get(row.id) else return
       match field {
+        "whereabouts" => <CheckInStatus heard={decoy.last_heard}/>
         "answer" => <AnswerBadge answer={decoy.response.answer}/>
         "actions" => menu(decoy)
         else => "{@table.cell_text(row, field)}"

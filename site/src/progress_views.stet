@@ -28,10 +28,17 @@ pub view ProgressFigures(count_id: Str, progress: Progress) {
         left={progress.zones_without_total.size}
       />
     }
-    if @stage is :planning | :night {
+    if @stage is :planning {
       <a class="meter" href={@decoys_address}>
         <span>"Decoys placed"</span><strong>"{progress.decoys}"</strong>
       </a>
+    } else if @stage is :night {
+      <Meter
+        label="Decoys checked in"
+        href={@decoys_address}
+        all={progress.decoys}
+        left={progress.decoys_not_checked_in}
+      />
     } else {
       <Meter
         label="Answers in"
@@ -47,6 +54,9 @@ pub view ProgressFigures(count_id: Str, progress: Progress) {
   }
   if @stage is not :planning {
     <Gap what="No total yet" names={progress.zones_without_total}/>
+  }
+  if @stage is :follow_up and not progress.decoys_still_out.is_empty() {
+    <p class="alert warning">"Not yet home safe: {locale.list(progress.decoys_still_out)}."</p>
   }
   if progress.zones > 0 and progress.decoys == 0 {
     <p class="alert warning">"Without decoys, there's no way to estimate who was missed."</p>
