@@ -45,3 +45,4 @@ An account is a volunteer's, a coordinator's or an admin's. In each count, a vol
 - A count needs at least one zone before it can move on. One whose date has passed can still be run, with a warning, so that a paper count can be entered later.
 - A coordinator sees a provisional estimate during the follow-up, once every zone has a total.
 - Checking in is optional, and has no effect on the estimates. During the follow-up, coordinators are warned of each decoy who reached their spot and hasn't said that they're home.
+- Opening the follow-up emails each decoy a link to the form. The mail doesn't name their zone or spot.

@@ -1,9 +1,10 @@
 // How far a count has got, and moving it on to its next stage.
 import calls { Seen }
-import server/backend { User }
+import server/backend { Tx, User }
 import ../share/estimate { Estimate }
 import ../share/stages { Stage }
 import ./account
+import ./follow_up_mail
 import ./results { AnswerCounts }
 import ./rows { Count }
 import ./state { State }
@@ -54,7 +55,13 @@ export query of(user: User, db: State, count_id: Text) -> Progress? {
 
 // With `seen`, two coordinators who press at once move the count on by one stage, and nobody
 // closes it on an estimate that they haven't been shown.
-export mutation advance(user: User, edit db: State, count_id: Text, seen: Seen<Standing>) {
+export mutation advance(
+  user: User,
+  edit db: State,
+  edit tx: Tx,
+  count_id: Text,
+  seen: Seen<Standing>,
+) {
   count = db.count_to_change(user, count_id, :set_up)
   seen.check_unchanged(Standing(db, user, count_id))
   next = count.stage.next() else panic("a closed count was refused above")
@@ -64,4 +71,5 @@ export mutation advance(user: User, edit db: State, count_id: Text, seen: Seen<S
   }
 
   db.counts.put(count_id, Count { ..count, stage: next })
+  if next is :follow_up { follow_up_mail.ask_decoys(db, edit tx, user, count_id) }
 }

@@ -6,6 +6,7 @@ import ./account_mail
 import ./check_ins
 import ./counts
 import ./decoys
+import ./follow_up_mail
 import ./people
 import ./progress
 import ./replies
@@ -43,6 +44,7 @@ pub fn add(edit router: backend.Router) {
   backend.add_sign_out(edit router, database)
   router.background(() => account_mail.send_codes(database))
   router.background(() => account_mail.send_links(database))
+  router.background(() => follow_up_mail.send_queued())
 }
 
 // Says who sent each request.

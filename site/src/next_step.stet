@@ -21,7 +21,7 @@ fn guide_for(stage: Stage) -> Guide? {
       title: "The teams are out counting",
       advice: "In the morning, open the follow-up to ask each decoy whether they were counted.",
       button: "Open the follow-up",
-      consequence: "Decoys can then answer, and none can be added, moved or removed.",
+      consequence: "Each decoy is emailed the form. None can be added, moved or removed after.",
     }
     :follow_up => Guide {
       title: "The decoys are answering",
