@@ -1,4 +1,4 @@
-import test_tabs { open_tab }
+import test_tabs { css, open_tab }
 import server/scenarios { TestClient, anonymous, checkpoint }
 import ./account { mailed_code, signed_in }
 import ./main { play }
@@ -23,17 +23,23 @@ test "an admin invites a coordinator, demotes them, and disables them" with scen
   play(() => {
     (office, since) = (signed_in("admin").open_tab("/account"), checkpoint())
     office.click("People")
+    office.click("Invite someone")
     office.type("Their name", "ann")
     office.type("Their email", "ann@example.com")
-    office.type("Their role", "coordinator")
+    office.type("Their role", "Coordinator")
     office.click("Invite")
     anonymous().send(Server.reset.set_password(mailed_code("ann", since), "a-password"))
 
     ann = signed_in("ann")
     expect ann.send(Server.people.list()).size == 2
-    office.click("Make ann@example.com volunteer")
+    office.click("More for ann@example.com")
+    office.click("Make volunteer")
+    office.click("Change role")
     expect ann.send(Server.people.list()) fails e and e.kind is :forbidden
-    office.click("Disable ann@example.com")
+    office.click("More for ann@example.com")
+    office.click("Disable account")
+    expect office.texts(css("tbody tr"))
+      == ["Admin admin@example.com Admin Active", "ann ann@example.com Volunteer Disabled"]
     expect ann.send(Server.people.list()) fails e and e.kind is :signed_out
   })
 }
