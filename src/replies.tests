@@ -1,6 +1,6 @@
-import test_tabs { css }
+import test_tabs { css, open_tab }
 import server/scenarios { wait }
-import ./account { joined }
+import ./account { joined, sign_in_by_form }
 import ./decoys
 import ./main { play }
 import ./scenes { advance, first_answer, next_morning, under_way }
@@ -32,6 +32,16 @@ test "a decoy answers and changes their mind, and the coordinator sees it"
     expect office.texts(css("tbody .badge")) == ["Not sure", "No answer"]
     phone.visit("/")
     expect not phone.is_visible("Your answer is needed")
+  })
+}
+
+test "a decoy who follows the mailed link signs in, and lands on the form"
+    with scenarios, test_tabs {
+  play(() => {
+    phone = open_tab("/counts/{next_morning().id}")
+    expect phone.is_visible("How many people did the count miss?")
+    sign_in_by_form(phone, "cy", "a-password")
+    expect phone.is_visible("Did a team count you?")
   })
 }
 

@@ -10,7 +10,7 @@ import ./overview_screen
 import ./people_screen
 import ./reset_screens
 import ./results_screen
-import ./sign_in { SignInForm }
+import ./welcome { Welcome }
 import ./zones_screen
 
 // The page's settings, which an ordinary app leaves as they are.
@@ -21,7 +21,7 @@ const config = site.Config {}
 view ErrorPage(error: CallError) at else in Layout {
   // If a session has just ended, the layout is already offering a sign-in.
   if error.kind is :signed_out and not Server.session_ended {
-    <main class="flow narrow"><SignInForm/></main>
+    <Welcome/>
   } else {
     <div class="empty refusal">
       <h2>{error.message}</h2>
