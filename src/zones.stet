@@ -76,15 +76,34 @@ export mutation remove(
   db.zones.remove((count_id, zone_id))
 }
 
+// A city walks much the same routes each year. This returns how many zones were new to the count.
+export mutation copy_from(
+  user: User,
+  edit db: State,
+  edit tx: Tx,
+  count_id: Text,
+  source_id: Text,
+) -> Int {
+  _ = db.count_to_change(user, count_id, :set_up)
+  _ = db.count_to_run(user, source_id)
+  taken = ids_by_name(db, count_id)
+  new_zones = db.zones.all()
+    .under(source_id)
+    .values()
+    .filter(zone => not taken.has(unicode.name_key(zone.name)))
+  for zone in new_zones { db.zones.insert((count_id, tx.new_id()), zone) }
+  new_zones.size
+}
+
 fn save(edit db: State, count_id: Str, zone_id: Str, details: ZoneDetails) {
-  if zone_named(db, count_id, details.name) is some(other_id) and other_id != zone_id {
+  namesake = ids_by_name(db, count_id).get(unicode.name_key(details.name))
+  if namesake is some(other_id) and other_id != zone_id {
     fail calls.invalid("Another zone has that name.", field: "name")
   }
 
   db.zones.put((count_id, zone_id), Zone { name: details.name, route: details.route })
 }
 
-fn zone_named(db: State, count_id: Str, name: Str) -> Text? {
-  wanted = unicode.name_key(name)
-  db.zone_ids(count_id).first_where(id => unicode.name_key(db.zone(count_id, id).name) == wanted)
+fn ids_by_name(db: State, count_id: Str) -> Map<Text, Text> {
+  Map.of(db.zone_ids(count_id), id => (unicode.name_key(db.zone(count_id, id).name), id))
 }

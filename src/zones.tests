@@ -2,7 +2,8 @@ import test_tabs { css }
 import server/scenarios { wait }
 import ./account { signed_in }
 import ./main { play }
-import ./scenes { new_count, new_zone }
+import ./scenes { new_count, new_zone, planned }
+import ./decoys
 
 test "a coordinator adds, renames and removes zones" with scenarios, test_tabs {
   play(() => {
@@ -52,5 +53,34 @@ test "each count has its own zones" with scenarios {
     removing = Server.zones.remove(spring, harbor, Seen.of(ZoneDetails { name: "Harbor" }))
     expect cora.send(removing) fails e and e.message == "That zone has been removed."
     expect cora.send(Server.zones.list(winter)).map(zone => zone.id) == [harbor]
+  })
+}
+
+test "copying zones skips those that are there, and brings no teams or decoys"
+    with scenarios, test_tabs {
+  play(() => {
+    cora = planned().cora
+    spring = new_count(cora, "Spring count")
+    _ = new_zone(cora, spring, "HARBOR")
+    tab = cora.open_tab("/counts/{spring}/zones")
+    tab.click("Copy from another count")
+    tab.click("Copy")
+    expect tab.is_visible("Added 1 zone.")
+    expect tab.texts(css("tbody tr"))
+      == ["HARBOR Choose the team 0 –", "Station Choose the team 0 –"]
+  })
+}
+
+test "removing a zone frees its team" with scenarios {
+  play(() => {
+    count = planned()
+    bench = Seen.of(decoys.Position { zone_id: count.harbor, spot: "Pier bench" })
+    count.cora.send(Server.decoys.remove(count.id, count.cy_id, bench))
+    count.cora.send(Server.zones.remove(count.id, count.harbor, Seen.of(ZoneDetails {
+      name: "Harbor",
+    })))
+
+    expect count.cora.send(Server.volunteers.available(count.id, "")).map(it => it.name)
+      == ["ann", "cy"]
   })
 }

@@ -1,6 +1,9 @@
-// The forms that add a zone and edit one.
+// The forms that add a zone, edit one, and copy another count's.
 import editing { Draft }
+import locale
 import widgets/dialog
+import widgets/toasts
+import ../../src/counts { Summary }
 import ../../src/zones { ListedZone, ZoneDetails }
 import ./layout { DialogButtons, Field, LongField }
 
@@ -38,6 +41,34 @@ pub view EditZoneDialog(count_id: Str, zone: ListedZone, on.close) {
       <h2>"Zone details"</h2>
       <ZoneFields details={edit @draft}/>
       <DialogButtons submit="Save" on.cancel={on.close()}/>
+    </form>
+  </dialog.Dialog>
+}
+
+pub view CopyZonesDialog(count_id: Str, sources: [Summary], on.close) {
+  <dialog.Dialog aria-label="Copy zones" on.close={on.close()}>
+    <form
+      on.submit={
+        added = await Server.zones.copy_from(count_id, form)
+        toasts.show("Added {added.with_noun("zone", "zones")}.")
+        on.close()
+      }
+    >
+      <hgroup>
+        <h2>"Copy zones"</h2>
+        <p>"This copies names and routes, and skips any name that's here already."</p>
+      </hgroup>
+      <label>
+        "From"
+        <select name="source_id">
+          for source in sources {
+            <option value={source.id}>
+              "{source.details.name} ({locale.date(source.details.night)})"
+            </option>
+          }
+        </select>
+      </label>
+      <DialogButtons submit="Copy" on.cancel={on.close()}/>
     </form>
   </dialog.Dialog>
 }

@@ -12,7 +12,7 @@ import ../../src/zones { ListedZone }
 import ./count_layout { CountLayout }
 import ./team_form { TeamDialog }
 import ./total_form { TotalDialog }
-import ./zone_forms { EditZoneDialog, NewZoneDialog }
+import ./zone_forms { CopyZonesDialog, EditZoneDialog, NewZoneDialog }
 
 // The table sorts and searches by these fields.
 data Row { id: Text, name: Text, route: Text, team: Text, decoys: Int, total: Headcount? }
@@ -36,6 +36,8 @@ type ZoneForm = details | team | total
 view ZonesScreen(id: Text) at "/counts/{id}/zones" in CountLayout {
   live count = await Server.counts.one(id)
   live listed = await Server.zones.list(id)
+  live all_counts = await Server.counts.list()
+  live sources = @all_counts.filter(other => other.id != id and other.is_run_by_me)
   live by_id = Map.of(@listed, zone => (zone.id, zone))
   live columns = [
     data_table.column("name", "Zone", cell_class: "wrap", also_shows: ["route"]),
@@ -47,10 +49,14 @@ view ZonesScreen(id: Text) at "/counts/{id}/zones" in CountLayout {
   live table =
     data_table.table(@listed.map(zone => Row(zone)), row => row.id, @columns, default_sort: "name")
   var is_adding = false
+  var is_copying = false
   var open: (ZoneForm, Text)? = none
 
   <DataTable table={@table} label="All zones" empty="No zones yet. Add one for each team's route.">
     view buttons() {
+      if @count.stage.allows(:set_up) and not @sources.is_empty() {
+        <button on.click={@is_copying = true}>"Copy from another count"</button>
+      }
       if @count.stage.allows(:set_up) {
         <button class="primary" on.click={@is_adding = true}>
           <Icon name={icons.plus}/>"Add a zone"
@@ -70,6 +76,9 @@ view ZonesScreen(id: Text) at "/counts/{id}/zones" in CountLayout {
   </DataTable>
   if @is_adding {
     <NewZoneDialog count_id={id} on.close={@is_adding = false}/>
+  }
+  if @is_copying {
+    <CopyZonesDialog count_id={id} sources={@sources} on.close={@is_copying = false}/>
   }
   if @open is some((kind, zone_id)) and @by_id.get(zone_id) is some(zone) {
     match kind {
