@@ -100,3 +100,6 @@ label.choice:hover { background: var(--muted); cursor: pointer }
 .night-sky .eyebrow { color: #bcc2ee }
 
 .badge.unanswered { background: none; outline: 1px dashed; outline-offset: -1px }
+
+.caveat p { flex: 1 1 22rem }
+@media print { .caveat button { display: none } }

@@ -70,6 +70,25 @@ test "the results show each answer and each zone" with scenarios, test_tabs {
   })
 }
 
+test "the results can be downloaded" with scenarios, test_tabs {
+  play(() => {
+    count = answered()
+    tab = count.cora.open_tab("/counts/{count.id}/results")
+    tab.click("Download CSV")
+    file = tab.downloads()[0]
+    expect file.name == "Winter count 2027-03-01.csv" and file.body.starts_with("\u{feff}")
+    expect file.text().lines().filter(line => line.has(',')) == [
+      "Winter count,2027-03-01,Provisional",
+      "Case,Total,Decoys,Decoys found,People seen,Estimate",
+      "Low (uncertain decoys found),85,7,5,80,112",
+      "High (uncertain decoys missed),85,7,3,82,191",
+      "Zone,Total,Decoys counted,Decoys uncertain,Decoys missed",
+      "Harbor,60,2,1,0",
+      "Station,25,1,1,2",
+    ]
+  })
+}
+
 test "a total that's too small for its decoys is pointed out" with scenarios, test_tabs {
   play(() => {
     count = next_morning()

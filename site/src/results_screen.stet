@@ -1,10 +1,12 @@
 // A count's estimates, and how they were reached.
+import icons { Icon }
 import ../../src/counts { Summary }
 import ../../src/results { Results }
 import ./count_layout { CountLayout }
 import ./decoy_dots { DecoyDots }
 import ./estimate_views { Headline, Working }
 import ./layout { Empty }
+import ./results_sheet { download_results }
 import ./zone_results { Mismatches, ZoneResults }
 
 view ResultsScreen(id: Text) at "/counts/{id}/results" in CountLayout {
@@ -22,9 +24,14 @@ view ResultsScreen(id: Text) at "/counts/{id}/results" in CountLayout {
 
 view Report(count: Summary, report: Results) {
   <Headline estimate={report.estimate} is_final={count.stage is :closed}/>
-  <p class="aside">
-    "The range only reflects the uncertain decoys, and isn't a margin of error. The true number may be outside it, most of all if there were few decoys or people slept out of sight."
-  </p>
+  <div class="row caveat">
+    <p class="aside">
+      "The range only reflects the uncertain decoys, and isn't a margin of error. The true number may be outside it, most of all if there were few decoys or people slept out of sight."
+    </p>
+    <button class="end" on.click={download_results(count, report)}>
+      <Icon name={icons.download}/>"Download CSV"
+    </button>
+  </div>
   <section class="card stack">
     <hgroup>
       <h2>"What the decoys said"</h2>
