@@ -44,5 +44,5 @@ An account is a volunteer's, a coordinator's or an admin's. In each count, a vol
 - A total is from 0 to 99,999. Sending another replaces it, and only a coordinator can clear one.
 - A count needs at least one zone before it can move on. One whose date has passed can still be run, with a warning, so that a paper count can be entered later.
 - A coordinator sees a provisional estimate during the follow-up, once every zone has a total.
-- Checking in is optional, and has no effect on the estimates. During the follow-up, coordinators are warned of each decoy who reached their spot and hasn't said that they're home.
+- Checking in is optional, has no effect on the estimates, and is only ever shown to coordinators. During the follow-up, coordinators are warned of each decoy who reached their spot and hasn't said that they're home.
 - Opening the follow-up emails each decoy a link to the form. The mail doesn't name their zone or spot.

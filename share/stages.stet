@@ -2,7 +2,7 @@
 // hides its buttons by it.
 pub type Stage = planning | night | follow_up | closed
 
-pub type Action = delete_count | set_up | place_decoys | send_total | check_in | answer
+pub type Action = delete_count | set_up | place_decoys | send_total | arrive | go_home | answer
 
 pub table Stage.next(self) -> Stage? {
   :planning  => :night
@@ -25,8 +25,10 @@ pub table Stage.refusal(self, action: Action) -> Str? {
   _                   | :send_total   => none
   :follow_up          | :answer       => none
   _                   | :answer       => "You can answer once the follow-up is open."
-  :planning           | :check_in     => "You can check in once the night has started."
-  _                   | :check_in     => none
+  :night              | :arrive       => none
+  _                   | :arrive       => "You can only check in at your spot during the night."
+  :planning           | :go_home      => "The night hasn't started yet."
+  _                   | :go_home      => none
 }
 
 pub fn Stage.allows(self, action: Action) -> Bool { @refusal(action) is none }

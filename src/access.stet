@@ -111,7 +111,10 @@ pub fn State.decoys(self, user: User, count_id: Str) -> List<Decoy> {
     fail calls.forbidden("The decoys and the results are hidden until the count closes.")
   }
 
-  @placements.all().under(count_id).keys().filter_map(key => @find_decoy(key))
+  found = @placements.all().under(count_id).keys().filter_map(key => @find_decoy(key))
+
+  // When a decoy came and went is only for those who look out for their safety.
+  if @runs(user, count_id) { found } else { found.map(decoy => Decoy { ..decoy, check_in: none }) }
 }
 
 pub fn State.own_decoy(self, user: User, count_id: Str) -> Decoy? {

@@ -17,6 +17,6 @@ export mutation send(
   count_id: Text,
   whereabouts: Whereabouts,
 ) {
-  _ = db.own_decoy_to_change(user, count_id, :check_in)
+  _ = db.own_decoy_to_change(user, count_id, if whereabouts is :home { :go_home } else { :arrive })
   db.put_check_in(count_id, user.id, CheckIn { whereabouts, sent_at: tx.now })
 }

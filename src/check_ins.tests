@@ -1,7 +1,8 @@
 import test_tabs { css }
 import server/scenarios { wait }
 import ./main { play }
-import ./scenes { advance, planned, under_way }
+import ./scenes { advance, next_morning, planned, send_totals, under_way }
+import ./decoys
 
 test "a coordinator is warned in the morning of a decoy who isn't home" with scenarios, test_tabs {
   play(() => {
@@ -24,13 +25,26 @@ test "a coordinator is warned in the morning of a decoy who isn't home" with sce
   })
 }
 
-test "only a decoy checks in, and not before the night" with scenarios {
+test "only a decoy checks in, and only during the night" with scenarios {
   play(() => {
     count = planned()
     arriving = Server.check_ins.send(count.id, :at_spot)
     expect count.cy.send(arriving) fails e
-      and e.message == "You can check in once the night has started."
+      and e.message == "You can only check in at your spot during the night."
     advance(count.cora, count.id)
     expect count.ann.send(arriving) fails e and e.message == "You aren't a decoy in this count."
+    advance(count.cora, count.id)
+    expect count.cy.send(arriving) fails e and e.kind is :forbidden
+  })
+}
+
+test "when a decoy got home stays hidden from counters after the close" with scenarios {
+  play(() => {
+    count = next_morning()
+    count.cy.send(Server.check_ins.send(count.id, :home))
+    send_totals(count, 6, 4)
+    advance(count.cora, count.id)
+    expect count.cora.send(Server.decoys.list(count.id))[0].last_heard?.whereabouts == :home
+    expect count.ann.send(Server.decoys.list(count.id))[0].last_heard is none
   })
 }

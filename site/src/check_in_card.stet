@@ -1,5 +1,6 @@
 // The buttons with which a decoy tells the coordinators where they are.
 import widgets/relative_time { RelativeTime }
+import ../../share/stages { Stage }
 import ../../src/check_ins { LastHeard }
 import ../../src/rows { Whereabouts }
 
@@ -22,23 +23,24 @@ pub view CheckInStatus(heard: LastHeard?) {
   }
 }
 
-pub view CheckInCard(count_id: Str, heard: LastHeard?) {
+pub view CheckInCard(count_id: Str, stage: Stage, heard: LastHeard?) {
   <section class="card stack">
     <hgroup>
-      <h2>"Let the coordinators know where you are"</h2>
-      <p role="status"><CheckInStatus heard={heard}/></p>
+      <h2>"Tell us where you are"</h2>
+      <p role="status" class="row"><CheckInStatus heard={heard}/></p>
     </hgroup>
-    if heard?.whereabouts == :at_spot {
-      <button class="large" on.click={await Server.check_ins.send(count_id, :home)}>
-        "I'm home safe"
-      </button>
-    } else {
+    if stage.allows(:arrive) and heard?.whereabouts != :at_spot {
       <button
         class="large"
         class.primary={heard is none}
         on.click={await Server.check_ins.send(count_id, :at_spot)}
       >
         "I'm at my spot"
+      </button>
+    }
+    if stage.allows(:go_home) and heard?.whereabouts != :home {
+      <button class="large" on.click={await Server.check_ins.send(count_id, :home)}>
+        "I'm home safe"
       </button>
     }
   </section>

@@ -22,10 +22,8 @@ pub view DecoyCard(count: Summary, decoy: ListedDecoy) {
     }
   </section>
 
-  // By the morning, there's only something to say for a decoy who hasn't said that they're home.
-  if count.stage is :night
-      or (count.stage is :follow_up and decoy.last_heard?.whereabouts == :at_spot) {
-    <CheckInCard count_id={count.id} heard={decoy.last_heard}/>
+  if count.stage.is_under_way() {
+    <CheckInCard stage={count.stage} count_id={count.id} heard={decoy.last_heard}/>
   }
 }
 
