@@ -11,6 +11,8 @@
 }
 
 .shell > header { background: var(--night); color: #f3f4ff }
+.shell > header nav { background: var(--night) }
+.shell > header :is(nav a:hover, nav [aria-current], .ghost:hover) { background: #ffffff1a }
 .brand svg { background: var(--lamp); color: var(--night) }
 .alert { max-width: none }
 
@@ -97,7 +99,9 @@ label.choice:hover { background: var(--muted); cursor: pointer }
   print-color-adjust: exact;
 }
 .night-sky :is(h1, h2) { color: inherit }
-.night-sky .eyebrow { color: #bcc2ee }
+.night-sky :is(.eyebrow, hgroup p) { color: #bcc2ee }
+.night-sky .badge { background: #ffffff26; color: inherit }
+.night-sky .badge.danger { background: var(--lamp); color: var(--night) }
 
 .badge.unanswered { background: none; outline: 1px dashed; outline-offset: -1px }
 

@@ -65,7 +65,6 @@ pub view DecoyTable(
     table={@table}
     label="All decoys"
     empty="No decoys have been placed."
-    class="decoys"
     buttons={buttons}
   >
     view cell(row, field) {

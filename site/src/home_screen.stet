@@ -59,6 +59,7 @@ view CountCard(count: Summary) {
       } else if count.my_job is some(job) {
         <span class="badge primary">"You're a {job.name}"</span>
       }
+      <Icon name={icons.arrow_right} class="end"/>
     </div>
   </article>
 }

@@ -32,23 +32,13 @@ pub view Plain(children: view()) in Layout { <main class="flow narrow">children(
 pub view Shell(children: view()) in Layout {
   live name = await Server.account.my_name()
   live is_coordinator = await Server.account.is_coordinator()
-  live section = router.segments().first() else "counts"
 
   task live { await Server.follow_changes() }
 
   <div class="shell">
     <header class="dark">
       <a class="brand" href="/"><Icon name={icons.moon_star}/>"Night Count"</a>
-      <nav>
-        <a href="/" aria-current={if @section == "counts" { "page" }}>
-          <Icon name={icons.clipboard_list}/>"Counts"
-        </a>
-        if @is_coordinator {
-          <a href="/people" aria-current={if @section == "people" { "page" }}>
-            <Icon name={icons.users}/>"People"
-          </a>
-        }
-      </nav>
+      if @is_coordinator { <Navigation/> }
       <div class="row"><AccountMenu name={@name}/></div>
     </header>
     <main class="flow">
@@ -56,6 +46,20 @@ pub view Shell(children: view()) in Layout {
       <drafts.UnsavedDrafts/>
     </main>
   </div>
+}
+
+// A volunteer has only their counts to go to, so their phone is spared this bar.
+view Navigation() {
+  live section = router.segments().first() else "counts"
+
+  <nav>
+    <a href="/" aria-current={if @section == "counts" { "page" }}>
+      <Icon name={icons.clipboard_list}/>"Counts"
+    </a>
+    <a href="/people" aria-current={if @section == "people" { "page" }}>
+      <Icon name={icons.users}/>"People"
+    </a>
+  </nav>
 }
 
 view AccountMenu(name: Str) {

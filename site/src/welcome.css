@@ -1,7 +1,7 @@
 .welcome { display: grid; gap: 1.5rem 3rem; align-items: center; max-width: 64rem; margin-inline: auto; padding: 1rem }
 section { display: grid; gap: 1.5rem }
 .eyebrow { display: flex; gap: 0.5rem; align-items: center }
-h1 { font-size: clamp(1.5rem, 4vw, 2.5rem); line-height: 1.1 }
+h1 { margin: 0; font-size: clamp(1.5rem, 4vw, 2.5rem); line-height: 1.1 }
 
 ol { display: none; gap: 1.25rem; margin: 0; padding-inline-start: 1.5rem; list-style: decimal }
 li { margin: 0; padding-inline-start: 0.25rem }
