@@ -117,3 +117,17 @@ test "only a decoy says where they are, from the night until the close" {
     == (person == "cy" and stage is :night | :follow_up)
   expect not is_allowed(person, stage, db => db.check_ins.remove(("winter", "cy")))
 }
+
+test "a count that's deleted takes its rows along, and no other count's" {
+  var db = State {}
+  for id in ["winter", "winter 2"] {
+    db.counts.insert(id, count_at(:planning))
+    db.zones.insert((id, "harbor"), some_zone)
+    db.counters.insert((id, "ann"), at_harbor)
+    db.placements.insert((id, "cy"), on_bench)
+  }
+
+  db.delete_count("winter")
+  expect [db.counts.size(), db.zones.size(), db.counters.size(), db.placements.size()] == [1; 4]
+  expect db.placements.has(("winter 2", "cy"))
+}

@@ -1,0 +1,83 @@
+#!/usr/bin/env python3
+"""Takes a count the size of a very large city's through the built server."""
+import http.cookiejar
+import json
+import os
+import subprocess
+import time
+import urllib.request
+
+ZONES, DECOYS, TOTAL = 1_500, 200, 99_999
+URL = os.environ["URL"].rstrip("/")
+opener = urllib.request.build_opener(urllib.request.HTTPCookieProcessor(http.cookiejar.CookieJar()))
+
+
+def call(export, **arguments):
+    headers = {"content-type": "application/json", "origin": URL}
+    request = urllib.request.Request(f"{URL}/_calls/{export}", json.dumps(arguments).encode(), headers)
+    try:
+        with opener.open(request, timeout=30) as reply:
+            return json.loads(reply.read() or "null")
+    except urllib.error.HTTPError as refusal:
+        raise SystemExit(f"{export}: {refusal.code} {refusal.read().decode()}")
+
+
+def wait_for_server():
+    for _ in range(300):
+        try:
+            return opener.open(f"{URL}/healthz", timeout=5).close()
+        except OSError:
+            time.sleep(0.1)
+    raise SystemExit("the server didn't start")
+
+
+def advance(count_id):
+    standing = call("progress/of", count_id=count_id)["standing"]
+    call("progress/advance", count_id=count_id, seen=standing)
+
+
+def place_decoys(count_id, zone_ids):
+    for number in range(DECOYS):
+        call("people/invite", name=f"Decoy {number}", email=f"d{number}@example.com", role="volunteer")
+    volunteers = [person for person in call("people/list") if person["role"] == "volunteer"]
+    for person, zone_id in zip(volunteers, zone_ids):
+        position = {"zone_id": zone_id, "spot": "x" * 300}
+        call("decoys/place", count_id=count_id, person_id=person["id"], position=position)
+
+
+def run_count():
+    call("account/sign_in", email="admin@example.com", password="a-password")
+    count_id = call("counts/add", details={"name": "Large", "night": "2027-01-26", "briefing": ""})
+    zone_ids = [
+        call("zones/add", count_id=count_id, details={"name": f"Zone {number}", "route": "x" * 1_000})
+        for number in range(ZONES)
+    ]
+    place_decoys(count_id, zone_ids)
+    advance(count_id)
+    for zone_id in zone_ids:
+        change = {"was": {"people": None}, "now": {"people": TOTAL}}
+        call("totals/send", count_id=count_id, zone_id=zone_id, change=change)
+    advance(count_id)
+    advance(count_id)
+
+    # No decoy answered, so all were found for the low estimate, and none for the high one.
+    estimate = call("results/of", count_id=count_id)["estimate"]
+    assert estimate["low"]["people"] == ZONES * TOTAL - DECOYS, estimate
+    assert estimate["high"].get("people") is None, estimate
+    assert len(call("zones/list", count_id=count_id)) == ZONES
+
+
+settings = {
+    **os.environ,
+    "ADMIN_EMAIL": "admin@example.com",
+    "ADMIN_PASSWORD": "a-password",
+    "SMTP": "log",
+}
+with open("server.log", "w") as log:
+    server = subprocess.Popen([os.environ["PROGRAM"]], env=settings, stdout=log, stderr=log)
+    try:
+        wait_for_server()
+        run_count()
+    finally:
+        server.terminate()
+        server.wait()
