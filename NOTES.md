@@ -15,8 +15,8 @@ An account is a volunteer's, a coordinator's or an admin's. In each count, a vol
 
 | Who | Sees before the close | Does |
 |-|-|-|
-| A counter | Their own zone, its team and its total | Sends and corrects that total |
-| A decoy | Their own spot and answer | Says when they're at their spot and when they're home, and answers the follow-up |
+| A counter | The briefing, and their own zone, team and total | Sends and corrects that total |
+| A decoy | The briefing, and their own spot and answer | Says when they're at their spot and when they're home, and answers the follow-up |
 | A coordinator | Everything | Sets up counts, places decoys, enters a total for a team, moves a count on, invites volunteers |
 | An admin | What a coordinator sees | What a coordinator does, and gives out roles |
 | Anyone else | Nothing, even after the close | Nothing |
