@@ -84,6 +84,20 @@ test "two coordinators who press at once move a count on by one stage" with scen
   })
 }
 
+test "agreeing to start a night that someone else has just started doesn't end it"
+    with scenarios, test_tabs {
+  play(() => {
+    count = planned()
+    tab = count.cora.open_tab("/counts/{count.id}")
+    tab.click("Start the night")
+    advance(count.cora, count.id)
+    wait(each(0s, 5s, 20m))
+    tab.click("Yes, go ahead")
+    expect standing(count.cora, count.id).stage is :night
+    expect tab.has_text(css("body"), "changed")
+  })
+}
+
 test "a count isn't closed on an estimate that a late answer has changed" with scenarios {
   play(() => {
     count = next_morning()

@@ -64,3 +64,11 @@ test "a counter who is made a coordinator can't run that count, or leave its tea
     _ = new_count(count.ann, "Spring count")
   })
 }
+
+test "a stale screen can't take a counter off a team that they've moved to" with scenarios {
+  play(() => {
+    count = planned()
+    expect count.cora.send(Server.teams.remove(count.id, count.station, count.ann_id)) fails e
+      and e.message == "That person has already left this team."
+  })
+}

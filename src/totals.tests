@@ -107,3 +107,15 @@ test "only a zone's team or a coordinator sends its total, and not before the ni
     _ = count.ann.send(sending)
   })
 }
+
+test "a zone that has a total can't be removed" with scenarios {
+  play(() => {
+    count = under_way()
+    park = scenes.new_zone(count.cora, count.id, "Park")
+    _ = count.cora.send(first_total(count.id, park, 5))
+    removing =
+      Server.zones.remove(count.id, park, calls.Seen.of(zones.ZoneDetails { name: "Park" }))
+    expect count.cora.send(removing) fails e
+      and e.message == "A zone can't be removed while it has decoys or a total."
+  })
+}
