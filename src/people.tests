@@ -1,10 +1,14 @@
 import test_tabs { css, open_tab }
 import server/scenarios { TestClient, anonymous, checkpoint }
 import ./account { mailed_code, signed_in }
+import ./decoys { Position }
 import ./main { play }
 import ./people
 import ./reset
 import ./roles { Role }
+import ./scenes { planned }
+import ./teams
+import ./zones
 
 // Returns someone whom the admin has invited, and their account's id.
 pub fn invited(name: Str, role: Role = :volunteer) -> (TestClient, Text) {
@@ -12,6 +16,12 @@ pub fn invited(name: Str, role: Role = :volunteer) -> (TestClient, Text) {
   admin.send(Server.people.invite(name, "{name}@example.com", role))
   anonymous().send(Server.reset.set_password(mailed_code(name, since), "a-password"))
   (signed_in(name), id_of(admin, name))
+}
+
+// Returns the id of someone who has been invited, and hasn't accepted.
+pub fn invitee(staff: TestClient, name: Str) -> Text {
+  staff.send(Server.people.invite(name, "{name}@example.com", :volunteer))
+  id_of(staff, name)
 }
 
 pub fn id_of(staff: TestClient, name: Str) -> Text {
@@ -61,5 +71,31 @@ test "an admin can disable another, even the first, but not themselves" with sce
     ann.send(Server.people.set_disabled(id_of(ann, "admin"), true))
     expect first.send(Server.people.list()) fails e and e.kind is :signed_out
     expect ann.send(Server.people.set_disabled(ann_id, true)) fails e and e.kind is :forbidden
+  })
+}
+
+test "withdrawing an invitation, or disabling an account, leaves its name and jobs" with scenarios {
+  is_withdrawn = each(true, false)
+  play(() => {
+    count = planned()
+    (cora, on_steps) = (count.cora, Position { zone_id: count.harbor, spot: "Steps" })
+    (ed_id, flo_id) = (invitee(cora, "ed"), invitee(cora, "flo"))
+    cora.send(Server.decoys.place(count.id, ed_id, on_steps))
+    cora.send(Server.teams.add(count.id, count.harbor, flo_id))
+    for id in [ed_id, flo_id] {
+      if is_withdrawn {
+        cora.send(Server.people.withdraw(id))
+      } else {
+        cora.send(Server.people.set_disabled(id, true))
+      }
+
+      listed = cora.send(Server.people.list()).filter(person => person.id == id)
+      expect if is_withdrawn { listed.is_empty() } else { listed[0].is_disabled }
+    }
+
+    placed = cora.send(Server.decoys.list(count.id))
+    expect placed.map(decoy => decoy.name) == ["cy", "di", "ed"] and placed[2].position == on_steps
+    team = cora.send(Server.zones.list(count.id))[0].team
+    expect team.map(person => person.name) == ["ann", "flo"]
   })
 }
