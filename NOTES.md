@@ -28,7 +28,7 @@ An account is a volunteer's, a coordinator's or an admin's. In each count, a vol
 5. A zone has one total, which is a number with no names. Only its team or a coordinator can send it, between the start of the night and the close.
 6. Only a decoy can give their answer, and only during the follow-up. Only they can say where they are.
 7. Once the follow-up opens, no decoy is added, moved or removed, so nobody can pick the answers that they like.
-8. A count closes only when every zone has a total, and nothing in it changes afterward.
+8. A count closes only when every zone has a total, and nothing in it changes afterward, including the names that it shows.
 9. Found decoys are taken out of their zone's total. What's left is divided by the share of decoys who were found.
 10. The low estimate treats every uncertain decoy as found, and the high one treats them all as missed.
 11. A case in which no decoy was found has no scaled figure.
@@ -40,6 +40,7 @@ An account is a volunteer's, a coordinator's or an admin's. In each count, a vol
 - A count can only be deleted while it's being planned.
 - Anyone can create a volunteer's account. Only a volunteer whose account isn't disabled can be given a job, and they can be given one before they accept an invitation.
 - Disabling an account, or withdrawing an invitation, leaves that person's jobs and name in place.
+- Inviting someone again before they've accepted sends a new link, and saves the name that was typed. If a closed count shows them, any other name is refused.
 - Removing a zone frees its team. A zone that has decoys or a total can't be removed.
 - A total is from 0 to 99,999. Sending another replaces it, and only a coordinator can clear one.
 - A count needs at least one zone before it can move on. One whose date has passed can still be run, with a warning, so that a paper count can be entered later.

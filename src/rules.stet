@@ -15,6 +15,14 @@ pub State is saved_state.Stored {
     own_name = names.all_changes(before.names, (person_id, _, _) => person_id == tx.user_id)
     tx.guard_rule("only a coordinator can set someone else's name", own_name or by_coordinator)
 
+    kept_names = tx.keeps_rule(
+      "a name is never removed, and doesn't change once a closed count shows it",
+      names.all_changes(before.names, (person_id, was, name) => {
+        was is none or (name is not none and before.may_rename(person_id))
+      }),
+    )
+    proved require kept_names
+
     kept_counts = tx.keeps_rule(
       "only a coordinator changes a count",
       counts.all_changes(before.counts, (count_id, was, _) => {
@@ -157,6 +165,16 @@ fn State.may_place(self, tx: Tx, count_id: Str) -> Bool {
 
 fn State.is_own_decoy(self, tx: Tx, key: InCount) -> Bool {
   key.1 == tx.user_id and @placements.has(key)
+}
+
+// A count shows the names of its counters, its decoys and whoever sent each of its totals.
+fn State.may_rename(self, person_id: Str) -> Bool {
+  @counts.all().keys().all(count_id => {
+    if @stage_of(count_id) != :closed { return true }
+    not @counters.has((count_id, person_id))
+      and not @placements.has((count_id, person_id))
+      and @totals.all().under(count_id).values().all(total => total.sender_id != person_id)
+  })
 }
 
 // A row that has been removed names no zone, and passes.

@@ -12,12 +12,14 @@ fn count_at(stage: Stage) -> Count {
 }
 
 // Ann counts the harbor. So does Promoted, who has since been made a coordinator. Cy is a decoy.
+// Cora entered the totals, and Mal has no part in the count.
 fn sample_at(stage: Stage) -> State {
   var sample = State {}
+  for id in ["ann", "promoted", "cy", "cora", "mal"] { sample.names.insert(id, "A name") }
   sample.counts.insert("winter", count_at(stage))
   for id in ["harbor", "station"] {
     sample.zones.insert(("winter", id), some_zone)
-    sample.totals.insert(("winter", id), Total { ..some_total, people: 3 })
+    sample.totals.insert(("winter", id), Total { ..some_total, people: 3, sender_id: "cora" })
   }
 
   for id in ["ann", "promoted"] { sample.counters.insert(("winter", id), at_harbor) }
@@ -39,6 +41,15 @@ fn is_allowed(person_id: Str, stage: Stage, make_edit: fn(edit State)) -> Bool {
 test "only a coordinator can set someone else's name" {
   expect is_allowed(each("ann", "cora"), :planning, db => db.names.put("ann", "Ann"))
   expect not is_allowed("bo", :planning, db => db.names.put("ann", "Ann"))
+  expect is_allowed(each("ed", "cora"), :planning, db => db.names.insert("ed", "Ed"))
+  expect not is_allowed("bo", :planning, db => db.names.insert("ed", "Ed"))
+}
+
+test "a name is never removed, and doesn't change once a closed count shows it" {
+  (whose, stage) = (each("ann", "cy", "cora", "mal"), each(Stage.all))
+  expect is_allowed("cora", stage, db => db.names.put(whose, "Another"))
+    == (whose == "mal" or stage != :closed)
+  expect not is_allowed("cora", stage, db => db.names.remove(whose))
 }
 
 test "only a coordinator changes a count" {

@@ -42,6 +42,28 @@ pub const store_options: saved_state.Options = saved_state.Options {
   },
 }
 
+// A closed count never changes, and that includes the names that it shows.
+pub fn State.set_name(edit self, person_id: Str, name: Name) {
+  if @names.get(person_id) is some(saved) and saved != name and @is_in_closed_count(person_id) {
+    fail calls.invalid(
+      "A closed count lists them as {saved}, so invite them by that name.",
+      field: "name",
+    )
+  }
+
+  @names.put(person_id, name)
+}
+
+// This mustn't look at a count that's still open, or a refusal would give its decoys away.
+fn State.is_in_closed_count(self, person_id: Str) -> Bool {
+  @counts.all().keys().any(count_id => {
+    @counts.get(count_id)?.stage == :closed
+      and (@counters.has((count_id, person_id))
+        or @placements.has((count_id, person_id))
+        or @totals.all().under(count_id).values().any(total => total.sender_id == person_id))
+  })
+}
+
 pub fn State.zone_ids(self, count_id: Str) -> List<Text> {
   @zones.all().under(count_id).keys().map(key => key.1)
 }
