@@ -97,21 +97,36 @@ pub fn State.total_to_change(self, user: User, count_id: Str, zone_id: Str) -> T
 // All that's saved about one decoy.
 pub data Decoy { person_id: Text, placement: Placement, check_in: CheckIn?, reply: Reply? }
 
-fn State.find_decoy(self, key: InCount) -> Decoy? {
-  Decoy {
-    person_id: key.1,
-    placement: try @placements.get(key),
-    check_in: @check_ins.get(key),
-    reply: @replies.get(key),
-  }
+fn State.decoy(self, key: InCount, placement: Placement) -> Decoy {
+  Decoy { person_id: key.1, placement, check_in: @check_ins.get(key), reply: @replies.get(key) }
+}
+
+fn State.placements_in(self, count_id: Str) -> List<(InCount, Placement)> {
+  spec wanted = @saved_placements(count_id)
+  claim identical(result, wanted)
+
+  found = @placements.all().under(count_id).to_list()
+  prove found.strictly_sorted((a, b) => a.0 < b.0)
+  prove @placements.entries().strictly_sorted((a, b) => a.0 < b.0)
+  prove wanted.strictly_sorted((a, b) => a.0 < b.0)
+  prove every row in found { row.0.0 == count_id and @placements.row(row.0) == row.1 }
+  prove every row in found { @placements.entries().has(row) }
+  prove every row in found { wanted.has(row) }
+  prove every row in wanted { row.0.0 == count_id and @placements.row(row.0) == row.1 }
+  prove every row in wanted { found.map(it => it.0).has(row.0) }
+  prove every row in wanted { found.has(row) }
+  proof same_members_sorted(found, wanted, (a, b) => a.0 < b.0)
+  found
 }
 
 pub fn State.decoys(self, user: User, count_id: Str) -> List<Decoy> {
+  claim if succeeds { identical(answers_of(result), @saved_answers(count_id)) }
+
   if @count(user, count_id).stage is not :closed and not @runs(user, count_id) {
     fail calls.forbidden("The decoys and the results are hidden until the count closes.")
   }
 
-  found = @placements.all().under(count_id).keys().filter_map(key => @find_decoy(key))
+  found = @placements_in(count_id).map(((key, placement)) => @decoy(key, placement))
 
   // When a decoy came and went is only for those who look out for their safety.
   if @runs(user, count_id) { found } else { found.map(decoy => Decoy { ..decoy, check_in: none }) }
@@ -120,7 +135,7 @@ pub fn State.decoys(self, user: User, count_id: Str) -> List<Decoy> {
 pub fn State.own_decoy(self, user: User, count_id: Str) -> Decoy? {
   _ = @count(user, count_id)
   if @own_job(user, count_id) != :decoy { return none }
-  @find_decoy((count_id, user.id))
+  @decoy((count_id, user.id), try @placements.get((count_id, user.id)))
 }
 
 pub fn State.own_decoy_to_change(self, user: User, count_id: Str, action: Action) -> Decoy {

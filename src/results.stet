@@ -1,8 +1,10 @@
 // Putting the teams' totals and the decoys' answers together.
+part proofs/results
+
 import server/backend { User }
 import ../share/estimate { Estimate, ZoneTally }
 import ./rows { Answer }
-import ./state { Decoy, State }
+import ./state { answers_of, Decoy, State }
 
 // How many decoys gave each answer. `silent` is those who gave none.
 pub data AnswerCounts { counted: Size, missed: Size, unsure: Size, silent: Size, absent: Size }
@@ -21,28 +23,52 @@ pub fn AnswerCounts.new(decoys: [Decoy]) -> AnswerCounts {
 }
 
 fn how_many_said(decoys: [Decoy], answer: Answer?) -> Size {
+  claim result == answers_of(decoys).count(((_, said)) => said == answer)
+
   decoys.count(decoy => decoy.reply?.answer == answer)
 }
 
 // A decoy who hasn't answered is uncertain, and one who wasn't there is left out.
-fn tally(total: Size, decoys: [Decoy]) -> ZoneTally {
-  AnswerCounts { counted, missed, unsure, silent, absent: _ } = AnswerCounts(decoys)
+fn tally(zone_id: Text, total: Size, decoys: [Decoy]) -> ZoneTally {
+  claim result.total == total and is_tally_of(result, zone_id, answers_of(decoys))
+
+  in_zone = decoys.filter(decoy => decoy.placement.zone_id == zone_id)
+  AnswerCounts { counted, missed, unsure, silent, absent: _ } = AnswerCounts(in_zone)
+  proof counts_in_zone(decoys, zone_id, :counted)
+  proof counts_in_zone(decoys, zone_id, :missed)
+  proof counts_in_zone(decoys, zone_id, :unsure)
+  proof counts_in_zone(decoys, zone_id, none)
   ZoneTally { total, counted, missed, uncertain: unsure + silent }
 }
 
 // There are no results until the follow-up is open and every zone has a total.
 export query of(user: User, db: State, count_id: Text) -> Results? {
+  spec keys = db.saved_zone_keys(count_id)
+  claim if succeeds {
+    (result is not none)
+      == (db.counts.row(count_id)?.stage is some(:follow_up | :closed)
+        and every key in keys { db.totals.row(key) is not none })
+  }
+
+  claim if succeeds and result is some(shown) {
+    shown.zones.map(zone => zone.id) == keys.map(key => key.1)
+      and shown.zones.all(zone => zone.is_as_saved(db, count_id))
+      and shown.answers.are_as_saved(db, count_id)
+      and shown.estimate == Estimate(shown.zones.map(zone => zone.tally))
+  }
+
   decoys = db.decoys(user, count_id)
   if db.count(user, count_id).stage is :planning | :night { return none }
 
   var zones = List<ZoneResult>()
   for id in db.zone_ids(count_id) {
+    invariant every zone in zones { zone.is_as_saved(db, count_id) }
+
     total = try db.totals.get((count_id, id))
-    in_zone = decoys.filter(decoy => decoy.placement.zone_id == id)
     zones.push(ZoneResult {
       id,
       name: db.zone(count_id, id).name,
-      tally: tally(total.people, in_zone),
+      tally: tally(id, total.people, decoys),
     })
   }
 
@@ -51,4 +77,32 @@ export query of(user: User, db: State, count_id: Text) -> Results? {
     zones,
     estimate: Estimate(zones.map(zone => zone.tally)),
   }
+}
+
+// ## What the results have to be, given what's saved
+
+spec fn ZoneResult.is_as_saved(self, db: State, count_id: Str) -> Bool {
+  db.zones.row((count_id, @id))?.name == @name
+    and db.totals.row((count_id, @id)) is some(total)
+    and @tally.total == total.people
+    and is_tally_of(@tally, @id, db.saved_answers(count_id))
+}
+
+spec fn is_tally_of(shown: ZoneTally, zone_id: Text, saved: [(Text, Answer?)]) -> Bool {
+  shown.counted == said_in(saved, zone_id, :counted)
+    and shown.missed == said_in(saved, zone_id, :missed)
+    and shown.uncertain == said_in(saved, zone_id, :unsure) + said_in(saved, zone_id, none)
+}
+
+spec fn said_in(saved: [(Text, Answer?)], zone_id: Text, answer: Answer?) -> Int {
+  saved.count(((placed_in, said)) => placed_in == zone_id and said == answer)
+}
+
+spec fn AnswerCounts.are_as_saved(self, db: State, count_id: Str) -> Bool {
+  saved = db.saved_answers(count_id)
+  @counted == saved.count(((_, said)) => said == :counted)
+    and @missed == saved.count(((_, said)) => said == :missed)
+    and @unsure == saved.count(((_, said)) => said == :unsure)
+    and @silent == saved.count(((_, said)) => said is none)
+    and @absent == saved.count(((_, said)) => said == :absent)
 }

@@ -2,6 +2,7 @@
 // are held in memory, and each change is synced to a log on disk before the reply is sent.
 part access
 part rules
+part saved_rows
 
 import calls
 import server/backend { User }
@@ -11,8 +12,8 @@ import server/store
 import ../share/stages { Action, Stage }
 import ./roles { Role }
 import ./rows {
-  CheckIn, Count, Counter, CounterIndexes, InCount, Name, Placement, PlacementIndexes, Reply, Spot,
-  Total, Zone,
+  Answer, CheckIn, Count, Counter, CounterIndexes, InCount, Name, Placement, PlacementIndexes,
+  Reply, Spot, Total, Zone,
 }
 
 pub type State {
@@ -65,7 +66,17 @@ fn State.is_in_closed_count(self, person_id: Str) -> Bool {
 }
 
 pub fn State.zone_ids(self, count_id: Str) -> List<Text> {
-  @zones.all().under(count_id).keys().map(key => key.1)
+  claim result == @saved_zone_keys(count_id).map(key => key.1)
+
+  keys = @zones.all().under(count_id).keys()
+  spec wanted = @saved_zone_keys(count_id)
+  prove keys.strictly_sorted((a, b) => a < b)
+  prove @zones.entries().map(row => row.0).strictly_sorted((a, b) => a < b)
+  prove wanted.strictly_sorted((a, b) => a < b)
+  prove every key in keys { wanted.has(key) }
+  prove every key in wanted { keys.has(key) }
+  proof same_members_sorted(keys, wanted, (a, b) => a < b)
+  keys.map(key => key.1)
 }
 
 pub fn State.zone(self, count_id: Str, zone_id: Str) -> Zone {
