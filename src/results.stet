@@ -54,6 +54,7 @@ export query of(user: User, db: State, count_id: Text) -> Results? {
     shown.zones.map(zone => zone.id) == keys.map(key => key.1)
       and shown.zones.all(zone => zone.is_as_saved(db, count_id))
       and shown.answers.are_as_saved(db, count_id)
+      and Estimate(shown.zones.map(zone => zone.tally)) returns _
       and shown.estimate == Estimate(shown.zones.map(zone => zone.tally))
   }
 
@@ -105,4 +106,23 @@ spec fn AnswerCounts.are_as_saved(self, db: State, count_id: Str) -> Bool {
     and @unsure == saved.count(((_, said)) => said == :unsure)
     and @silent == saved.count(((_, said)) => said is none)
     and @absent == saved.count(((_, said)) => said == :absent)
+}
+
+// Over the whole count, no decoy who was there is lost or taken twice. This rests on the rule that
+// a decoy's zone exists.
+pub proof fn takes_each_decoy_once(user: User, db: State, count_id: Text, shown: Results) {
+  spec saved = db.saved_answers(count_id)
+
+  require of(user, db, count_id) returns some(given) and identical(given, shown)
+  require every (zone_id, _) in saved { db.zones.row((count_id, zone_id)) is not none }
+
+  claim shown.estimate.low.decoys
+    == shown.estimate.high.decoys
+    == saved.count(((_, said)) => said != :absent)
+  claim shown.estimate.low.found == saved.count(((_, said)) => said != :absent and said != :missed)
+  claim shown.estimate.high.found == saved.count(((_, said)) => said == :counted)
+
+  each_zone_is_listed_once(db, count_id, shown.zones)
+  estimate.follows_the_brief(shown.zones.map(zone => zone.tally))
+  estimate_adds_up(shown.zones, saved, shown.estimate)
 }
