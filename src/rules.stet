@@ -108,21 +108,27 @@ pub State is saved_state.Stored {
     )
     proved require kept_one_job
 
-    checks.guard_rule(
+    kept_total_zones = checks.keeps_rule(
       "a total's zone exists",
       totals.all_changes(before.totals, (key, _, total) => total is none or zones.has(key)),
     )
-    checks.guard_rule(
+    proved require kept_total_zones
+
+    kept_decoy_zones = checks.keeps_rule(
       "a decoy's zone exists",
       placements.all_changes(
         before.placements,
         (key, _, row) => after.has_zone(key.0, row?.zone_id),
       ),
     )
-    checks.guard_rule(
+    proved require kept_decoy_zones
+
+    kept_team_zones = checks.keeps_rule(
       "a counter's zone exists",
       counters.all_changes(before.counters, (key, _, row) => after.has_zone(key.0, row?.zone_id)),
     )
+    proved require kept_team_zones
+
     checks.guard_rule(
       "a zone that's removed leaves nothing behind",
       zones.all_changes(before.zones, (key, _, zone) => zone is not none or after.is_unused(key)),

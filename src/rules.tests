@@ -87,6 +87,17 @@ test "no row is left in a zone that doesn't exist" {
   }))
 }
 
+test "a total, a counter or a decoy is each enough to keep a zone" {
+  left_behind = each("nothing", "total", "counter", "decoy")
+  expect is_allowed("cora", :night, db => {
+    db.zones.remove(("winter", "harbor"))
+    db.counters.remove(("winter", "promoted"))
+    if left_behind != "total" { db.totals.remove(("winter", "harbor")) }
+    if left_behind != "counter" { db.counters.remove(("winter", "ann")) }
+    if left_behind != "decoy" { db.remove_decoy("winter", "cy") }
+  }) == (left_behind == "nothing")
+}
+
 test "only a coordinator places decoys, until the follow-up" {
   (person, stage) = (each("cora", "cy", "promoted"), each(Stage.all))
   expected = person == "cora" and stage is :planning | :night
