@@ -97,8 +97,13 @@ pub fn State.total_to_change(self, user: User, count_id: Str, zone_id: Str) -> T
 // All that's saved about one decoy.
 pub data Decoy { person_id: Text, placement: Placement, check_in: CheckIn?, reply: Reply? }
 
-fn State.decoy(self, key: InCount, placement: Placement) -> Decoy {
-  Decoy { person_id: key.1, placement, check_in: @check_ins.get(key), reply: @replies.get(key) }
+fn State.decoy(self, key: InCount, placement: Placement, with_check_in: Bool) -> Decoy {
+  Decoy {
+    person_id: key.1,
+    placement,
+    check_in: if with_check_in { @check_ins.get(key) } else { none },
+    reply: @replies.get(key),
+  }
 }
 
 fn State.placements_in(self, count_id: Str) -> List<(InCount, Placement)> {
@@ -120,22 +125,22 @@ fn State.placements_in(self, count_id: Str) -> List<(InCount, Placement)> {
 }
 
 pub fn State.decoys(self, user: User, count_id: Str) -> List<Decoy> {
+  claim succeeds == @may_see_results(user, count_id)
   claim if succeeds { identical(answers_of(result), @saved_answers(count_id)) }
 
   if @count(user, count_id).stage is not :closed and not @runs(user, count_id) {
     fail calls.forbidden("The decoys and the results are hidden until the count closes.")
   }
 
-  found = @placements_in(count_id).map(((key, placement)) => @decoy(key, placement))
-
   // When a decoy came and went is only for those who look out for their safety.
-  if @runs(user, count_id) { found } else { found.map(decoy => Decoy { ..decoy, check_in: none }) }
+  with_check_in = @runs(user, count_id)
+  @placements_in(count_id).map(((key, placement)) => @decoy(key, placement, with_check_in))
 }
 
 pub fn State.own_decoy(self, user: User, count_id: Str) -> Decoy? {
   _ = @count(user, count_id)
   if @own_job(user, count_id) != :decoy { return none }
-  @decoy((count_id, user.id), try @placements.get((count_id, user.id)))
+  @decoy((count_id, user.id), try @placements.get((count_id, user.id)), with_check_in: true)
 }
 
 pub fn State.own_decoy_to_change(self, user: User, count_id: Str, action: Action) -> Decoy {

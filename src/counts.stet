@@ -35,9 +35,18 @@ fn summary(db: State, user: User, id: Str, count: Count) -> Summary {
 
 // The counts that the user has a part in. Any that are under way come first, and then the latest.
 export query list(user: User, db: State) -> List<Summary> {
-  found =
-    db.counts.all().keys().filter_map(id => summary(db, user, id, try db.find_count(user, id)))
-  found.sorted_by(count => (count.stage.is_under_way(), count.details.night)).reversed()
+  in_order(db.counts.all().keys().map(id => find_summary(db, user, id)))
+}
+
+fn find_summary(db: State, user: User, id: Str) -> Summary? {
+  summary(db, user, id, try db.find_count(user, id))
+}
+
+fn in_order(found: [Summary?]) -> List<Summary> {
+  found
+    .filter_map(count => count)
+    .sorted_by(count => (count.stage.is_under_way(), count.details.night))
+    .reversed()
 }
 
 export query one(user: User, db: State, count_id: Text) -> Summary {

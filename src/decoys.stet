@@ -24,10 +24,11 @@ fn Position.new(placement: Placement) -> Position {
 }
 
 fn ListedDecoy.new(db: State, count_id: Str, decoy: Decoy) -> ListedDecoy {
+  zone = db.zones.get((count_id, decoy.placement.zone_id)) else panic("a decoy's zone exists")
   ListedDecoy {
     person_id: decoy.person_id,
     name: account.name_of(db, decoy.person_id),
-    zone_name: db.zone(count_id, decoy.placement.zone_id).name,
+    zone_name: zone.name,
     position: Position(decoy.placement),
     last_heard: decoy.check_in.map(check_in => LastHeard(check_in)),
     response: Response(decoy.reply),
@@ -35,6 +36,8 @@ fn ListedDecoy.new(db: State, count_id: Str, decoy: Decoy) -> ListedDecoy {
 }
 
 export query list(user: User, db: State, count_id: Text) -> List<ListedDecoy> {
+  claim succeeds == db.may_see_results(user, count_id)
+
   db.decoys(user, count_id)
     .map(decoy => ListedDecoy(db, count_id, decoy))
     .sorted_by(decoy => decoy.name)

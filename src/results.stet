@@ -41,9 +41,16 @@ fn tally(zone_id: Text, total: Size, decoys: [Decoy]) -> ZoneTally {
   ZoneTally { total, counted, missed, uncertain: unsure + silent }
 }
 
+fn ZoneResult.new(db: State, count_id: Str, id: Text, decoys: [Decoy]) -> ZoneResult {
+  zone = db.zones.get((count_id, id)) else panic("only the count's own zones are listed")
+  total = db.totals.get((count_id, id)) else panic("every zone has a total by now")
+  ZoneResult { id, name: zone.name, tally: tally(id, total.people, decoys) }
+}
+
 // There are no results until the follow-up is open and every zone has a total.
 export query of(user: User, db: State, count_id: Text) -> Results? {
   spec keys = db.saved_zone_keys(count_id)
+  claim succeeds == db.may_see_results(user, count_id)
   claim if succeeds {
     (result is not none)
       == (db.counts.row(count_id)?.stage is some(:follow_up | :closed)
@@ -61,18 +68,10 @@ export query of(user: User, db: State, count_id: Text) -> Results? {
   decoys = db.decoys(user, count_id)
   if db.count(user, count_id).stage is :planning | :night { return none }
 
-  var zones = List<ZoneResult>()
-  for id in db.zone_ids(count_id) {
-    invariant every zone in zones { zone.is_as_saved(db, count_id) }
+  ids = db.zone_ids(count_id)
+  if not ids.all(id => db.totals.has((count_id, id))) { return none }
 
-    total = try db.totals.get((count_id, id))
-    zones.push(ZoneResult {
-      id,
-      name: db.zone(count_id, id).name,
-      tally: tally(id, total.people, decoys),
-    })
-  }
-
+  zones = ids.map(id => ZoneResult(db, count_id, id, decoys))
   Results {
     answers: AnswerCounts(decoys),
     zones,

@@ -20,3 +20,29 @@ pub spec fn State.saved_answers(self, count_id: Str) -> [(Text, Answer?)] {
 pub spec fn answers_of(decoys: [Decoy]) -> [(Text, Answer?)] {
   decoys.map(decoy => (decoy.placement.zone_id, decoy.reply?.answer))
 }
+
+// A person's rows in the secret tables.
+pub data SavedDecoy { placement: Placement?, check_in: CheckIn?, reply: Reply? }
+
+pub spec fn State.saved_decoy(self, count_id: Text, person_id: Text) -> SavedDecoy {
+  key = (count_id, person_id)
+  SavedDecoy {
+    placement: @placements.row(key),
+    check_in: @check_ins.row(key),
+    reply: @replies.row(key),
+  }
+}
+
+pub spec fn State.has_decoys_and_answers_of(self, other: State) -> Bool {
+  identical(@placements, other.placements) and identical(@replies, other.replies)
+}
+
+// Those who run a count may see its decoys and results, and so may all who took part once it
+// closes.
+pub spec fn State.may_see_results(self, user: User, count_id: Str) -> Bool {
+  count = @counts.row(count_id) else return false
+  key = (count_id, user.id)
+  is_counter = @counters.row(key) is not none
+  (user.role >= Role.coordinator.rank() and not is_counter)
+    or (count.stage is :closed and (is_counter or @placements.row(key) is not none))
+}

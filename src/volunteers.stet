@@ -2,7 +2,7 @@
 import calls
 import text_search
 import server/backend { Tx, User }
-import server/members { Member }
+import server/members { Member, Members }
 import ./account
 import ./roles { Role }
 import ./state { database, State }
@@ -18,10 +18,20 @@ pub fn Volunteer.new(db: State, id: Str) -> Volunteer {
 
 // Those who have no job in the count yet, and whose name or address has `search` in it.
 export query available(user: User, count_id: Text, search: Text) -> List<Candidate> {
-  db = database.state()
+  candidates(user, database.state(), database.members(), count_id, search)
+}
+
+// secrecy.stet can't call a query that uses a port. It calls this, so keep all the logic here.
+pub fn candidates(
+  user: User,
+  db: State,
+  accounts: Members,
+  count_id: Str,
+  search: Str,
+) -> List<Candidate> {
   busy = db.people_with_jobs(user, count_id)
   var found = List<Candidate>()
-  for member in database.members().list().items {
+  for member in accounts.list().items {
     if busy.has(member.id) or unfit_reason(member) is not none { continue }
     name = account.name_of(db, member.id)
     if text_search.contains("{name} {member.name}", search) {
