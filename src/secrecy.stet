@@ -1,18 +1,24 @@
 // Proves what the queries keep from each person. Each proof asks the same things of two States that
 // differ only in what that person mustn't learn, and compares all that they're told. Nothing calls
 // this code, which is only here for `stet prove`.
-import calls { CallError }
+part mutation_secrecy
+
+import calls { CallError, Edit, Seen }
 import error { Error }
-import server/backend { User }
+import server/backend { Tx, User }
 import server/members { Members }
+import ./check_ins
 import ./counts
 import ./decoys
 import ./progress
+import ./replies
 import ./results
 import ./roles { Role }
-import ./volunteers
+import ./rows { InCount, Name, Whereabouts }
 import ./state { State }
 import ./teams
+import ./totals
+import ./volunteers
 import ./zones
 
 // A refusal could give something away too, so it's compared as a reply is.
