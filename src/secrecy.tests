@@ -5,8 +5,10 @@ import server/two_worlds
 import ./account { joined }
 import ./decoys { Position }
 import ./main { play }
-import ./people { invited }
-import ./scenes { first_answer, next_morning, send_totals, under_way }
+import ./people { invited, invitee }
+import ./scenes {
+  Scene, advance, first_answer, new_count, new_zone, next_morning, planned, send_totals, under_way,
+}
 import ./check_ins
 
 test "counters and other decoys can't tell that a decoy is in place" with scenarios {
@@ -34,5 +36,85 @@ test "nobody else can tell what a decoy answered, even a counter who has been pr
       outsiders: [count.ann, count.bo, count.di, joined("mal")],
       () => count.cy.post_call(first_answer(count.id, :missed, "They walked past.")),
     )
+  })
+}
+
+// Ann is made a coordinator, and tries to place someone who may be a decoy in her own count.
+fn pry_from_another_count(count: Scene, person_id: Str) {
+  count.cora.send(Server.people.set_role(count.ann_id, :coordinator))
+  spring = new_count(count.ann, "Spring count")
+  in_park = Position { zone_id: new_zone(count.ann, spring, "Park"), spot: "Gate" }
+  for id in [copy count.id, spring] {
+    _ = count.ann.post_call(Server.volunteers.available(id, ""))
+    _ = count.ann.post_call(Server.decoys.place(id, person_id, in_park))
+  }
+}
+
+test "nobody can tell who is a decoy during planning, even from another count" with scenarios {
+  set_time_limit(10m)
+  two_worlds.run(play, worlds => {
+    count = planned()
+    (ed_id, flo_id) = (invitee(count.cora, "ed"), invitee(count.cora, "flo"))
+    _ = worlds.secretly_either(
+      owner: count.cora,
+      outsiders: [count.ann, count.cy],
+      () => count.cora.post_call(Server.decoys.place(count.id, ed_id, on_steps(count.harbor))),
+      () => count.cora.post_call(Server.decoys.place(count.id, flo_id, on_steps(count.station))),
+    )
+
+    pry_from_another_count(count, ed_id)
+    _ = count.ann.post_call(Server.people.invite("flora", "flo@example.com", :volunteer))
+    _ = count.ann.post_call(Server.people.set_disabled(ed_id, true))
+    _ = count.ann.post_call(Server.people.withdraw(flo_id))
+  })
+}
+
+fn on_steps(zone_id: Str) -> Position { Position { zone_id, spot: "Steps" } }
+fn on_pier(count: Scene) -> Position { Position { zone_id: count.harbor, spot: "Pier bench" } }
+
+test "neither zone's team, nor another decoy, can tell that a decoy was moved" with scenarios {
+  set_time_limit(10m)
+  is_night = each(false, true)
+  two_worlds.run(play, worlds => {
+    count = if is_night { under_way() } else { planned() }
+    change = Edit.of(on_pier(count), on_steps(count.station))
+    _ = worlds.secretly(
+      owner: count.cora,
+      outsiders: [count.ann, count.bo, count.di],
+      () => count.cora.post_call(Server.decoys.move(count.id, count.cy_id, change)),
+    )
+  })
+}
+
+test "nobody else can tell that a zone's only decoy was removed" with scenarios {
+  set_time_limit(10m)
+  two_worlds.run(play, worlds => {
+    count = under_way()
+    count.cy.send(Server.check_ins.send(count.id, :at_spot))
+    removing = Server.decoys.remove(count.id, count.cy_id, Seen.of(on_pier(count)))
+    _ = worlds.secretly(
+      owner: count.cora,
+      outsiders: [count.ann, count.di, joined("mal")],
+      () => count.cora.post_call(removing),
+    )
+
+    pry_from_another_count(count, count.cy_id)
+    count.ann.send(Server.people.withdraw(invitee(count.ann, "ed")))
+  })
+}
+
+test "after the close, nobody else can tell that a decoy checked in" with scenarios {
+  set_time_limit(10m)
+  two_worlds.run(play, worlds => {
+    count = under_way()
+    _ = worlds.secretly(
+      owner: count.cora,
+      outsiders: [count.ann, count.di],
+      () => count.cy.post_call(Server.check_ins.send(count.id, :at_spot)),
+    )
+
+    send_totals(count, 6, 4)
+    for _ in 0..2 { advance(count.cora, count.id) }
+    count.cora.send(Server.people.set_role(count.ann_id, :coordinator))
   })
 }
