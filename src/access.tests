@@ -1,3 +1,4 @@
+import calls { Edit, Seen }
 import server/access_test { Customer }
 import server/request_search
 import server/scenarios { anonymous }
@@ -5,9 +6,11 @@ import server/two_worlds
 import ./account { joined, signed_in }
 import ./decoys { Position }
 import ./main { play }
-import ./people { id_of, invited }
-import ./scenes { advance, first_answer, first_total, new_count, new_zone }
+import ./people { id_of, invited, invitee }
+import ./scenes { advance, details, first_answer, first_total, new_count, new_zone }
 import ./teams
+import ./zones
+import ./counts
 
 // This fails if a user can see or change what's another's, or use what's only for staff. It finds
 // each export by itself, including any that's added later.
@@ -68,7 +71,8 @@ fn set_up_users(name: Str) -> Customer {
 
   // The two users take part in a count that has closed, and swap jobs for one that hasn't.
   advance(admin, run_until_follow_up(name, name, "friend-{name}"))
-  _ = run_until_follow_up(name, "friend-{name}", name)
+  open_id = run_until_follow_up(name, "friend-{name}", name)
+  plan_and_undo(name, open_id)
 
   Customer {
     people: [user, friend],
@@ -90,4 +94,21 @@ fn run_until_follow_up(name: Str, counter: Str, decoy: Str) -> Text {
   _ = signed_in(counter).send(first_total(id, zone_id, 7))
   _ = signed_in(decoy).send(first_answer(id, :counted, "Note of {name}"))
   id
+}
+
+// The search replays these requests, which it would seldom get right by chance.
+fn plan_and_undo(name: Str, source_id: Str) {
+  admin = signed_in("admin")
+  (id, person_id) = (new_count(admin, "Draft of {name}"), id_of(admin, "friend-{name}"))
+  _ = admin.send(Server.zones.copy_from(id, source_id))
+  zone = copy admin.send(Server.zones.list(id))[0]
+  (at_gate, at_pond) =
+    (Position { zone_id: zone.id, spot: "Gate" }, Position { zone_id: zone.id, spot: "Pond" })
+  admin.send(Server.decoys.place(id, person_id, at_gate))
+  _ = admin.send(Server.decoys.move(id, person_id, Edit.of(at_gate, at_pond)))
+  admin.send(Server.decoys.remove(id, person_id, Seen.of(at_pond)))
+  admin.send(Server.teams.add(id, zone.id, person_id))
+  admin.send(Server.zones.remove(id, zone.id, Seen.of(zone.details)))
+  admin.send(Server.counts.delete(id, Seen.of(details("Draft of {name}"))))
+  admin.send(Server.people.set_role(invitee(admin, "guest-{name}"), :coordinator))
 }
