@@ -6,7 +6,7 @@ import ../share/stages { Stage }
 import ./account
 import ./follow_up_mail
 import ./results { AnswerCounts }
-import ./rows { Count }
+import ./rows { Count, InCount }
 import ./state { State }
 
 // What a coordinator goes by when they move a count on.
@@ -32,6 +32,16 @@ fn Standing.new(db: State, user: User, count_id: Str) -> Standing {
 
 fn zone_names(db: State, count_id: Str, is_wanted: fn(Text) -> Bool) -> List<Text> {
   db.zone_ids(count_id).filter(is_wanted).map(id => Text(db.zone(count_id, id).name)).sorted()
+}
+
+fn has_every_total(db: State, count_id: Str) -> Bool {
+  claim every key: InCount {
+    if result and key.0 == count_id and db.zones.row(key) is not none {
+      db.totals.row(key) is not none
+    }
+  }
+
+  db.zones.all().under(count_id).keys().all(key => db.totals.has(key))
 }
 
 // This is none for someone who has a part in the count, but doesn't run it.
@@ -66,7 +76,7 @@ export mutation advance(
   seen.check_unchanged(Standing(db, user, count_id))
   next = count.stage.next() else panic("a closed count was refused above")
   if db.zones.count_under(count_id) == 0 { fail calls.invalid("Add at least one zone first.") }
-  if next is :closed and not db.zones.all().under(count_id).keys().all(key => db.totals.has(key)) {
+  if next is :closed and not has_every_total(db, count_id) {
     fail calls.invalid("Every zone needs a total first. You can enter one for a team under Zones.")
   }
 
