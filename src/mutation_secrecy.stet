@@ -92,9 +92,9 @@ pub fn taking_part_keeps_secrets(
 
   here = outcome(() => mutation.send(edit db, edit tx, user, count_id))
   there = outcome(() => mutation.send(edit other, edit other_tx, user, count_id))
-  prove identical(here, there) by { cases mutation }
-  prove share_totals(db, other) by { cases mutation }
-  prove is_same_outsider(db, other, user, count_id) by { cases mutation }
+  prove identical(here, there)
+  prove share_totals(db, other)
+  prove is_same_outsider(db, other, user, count_id)
   proof_only(
     identical(here, there)
       and share_totals(db, other)

@@ -72,7 +72,6 @@ pub fn State.zone_ids(self, count_id: Str) -> List<Text> {
   spec wanted = @saved_zone_keys(count_id)
   prove keys.strictly_sorted((a, b) => a < b)
   prove @zones.entries().map(row => row.0).strictly_sorted((a, b) => a < b)
-  prove wanted.strictly_sorted((a, b) => a < b)
   prove every key in keys { wanted.has(key) }
   prove every key in wanted { keys.has(key) }
   proof same_members_sorted(keys, wanted, (a, b) => a < b)

@@ -30,13 +30,6 @@ proof fn first_adds(zones: [ZoneResult], saved: [(Text, Answer?)], answer: Answe
   if zones.size > 0 { first_adds(zones[1..], saved, answer) }
 }
 
-proof fn listed_once(zones: [ZoneResult], id: Text) {
-  require zones.all_distinct(zone => zone.id)
-  claim times_listed(zones, id) == if zones.any(zone => zone.id == id) { 1 } else { 0 }
-
-  if zones.size > 0 { listed_once(zones[1..], id) }
-}
-
 proof fn each_zone_is_listed_once(db: State, count_id: Text, zones: [ZoneResult]) {
   spec keys = db.saved_zone_keys(count_id)
 
@@ -48,13 +41,10 @@ proof fn each_zone_is_listed_once(db: State, count_id: Text, zones: [ZoneResult]
 
   prove keys.strictly_sorted((a, b) => a < b)
   prove keys.all_distinct(key => key.1)
-  prove zones.size == keys.size and every i in 0..keys.size { zones[i].id == keys[i].1 }
-  prove zones.all_distinct(zone => zone.id)
   prove every id: Text {
     if db.zones.row((count_id, id)) is not none { times_listed(zones, id) == 1 }
   } by {
     prove keys.has((count_id, id))
-    listed_once(zones, id)
   }
 }
 
@@ -73,7 +63,6 @@ proof fn estimate_adds_up(zones: [ZoneResult], saved: [(Text, Answer?)], shown: 
   tallies_add_up(zones, saved, :missed)
   tallies_add_up(zones, saved, :unsure)
   tallies_add_up(zones, saved, none)
-  answers_add_up(saved)
   sums_by_answer(zones, saved)
 }
 
@@ -91,16 +80,4 @@ proof fn sums_by_answer(zones: [ZoneResult], saved: [(Text, Answer?)]) {
     == counted + missed + uncertain
 
   if zones.size > 0 { sums_by_answer(zones[1..], saved) }
-}
-
-proof fn answers_add_up(saved: [(Text, Answer?)]) {
-  spec not_missed = saved.count(((_, said)) => said != :absent and said != :missed)
-  claim saved.count(((_, said)) => said != :absent)
-    == not_missed + saved.count(((_, said)) => said == :missed)
-  claim not_missed
-    == saved.count(((_, said)) => said == :counted)
-      + saved.count(((_, said)) => said == :unsure)
-      + saved.count(((_, said)) => said == none)
-
-  if saved.size > 0 { answers_add_up(saved[1..]) }
 }
