@@ -106,6 +106,7 @@ fn State.decoy(self, key: InCount, placement: Placement, with_check_in: Bool) ->
   }
 }
 
+// The walk and the claim's list are equal, since both are sorted and they have the same rows.
 fn State.placements_in(self, count_id: Str) -> List<(InCount, Placement)> {
   spec wanted = @saved_placements(count_id)
   claim identical(result, wanted)

@@ -35,6 +35,8 @@ fn summary(db: State, user: User, id: Str, count: Count) -> Summary {
 
 // The counts that the user has a part in. Any that are under way come first, and then the latest.
 export query list(user: User, db: State) -> List<Summary> {
+  claim succeeds and every count in result { db.has_part_in(user, count.id) }
+
   in_order(db.counts.all().keys().map(id => find_summary(db, user, id)))
 }
 

@@ -37,6 +37,13 @@ pub spec fn State.has_decoys_and_answers_of(self, other: State) -> Bool {
   identical(@placements, other.placements) and identical(@replies, other.replies)
 }
 
+pub spec fn State.has_part_in(self, user: User, count_id: Str) -> Bool {
+  key = (count_id, user.id)
+  user.role >= Role.coordinator.rank()
+    or @counters.row(key) is not none
+    or @placements.row(key) is not none
+}
+
 // Those who run a count may see its decoys and results, and so may all who took part once it
 // closes.
 pub spec fn State.may_see_results(self, user: User, count_id: Str) -> Bool {

@@ -118,7 +118,7 @@ pub fn strangers_learn_nothing(
   count_id: Text,
   query: Query,
 ) -> ProofOnly<Bool> fails nothing {
-  proved require is_stranger(db, user, count_id) and is_stranger(other, user, count_id)
+  proved require not db.has_part_in(user, count_id) and not other.has_part_in(user, count_id)
   claim result
 
   (here, there) = (ask(db, user, count_id, query), ask(other, user, count_id, query))
@@ -195,12 +195,6 @@ spec fn is_volunteer(user: User) -> Bool { user.role < Role.coordinator.rank() }
 
 spec fn is_counter(db: State, user: User, count_id: Text) -> Bool {
   db.counters.row((count_id, user.id)) is not none
-}
-
-spec fn is_stranger(db: State, user: User, count_id: Text) -> Bool {
-  is_volunteer(user)
-    and not is_counter(db, user, count_id)
-    and db.saved_decoy(count_id, user.id).placement is none
 }
 
 spec fn is_closed(db: State, count_id: Text) -> Bool { db.counts.row(count_id)?.stage == :closed }
