@@ -9,6 +9,7 @@ The brief doesn't settle these. Each says what the app does for now.
 - **What about a zone with no total?** The count can't close. A coordinator can enter the total for the team, or 0 if nobody walked the zone.
 - **When is "next morning"?** When a coordinator opens the follow-up. A count's date is only a label, and nothing happens by the clock.
 - **Who sees the decoys after the close?** Everyone who took part in that count, with names, spots, answers and notes. The follow-up form says so. Nothing is public.
+- **Can a misspelled name be corrected after the close?** No. Rule 8 is taken to cover names, so someone whom a closed count shows keeps that name in later counts too.
 
 ## Rules that always hold
 An account is a volunteer's, a coordinator's or an admin's. In each count, a volunteer can have one job, as a counter or as a decoy.
@@ -45,5 +46,5 @@ An account is a volunteer's, a coordinator's or an admin's. In each count, a vol
 - A total is from 0 to 99,999. Sending another replaces it, and only a coordinator can clear one.
 - A count needs at least one zone before it can move on. One whose date has passed can still be run, with a warning, so that a paper count can be entered later.
 - A coordinator sees a provisional estimate during the follow-up, once every zone has a total.
-- Checking in is optional, has no effect on the estimates, and is only ever shown to coordinators. During the follow-up, coordinators are warned of each decoy who reached their spot and hasn't said that they're home.
+- Checking in is optional, has no effect on the estimates, and is only ever shown to that decoy and to the coordinators who run the count. During the follow-up, coordinators are warned of each decoy who reached their spot and hasn't said that they're home.
 - Opening the follow-up emails each decoy a link to the form. The mail doesn't name their zone or spot.
