@@ -11,6 +11,7 @@ import ./scenes { advance, details, first_answer, first_total, new_count, new_zo
 import ./teams
 import ./zones
 import ./counts
+import ./check_ins
 
 // This fails if a user can see or change what's another's, or use what's only for staff. It finds
 // each export by itself, including any that's added later.
@@ -40,7 +41,7 @@ test "only a coordinator can tell what someone's email address is" with scenario
 // A request that breaks one of State's rules, or panics, means that an export lacks a refusal.
 test "no request breaks a rule" (seed: request_search.Seed) with scenarios {
   set_time_limit(20m)
-  request_search.run(play, seed, set_up_users)
+  request_search.run(play, seed, set_up_search)
 }
 
 const only_for_coordinators: List<Text> = [
@@ -71,8 +72,7 @@ fn set_up_users(name: Str) -> Customer {
 
   // The two users take part in a count that has closed, and swap jobs for one that hasn't.
   advance(admin, run_until_follow_up(name, name, "friend-{name}"))
-  open_id = run_until_follow_up(name, "friend-{name}", name)
-  plan_and_undo(name, open_id)
+  _ = run_until_follow_up(name, "friend-{name}", name)
 
   Customer {
     people: [user, friend],
@@ -96,9 +96,12 @@ fn run_until_follow_up(name: Str, counter: Str, decoy: Str) -> Text {
   id
 }
 
-// The search replays these requests, which it would seldom get right by chance.
-fn plan_and_undo(name: Str, source_id: Str) {
-  admin = signed_in("admin")
+// The search replays these requests, which it would seldom get right by chance. They're kept out of
+// the access test, which can't try a request again once it has been used up.
+fn set_up_search(name: Str) -> Customer {
+  (customer, admin) = (set_up_users(name), signed_in("admin"))
+  source_id = copy signed_in(name).send(Server.counts.list())[0].id
+  signed_in(name).send(Server.check_ins.send(source_id, :home))
   (id, person_id) = (new_count(admin, "Draft of {name}"), id_of(admin, "friend-{name}"))
   _ = admin.send(Server.zones.copy_from(id, source_id))
   zone = copy admin.send(Server.zones.list(id))[0]
@@ -111,4 +114,5 @@ fn plan_and_undo(name: Str, source_id: Str) {
   admin.send(Server.zones.remove(id, zone.id, Seen.of(zone.details)))
   admin.send(Server.counts.delete(id, Seen.of(details("Draft of {name}"))))
   admin.send(Server.people.set_role(invitee(admin, "guest-{name}"), :coordinator))
+  customer
 }
