@@ -35,6 +35,17 @@ test "a counter keeps a tally, sends it and corrects it" with scenarios, test_ta
   })
 }
 
+test "a tally goes on from a number that a phone's keyboard put a space after"
+    with scenarios, test_tabs {
+  play(() => {
+    count = under_way()
+    phone = count.ann.open_tab("/counts/{count.id}")
+    phone.type("People counted", "41 ")
+    phone.click("One more")
+    expect phone.value("People counted") == "42"
+  })
+}
+
 test "a coordinator enters a team's total, and clears it" with scenarios, test_tabs {
   play(() => {
     count = under_way()
