@@ -1,0 +1,83 @@
+// Compares a counter's tally with a plain model, on generated steps. Nobody whom they've counted
+// may be lost between their phone and the server.
+import test_tabs { BrowserTab }
+import server/scenarios { wait }
+import ./main { play }
+import ./scenes { under_way }
+import ./teams
+
+// What someone might type, and the number that they mean by it.
+table Typing    | text: Str | people: Int? {
+  zero          | "0"       | 0
+  plain         | "41"      | 41
+  space_after   | "41 "     | 41
+  space_before  | " 7"      | 7
+  zero_before   | "07"      | 7
+  grouped       | "1,200"   | 1_200
+  arabic_digits | "٤١"      | 41
+  largest       | "99999"   | 99_999
+  too_large     | "100000"  | none
+  negative      | "-1"      | none
+  mistyped      | "41o"     | none
+}
+
+type Step = one_more | one_fewer | type_in(Typing) | reload | send
+
+// A mistake stays in the field, for the counter to correct.
+data ModelTally { people: Int? = none, mistake: Typing? = none, sent: Int? = none }
+
+fn ModelTally.press(edit self, phone: BrowserTab, button: Str, change: Int) {
+  phone.click(button)
+  people = (@people else 0) + change
+  if @mistake is none and 0 <= people <= 99_999 {
+    @people = people
+    expect phone.value("People counted") == "{people}"
+  }
+}
+
+fn ModelTally.take_step(edit self, phone: BrowserTab, step: Step) {
+  match step {
+    :one_more => @press(phone, "One more", 1)
+    :one_fewer => @press(phone, "One fewer", -1)
+    :type_in(typing) => {
+      phone.type("People counted", typing.text)
+      @people = typing.people
+      @mistake = if typing.people is none { typing } else { none }
+    }
+    :reload => phone.reload()
+    :send => {
+      phone.press_in("People counted", "enter")
+      if @people is not none { @sent = @people }
+    }
+  }
+}
+
+fn check_tally(steps: List<Step>) {
+  play(() => {
+    count = under_way()
+    phone = count.ann.open_tab("/counts/{count.id}")
+    var model = ModelTally {}
+    for step in steps + [:send] {
+      model.take_step(phone, step)
+      wait(1s)
+
+      saved = count.ann.send(Server.teams.own_zone(count.id))?.total
+      expect saved.map(total => Int(total.people)) == model.sent
+      if model.mistake is some(typing) { expect phone.value("People counted") == typing.text }
+      expect phone.is_visible("Not sent yet")
+        == (model.mistake is not none or model.people != model.sent)
+    }
+  })
+}
+
+// A scene is only run a few times, so each has many steps.
+test "a counter's tally agrees with a plain model" (steps: [Step; 40]) with scenarios, test_tabs {
+  set_time_limit(5m)
+  check_tally(steps)
+}
+
+test "each button goes on from whatever was typed" with scenarios, test_tabs {
+  set_time_limit(2m)
+  button = each(Step.one_more, Step.one_fewer)
+  check_tally(Typing.all.flat_map(typing => [Step.type_in(typing), button, :send]))
+}
