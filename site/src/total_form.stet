@@ -16,11 +16,11 @@ pub view TotalForm(
   on.done,
 ) {
   var draft = Draft.of(Tally { people: sent?.people })
-  live is_unsent = @draft.people.text() != (sent.map(total => "{total.people}") else "")
+  live is_unsent = @draft.value() != Tally { people: sent?.people }
 
   fn add(step: Int) {
-    typed = @draft.people.text().to_int() else 0
-    @draft.people.set(Headcount.of(typed.checked_add(step) else return) else return)
+    tally = @draft.value() else return  // A mistake stays in the field, to be corrected.
+    @draft.people.set(Headcount.of((tally.people else 0) + step) else return)
   }
 
   <form
