@@ -46,6 +46,22 @@ test "a tally goes on from a number that a phone's keyboard put a space after"
   })
 }
 
+test "a tally goes on while a total is waiting for a signal" with scenarios, test_tabs {
+  play(() => {
+    count = under_way()
+    phone = count.ann.open_tab("/counts/{count.id}")
+    phone.type("People counted", "10")
+    phone.set_network(:offline)
+    phone.click("Send total")
+    wait(5s)
+    phone.click("One more")
+    phone.set_network(:ok)
+    wait(30s)
+    expect saved_totals(count) == [10, none]
+    expect phone.value("People counted") == "11" and phone.is_visible("Not sent yet")
+  })
+}
+
 test "a coordinator enters a team's total, and clears it" with scenarios, test_tabs {
   play(() => {
     count = under_way()
