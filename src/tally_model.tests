@@ -21,7 +21,10 @@ table Typing    | text: Str | people: Int? {
   mistyped      | "41o"     | none
 }
 
-type Step = one_more | one_fewer | type_in(Typing) | reload | send
+// Why a send has no answer yet.
+type Trouble = short_outage | long_outage | lost_reply
+
+type Step = one_more | one_fewer | type_in(Typing) | reload | send | count_while_sending(Trouble)
 
 // A mistake stays in the field, for the counter to correct.
 data ModelTally { people: Int? = none, mistake: Typing? = none, sent: Int? = none }
@@ -35,6 +38,20 @@ fn ModelTally.press(edit self, phone: BrowserTab, button: Str, change: Int) {
   }
 }
 
+fn ModelTally.count_while_sending(edit self, phone: BrowserTab, trouble: Trouble) {
+  sending = copy @people else return
+  phone.set_network(if trouble is :lost_reply { :lost_reply(1) } else { :offline })
+  phone.press_in("People counted", "enter")
+  for _ in 0..3 { @press(phone, "One more", 1) }
+  @press(phone, "One fewer", -1)
+
+  // The page gives up after 30 seconds.
+  wait(if trouble is :long_outage { 1m } else { 5s })
+  phone.set_network(:ok)
+  wait(30s)
+  if trouble is not :long_outage { @sent = sending }
+}
+
 fn ModelTally.take_step(edit self, phone: BrowserTab, step: Step) {
   match step {
     :one_more => @press(phone, "One more", 1)
@@ -44,6 +61,7 @@ fn ModelTally.take_step(edit self, phone: BrowserTab, step: Step) {
       @people = typing.people
       @mistake = if typing.people is none { typing } else { none }
     }
+    :count_while_sending(trouble) => @count_while_sending(phone, trouble)
     :reload => phone.reload()
     :send => {
       phone.press_in("People counted", "enter")
@@ -80,4 +98,10 @@ test "each button goes on from whatever was typed" with scenarios, test_tabs {
   set_time_limit(2m)
   button = each(Step.one_more, Step.one_fewer)
   check_tally(Typing.all.flat_map(typing => [Step.type_in(typing), button, :send]))
+}
+
+test "no press is lost while a send has no answer, even if the page then reloads"
+    with scenarios, test_tabs {
+  set_time_limit(2m)
+  check_tally([:one_more, :count_while_sending(each(Trouble.all)), :reload])
 }
