@@ -67,9 +67,11 @@ fieldset[name=code] { display: contents }
 
 /* These are pressed outdoors, in the dark, with cold hands. */
 .large { width: 100%; min-height: 3rem; font-size: 1.05rem }
-.tally { display: grid; grid-template-columns: 4.5rem minmax(0, 1fr) 4.5rem; gap: 0.5rem }
-.tally :is(button, input) { width: 100%; height: 4.5rem; touch-action: manipulation }
-.tally input { font-size: 2.25rem; font-weight: 600; text-align: center }
+.tally { position: relative }
+.tally > button { position: absolute; z-index: 1; top: 0; width: 4.5rem; height: 4.5rem; touch-action: manipulation }
+.tally > button + button { inset-inline-end: 0 }
+.tally-field { padding-inline: 5rem }
+.tally input { width: 100%; height: 4.5rem; font-size: 2.25rem; font-weight: 600; text-align: center }
 .tally svg { width: 1.75rem; height: 1.75rem }
 .tally-status { display: flex; flex-wrap: wrap; gap: 0 1rem; justify-content: center; min-height: 1lh; color: var(--muted-foreground) }
 

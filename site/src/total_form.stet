@@ -23,19 +23,23 @@ pub view TotalForm(
     @draft.people.set(Headcount.of((tally.people else 0) + step) else return)
   }
 
-  <form
-    edits={edit @draft}
-    key={zone_id}
-    on.submit={
-      await Server.totals.send(count_id, zone_id, form)
-      on.done()
-    }
-  >
-    <div class="tally">
-      <button type="button" aria-label="One fewer" on.click={add(-1)}>
-        <Icon name={icons.minus}/>
-      </button>
-      <div>
+  <div class="tally">
+    // These are outside the form, which takes no presses while it waits for a signal.
+    <button type="button" aria-label="One fewer" on.click={add(-1)}>
+      <Icon name={icons.minus}/>
+    </button>
+    <button type="button" aria-label="One more" on.click={add(1)}>
+      <Icon name={icons.plus}/>
+    </button>
+    <form
+      edits={edit @draft}
+      key={zone_id}
+      on.submit={
+        await Server.totals.send(count_id, zone_id, form)
+        on.done()
+      }
+    >
+      <div class="tally-field">
         <input
           aria-label="People counted"
           inputmode="numeric"
@@ -43,40 +47,37 @@ pub view TotalForm(
           value={edit @draft.people}
         />
       </div>
-      <button type="button" aria-label="One more" on.click={add(1)}>
-        <Icon name={icons.plus}/>
-      </button>
-    </div>
-    <p role="status" class="tally-status">
-      if @is_unsent { <span class="status warning">"Not sent yet"</span> }
-      if sent is some(total) {
-        <span>
-          "{total.sender} sent {total.people.with_commas()}, "
-          <RelativeTime at={total.sent_at} is_past={true}/>
-        </span>
-      }
-    </p>
-    // A phone may reload the page at any point in a long walk, and the tally has to survive that.
-    <drafts.Autosave name="tally {zone_id}"/>
-    if is_in_dialog {
-      <footer>
-        <button
-          type="button"
-          on.click={
-            form.reset()
-            on.done()
-          }
-        >
-          "Cancel"
+      <p role="status" class="tally-status">
+        if @is_unsent { <span class="status warning">"Not sent yet"</span> }
+        if sent is some(total) {
+          <span>
+            "{total.sender} sent {total.people.with_commas()}, "
+            <RelativeTime at={total.sent_at} is_past={true}/>
+          </span>
+        }
+      </p>
+      // A phone may reload the page at any point in a long walk, and the tally has to survive that.
+      <drafts.Autosave name="tally {zone_id}"/>
+      if is_in_dialog {
+        <footer>
+          <button
+            type="button"
+            on.click={
+              form.reset()
+              on.done()
+            }
+          >
+            "Cancel"
+          </button>
+          <button class="primary">"Save"</button>
+        </footer>
+      } else {
+        <button class="primary large">
+          if sent is none { "Send total" } else { "Correct total" }
         </button>
-        <button class="primary">"Save"</button>
-      </footer>
-    } else {
-      <button class="primary large">
-        if sent is none { "Send total" } else { "Correct total" }
-      </button>
-    }
-  </form>
+      }
+    </form>
+  </div>
 }
 
 pub view TotalDialog(count_id: Str, zone: ListedZone, on.close) {
