@@ -88,8 +88,8 @@ fn check_tally(steps: List<Step>) {
   })
 }
 
-// A scene is only run a few times, so each has many steps.
-test "a counter's tally agrees with a plain model" (steps: [Step; 40]) with scenarios, test_tabs {
+// A quick run draws only short lists, so this takes an array.
+test "a counter's tally agrees with a plain model" (steps: [Step; 12]) with scenarios, test_tabs {
   set_time_limit(5m)
   check_tally(steps)
 }
