@@ -1,8 +1,9 @@
+import calls { Edit }
 import test_tabs { css }
 import server/scenarios { wait }
 import ./main { play }
 import ./scenes { advance, next_morning, planned, send_totals, under_way }
-import ./decoys
+import ./decoys { Position }
 
 test "a coordinator is warned in the morning of a decoy who isn't home" with scenarios, test_tabs {
   play(() => {
@@ -22,6 +23,23 @@ test "a coordinator is warned in the morning of a decoy who isn't home" with sce
     phone.click("I'm home safe")
     wait(5s)
     expect office.count(css(".alert.warning")) == 0
+  })
+}
+
+test "a decoy who is moved isn't said to be at the new spot" with scenarios, test_tabs {
+  play(() => {
+    count = under_way()
+    phone = count.cy.open_tab("/counts/{count.id}")
+    phone.click("I'm at my spot")
+    on_pier = Position { zone_id: count.harbor, spot: "Pier bench" }
+    change = Edit.of(on_pier, Position { ..on_pier, spot: "Steps" })
+    _ = count.cora.send(Server.decoys.move(count.id, count.cy_id, change))
+    wait(330s)
+
+    office = count.cora.open_tab("/counts/{count.id}/decoys")
+    expect office.texts(css("tbody tr"))[0]
+      == "cy Harbor Steps At an earlier spot Pier bench, 5 minutes ago"
+    expect phone.is_visible("I'm at my spot")
   })
 }
 
