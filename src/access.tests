@@ -7,9 +7,9 @@ import ./account { joined, signed_in }
 import ./decoys { Position }
 import ./main { play }
 import ./people { id_of, invited, invitee }
-import ./scenes { advance, details, first_answer, first_total, new_count, new_zone }
+import ./scenes { advance, arrival, details, first_answer, first_total, new_count, new_zone }
 import ./teams
-import ./zones
+import ./zones { ZoneDetails }
 import ./counts
 import ./check_ins
 
@@ -70,9 +70,21 @@ fn set_up_users(name: Str) -> Customer {
 
   friend = joined("friend-{name}")
 
-  // The two users take part in a count that has closed, and swap jobs for one that hasn't.
-  advance(admin, run_until_follow_up(name, name, "friend-{name}"))
+  // The two users take part in a count that closes, and swap jobs for one that doesn't.
+  closing = run_until_follow_up(name, name, "friend-{name}")
   _ = run_until_follow_up(name, "friend-{name}", name)
+
+  // A decoy can only arrive during the night, so a third count stays there.
+  (tonight, position) = run_until_night(name, "friend-{name}", name)
+  user.send(arrival(tonight, position))
+
+  // These only work once, so they come last.
+  (spare, renamed) =
+    (ZoneDetails { name: "Spare of {name}" }, ZoneDetails { name: "Park of {name}" })
+  spare_id = new_zone(admin, tonight, spare.name)
+  _ = admin.send(Server.zones.update(tonight, spare_id, Edit.of(spare, renamed)))
+  admin.send(Server.zones.remove(tonight, spare_id, Seen.of(renamed)))
+  advance(admin, closing)
 
   Customer {
     people: [user, friend],
@@ -83,15 +95,21 @@ fn set_up_users(name: Str) -> Customer {
   }
 }
 
-fn run_until_follow_up(name: Str, counter: Str, decoy: Str) -> Text {
+fn run_until_night(name: Str, counter: Str, decoy: Str) -> (Text, Position) {
   admin = signed_in("admin")
   id = new_count(admin, "Count of {name}")
   zone_id = new_zone(admin, id, "Zone of {name}")
   admin.send(Server.teams.add(id, zone_id, id_of(admin, counter)))
   position = Position { zone_id, spot: "Spot of {name}" }
   admin.send(Server.decoys.place(id, id_of(admin, decoy), position))
-  for _ in 0..2 { advance(admin, id) }
-  _ = signed_in(counter).send(first_total(id, zone_id, 7))
+  advance(admin, id)
+  (id, position)
+}
+
+fn run_until_follow_up(name: Str, counter: Str, decoy: Str) -> Text {
+  (id, position) = run_until_night(name, counter, decoy)
+  advance(signed_in("admin"), id)
+  _ = signed_in(counter).send(first_total(id, position.zone_id, 7))
   _ = signed_in(decoy).send(first_answer(id, :counted, "Note of {name}"))
   id
 }
@@ -101,7 +119,7 @@ fn run_until_follow_up(name: Str, counter: Str, decoy: Str) -> Text {
 fn set_up_search(name: Str) -> Customer {
   (customer, admin) = (set_up_users(name), signed_in("admin"))
   source_id = copy signed_in(name).send(Server.counts.list())[0].id
-  signed_in(name).send(Server.check_ins.send(source_id, :home))
+  signed_in(name).send(Server.check_ins.go_home(source_id))
   (id, person_id) = (new_count(admin, "Draft of {name}"), id_of(admin, "friend-{name}"))
   _ = admin.send(Server.zones.copy_from(id, source_id))
   zone = copy admin.send(Server.zones.list(id))[0]

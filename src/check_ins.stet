@@ -1,22 +1,38 @@
 // Decoys spend the night alone outdoors, so they say when they reach their spot and when they're
 // home. This is only for their safety, and plays no part in the estimates.
+import calls { Seen }
 import server/backend { Tx, User }
-import ./rows { CheckIn, Whereabouts }
+import ./decoys { Position }
+import ./rows { CheckIn, Placement, Spot, Whereabouts }
 import ./state { State }
 
-pub data LastHeard { whereabouts: Whereabouts, at: Moment }
+// `earlier_spot` is where they checked in, if they've been moved since.
+pub data LastHeard { whereabouts: Whereabouts, at: Moment, earlier_spot: Spot? }
 
-pub fn LastHeard.new(check_in: CheckIn) -> LastHeard {
-  LastHeard { whereabouts: check_in.whereabouts, at: check_in.sent_at }
+pub fn LastHeard.new(check_in: CheckIn, placement: Placement) -> LastHeard {
+  earlier_spot: Spot? = if check_in.reached is some(reached) and reached != placement {
+    reached.spot
+  } else {
+    none
+  }
+
+  LastHeard { whereabouts: check_in.whereabouts, at: check_in.sent_at, earlier_spot }
 }
 
-export mutation send(
+// With `seen`, a decoy whose phone hasn't heard of a move isn't taken to be at the new spot.
+export mutation arrive(
   user: User,
   edit db: State,
   edit tx: Tx,
   count_id: Text,
-  whereabouts: Whereabouts,
+  seen: Seen<Position>,
 ) {
-  _ = db.own_decoy_to_change(user, count_id, if whereabouts is :home { :go_home } else { :arrive })
-  db.put_check_in(count_id, user.id, CheckIn { whereabouts, sent_at: tx.now })
+  reached = copy db.own_decoy_to_change(user, count_id, :arrive).placement
+  seen.check_unchanged(Position(reached))
+  db.put_check_in(count_id, user.id, CheckIn { whereabouts: :at_spot, sent_at: tx.now, reached })
+}
+
+export mutation go_home(user: User, edit db: State, edit tx: Tx, count_id: Text) {
+  _ = db.own_decoy_to_change(user, count_id, :go_home)
+  db.put_check_in(count_id, user.id, CheckIn { whereabouts: :home, sent_at: tx.now })
 }

@@ -2,7 +2,7 @@ import calls { Edit }
 import test_tabs { css }
 import server/scenarios { wait }
 import ./main { play }
-import ./scenes { advance, next_morning, planned, send_totals, under_way }
+import ./scenes { Scene, advance, arrival, next_morning, on_pier, planned, send_totals, under_way }
 import ./decoys { Position }
 
 test "a coordinator is warned in the morning of a decoy who isn't home" with scenarios, test_tabs {
@@ -26,14 +26,17 @@ test "a coordinator is warned in the morning of a decoy who isn't home" with sce
   })
 }
 
+fn move_to_steps(count: Scene) {
+  change = Edit.of(on_pier(count), Position { zone_id: count.harbor, spot: "Steps" })
+  _ = count.cora.send(Server.decoys.move(count.id, count.cy_id, change))
+}
+
 test "a decoy who is moved isn't said to be at the new spot" with scenarios, test_tabs {
   play(() => {
     count = under_way()
     phone = count.cy.open_tab("/counts/{count.id}")
     phone.click("I'm at my spot")
-    on_pier = Position { zone_id: count.harbor, spot: "Pier bench" }
-    change = Edit.of(on_pier, Position { ..on_pier, spot: "Steps" })
-    _ = count.cora.send(Server.decoys.move(count.id, count.cy_id, change))
+    move_to_steps(count)
     wait(330s)
 
     office = count.cora.open_tab("/counts/{count.id}/decoys")
@@ -43,10 +46,25 @@ test "a decoy who is moved isn't said to be at the new spot" with scenarios, tes
   })
 }
 
+test "a decoy who may not have noticed a move is asked to look before they check in"
+    with scenarios, test_tabs {
+  play(() => {
+    count = under_way()
+    phone = count.cy.open_tab("/counts/{count.id}")
+    move_to_steps(count)
+    wait(20m)
+    phone.click("I'm at my spot")
+    expect phone.is_visible("Not checked in") and phone.has_text(css("body"), "changed")
+    wait(5s)
+    phone.click("I'm at my spot")
+    expect phone.is_visible("At the spot")
+  })
+}
+
 test "only a decoy checks in, and only during the night" with scenarios {
   play(() => {
     count = planned()
-    arriving = Server.check_ins.send(count.id, :at_spot)
+    arriving = arrival(count.id, on_pier(count))
     expect count.cy.send(arriving) fails e
       and e.message == "You can only check in at your spot during the night."
     advance(count.cora, count.id)
@@ -59,7 +77,7 @@ test "only a decoy checks in, and only during the night" with scenarios {
 test "when a decoy got home stays hidden from counters after the close" with scenarios {
   play(() => {
     count = next_morning()
-    count.cy.send(Server.check_ins.send(count.id, :home))
+    count.cy.send(Server.check_ins.go_home(count.id))
     send_totals(count, 6, 4)
     advance(count.cora, count.id)
     expect count.cora.send(Server.decoys.list(count.id))[0].last_heard?.whereabouts == :home

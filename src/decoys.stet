@@ -19,7 +19,7 @@ pub data ListedDecoy {
   response: Response,
 }
 
-fn Position.new(placement: Placement) -> Position {
+pub fn Position.new(placement: Placement) -> Position {
   Position { zone_id: placement.zone_id, spot: placement.spot }
 }
 
@@ -30,7 +30,7 @@ fn ListedDecoy.new(db: State, count_id: Str, decoy: Decoy) -> ListedDecoy {
     name: account.name_of(db, decoy.person_id),
     zone_name: zone.name,
     position: Position(decoy.placement),
-    last_heard: decoy.check_in.map(check_in => LastHeard(check_in)),
+    last_heard: decoy.check_in.map(check_in => LastHeard(check_in, decoy.placement)),
     response: Response(decoy.reply),
   }
 }

@@ -39,7 +39,8 @@ fn Running.send(self, edit db: State, edit tx: Tx, user: User, id: Text) {
 // The mutations that a counter or a decoy sends.
 pub type TakingPart =
   | send_total(zone_id: Text, change: Edit<totals.Tally>)
-  | check_in(Whereabouts)
+  | arrive(Seen<decoys.Position>)
+  | go_home
   | answer(Edit<replies.Response>)
 
 type Receipt = total(totals.Tally) | checked_in | answer(replies.Response)
@@ -48,8 +49,12 @@ fn TakingPart.send(self, edit db: State, edit tx: Tx, user: User, id: Text) -> R
   match self {
     :send_total(zone, change) => :total(totals.send(user, edit db, edit tx, id, zone, change))
     :answer(change) => :answer(replies.send(user, edit db, edit tx, id, change))
-    :check_in(whereabouts) => {
-      check_ins.send(user, edit db, edit tx, id, whereabouts)
+    :arrive(seen) => {
+      check_ins.arrive(user, edit db, edit tx, id, seen)
+      :checked_in
+    }
+    :go_home => {
+      check_ins.go_home(user, edit db, edit tx, id)
       :checked_in
     }
   }
@@ -133,7 +138,7 @@ pub fn decoys_leave_no_trace(
   count_id: Text,
   mutation: TakingPart,
 ) -> ProofOnly<Bool> fails nothing {
-  proved require mutation is :check_in(_) | :answer(_)
+  proved require mutation is :arrive(_) | :go_home | :answer(_)
   claim result
 
   _ = outcome(() => mutation.send(edit db, edit tx, user, count_id))

@@ -45,7 +45,8 @@ pub PlacementIndexes is store.Indexes<InCount, Placement> {
 
 pub type Whereabouts = at_spot | home
 
-pub data CheckIn { whereabouts: Whereabouts, sent_at: Moment }
+// `reached` is the spot that the decoy arrived at, since they may be given another afterward.
+pub data CheckIn { whereabouts: Whereabouts, sent_at: Moment, reached: Placement? = none }
 
 pub type Answer = counted | missed | unsure | absent
 

@@ -3,6 +3,7 @@ import calls { Edit, ExportCall, Seen }
 import time
 import server/scenarios { TestClient }
 import ./account { signed_in }
+import ./check_ins
 import ./counts { Details }
 import ./people { invited }
 import ./progress { Standing }
@@ -71,6 +72,13 @@ pub fn next_morning() -> Scene {
   count = under_way()
   advance(count.cora, count.id)
   count
+}
+
+// Where Cy was first placed.
+pub fn on_pier(count: Scene) -> Position { Position { zone_id: count.harbor, spot: "Pier bench" } }
+
+pub fn arrival(count_id: Str, position: Position) -> ExportCall<()> {
+  Server.check_ins.arrive(count_id, Seen.of(position))
 }
 
 pub fn first_total(count_id: Str, zone_id: Str, people: Int) -> ExportCall<Tally> {

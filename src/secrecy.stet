@@ -14,7 +14,7 @@ import ./progress
 import ./replies
 import ./results
 import ./roles { Role }
-import ./rows { InCount, Name, Whereabouts }
+import ./rows { InCount, Name }
 import ./state { State }
 import ./teams
 import ./totals

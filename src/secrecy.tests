@@ -7,9 +7,9 @@ import ./decoys { Position }
 import ./main { play }
 import ./people { invited, invitee }
 import ./scenes {
-  Scene, advance, first_answer, new_count, new_zone, next_morning, planned, send_totals, under_way,
+  Scene, advance, arrival, first_answer, new_count, new_zone, next_morning, on_pier, planned,
+  send_totals, under_way,
 }
-import ./check_ins
 
 test "counters and other decoys can't tell that a decoy is in place" with scenarios {
   set_time_limit(10m)
@@ -19,7 +19,7 @@ test "counters and other decoys can't tell that a decoy is in place" with scenar
       Server.decoys.place(count.id, ed_id, Position { zone_id: count.harbor, spot: "Steps" })
     _ = worlds.secretly(owner: count.cora, outsiders: [count.ann, count.cy], () => {
       count.cora.send(placing)
-      ed.post_call(Server.check_ins.send(count.id, :at_spot))
+      ed.post_call(arrival(count.id, on_steps(count.harbor)))
     })
   })
 }
@@ -70,7 +70,6 @@ test "nobody can tell who is a decoy during planning, even from another count" w
 }
 
 fn on_steps(zone_id: Str) -> Position { Position { zone_id, spot: "Steps" } }
-fn on_pier(count: Scene) -> Position { Position { zone_id: count.harbor, spot: "Pier bench" } }
 
 test "neither zone's team, nor another decoy, can tell that a decoy was moved" with scenarios {
   set_time_limit(10m)
@@ -90,7 +89,7 @@ test "nobody else can tell that a zone's only decoy was removed" with scenarios 
   set_time_limit(10m)
   two_worlds.run(play, worlds => {
     count = under_way()
-    count.cy.send(Server.check_ins.send(count.id, :at_spot))
+    count.cy.send(arrival(count.id, on_pier(count)))
     removing = Server.decoys.remove(count.id, count.cy_id, Seen.of(on_pier(count)))
     _ = worlds.secretly(
       owner: count.cora,
@@ -110,7 +109,7 @@ test "after the close, nobody else can tell that a decoy checked in" with scenar
     _ = worlds.secretly(
       owner: count.cora,
       outsiders: [count.ann, count.di],
-      () => count.cy.post_call(Server.check_ins.send(count.id, :at_spot)),
+      () => count.cy.post_call(arrival(count.id, on_pier(count))),
     )
 
     send_totals(count, 6, 4)

@@ -35,9 +35,9 @@ fn ModelDecoy.take_step(edit self, count: Scene, phone: BrowserTab, step: Step) 
   }
 
   wait(3s)
-  if step.button == :arrive and @said != :at(shown) {
+  is_arriving = step.button == :arrive and @said != :at(shown)
+  if is_arriving {
     phone.click("I'm at my spot")
-    if shown == @place { @said = :at(shown) }
   } else if step.button == :go_home and @said != :home {
     phone.click("I'm home safe")
     @said = :home
@@ -45,6 +45,12 @@ fn ModelDecoy.take_step(edit self, count: Scene, phone: BrowserTab, step: Step) 
 
   phone.set_network(:ok)
   wait(15s)
+  if is_arriving and shown == @place {
+    // The first press after a move only points it out.
+    if phone.has_text(css("body"), "changed") { phone.click("I'm at my spot") }
+    @said = :at(shown)
+    wait(3s)
+  }
 }
 
 fn ModelDecoy.status(self) -> Str {

@@ -23,7 +23,12 @@ pub view DecoyCard(count: Summary, decoy: ListedDecoy) {
   </section>
 
   if count.stage.is_under_way() {
-    <CheckInCard stage={count.stage} count_id={count.id} heard={decoy.last_heard}/>
+    <CheckInCard
+      stage={count.stage}
+      count_id={count.id}
+      position={decoy.position}
+      heard={decoy.last_heard}
+    />
   }
 }
 

@@ -25,7 +25,7 @@ fn Row.new(decoy: ListedDecoy) -> Row {
     name: decoy.name,
     zone: decoy.zone_name,
     spot: decoy.position.spot,
-    whereabouts: whereabouts_name(decoy.last_heard?.whereabouts),
+    whereabouts: whereabouts_name(decoy.last_heard),
     answer: answer_name(decoy.response.answer),
     note: decoy.response.note,
   }
@@ -38,7 +38,7 @@ fn columns_at(stage: Stage) -> List<Column> {
     data_table.column("spot", "Spot", cell_class: "wrap"),
   ]
   if stage.is_under_way() {
-    columns.push(data_table.column("whereabouts", "Whereabouts", filter: true))
+    columns.push(data_table.column("whereabouts", "Whereabouts", filter: true, cell_class: "wrap"))
   }
 
   if stage is :follow_up | :closed {
