@@ -39,6 +39,28 @@ test "nobody else can tell what a decoy answered, even a counter who has been pr
   })
 }
 
+test "a closed count shows nothing of what its decoys do in an open one" with scenarios {
+  set_time_limit(10m)
+  two_worlds.run(play, worlds => {
+    count = next_morning()
+    send_totals(count, 6, 4)
+    _ = count.cy.send(first_answer(count.id, :counted))
+    advance(count.cora, count.id)
+
+    spring = new_count(count.cora, "Spring count")
+    park = new_zone(count.cora, spring, "Park")
+    count.cora.send(Server.teams.add(spring, park, count.ann_id))
+    _ = worlds.secretly(
+      owner: count.cora,
+      outsiders: [count.ann, count.di],
+      () => count.cora.post_call(Server.decoys.place(spring, count.cy_id, on_steps(park))),
+    )
+
+    for _ in 0..2 { advance(count.cora, spring) }
+    _ = count.cy.post_call(first_answer(spring, :missed, "They walked past."))
+  })
+}
+
 // Ann is made a coordinator, and tries to place someone who may be a decoy in her own count.
 fn pry_from_another_count(count: Scene, person_id: Str) {
   count.cora.send(Server.people.set_role(count.ann_id, :coordinator))
