@@ -55,6 +55,7 @@ pub proof fn follows_the_brief(zones: [ZoneTally]) {
   spec low = Estimate(zones).low
   spec high = Estimate(zones).high
 
+  claim low.reported == high.reported == zones.sum(zone => zone.total)
   claim low.found == zones.sum(zone => zone.counted + zone.uncertain)
   claim high.found == zones.sum(zone => zone.counted)
   claim low.seen == zones.sum(zone => max(0, zone.total - zone.counted - zone.uncertain))
