@@ -3,6 +3,17 @@
 ## Open questions
 The brief doesn't settle these. Each says what the app does for now.
 
+### To settle before a real count
+Each of these can spoil the secret, the estimate or the care of a decoy.
+
+- **May someone who has seen a secret join a team?** Yes. A decoy who is removed, or a coordinator who is demoted, can be put on any team of that count, with no warning. To refuse, the app would have to remember past jobs and roles, and someone who was made a decoy by mistake could then never be a counter in that count.
+- **May a promoted counter run their count once they're off its team?** Yes. If another coordinator takes them off, or removes their zone, they see every decoy and answer, and can still change the total that they sent. They could be kept out until the close instead.
+- **May a decoy be made a coordinator?** Yes. They then run that count, so they can read the other answers and the estimate, change their own answer, and close it. They could stay just a decoy there, as a promoted counter stays a counter.
+- **Should a job outlast its account?** It does, and the count's screens don't say so. A decoy whose invitation is withdrawn can't answer and is taken as uncertain, which in one trial turned an estimate of 98 into 97 to 147. Inviting that address afterward makes a second account, which has no job and can be put on a team. Coordinators could be warned, or withdrawing could free the job until the follow-up opens.
+- **May any coordinator disable a volunteer during a count?** Yes, even a promoted counter. That keeps a decoy from answering, which gets around rule 7. It could be left to admins while a count is under way.
+- **Who looks out for a decoy who is still out when they're removed, or when the count closes?** Nobody is reminded. Removing them erases their check-in, and no screen shows one after the close. Both confirmations could name them, or the warning could stay.
+
+### The rest
 - **What about a decoy who never answers?** They're treated as uncertain, so silence widens the range and isn't guessed at. The results say how many there were.
 - **What about a decoy who never got to their spot?** They can say so, as a fourth answer, and are left out of both estimates. Otherwise they'd have to say "missed", which would inflate the figure.
 - **What if a zone's total is smaller than the number of decoys found in it?** That zone has zero people, and never fewer, so it can't cancel people who were seen elsewhere. Its decoys still count as found. The results point it out.
@@ -22,8 +33,8 @@ An account is a volunteer's, a coordinator's or an admin's. In each count, a vol
 | An admin | What a coordinator sees | What a coordinator does, and gives out roles |
 | Anyone else | Nothing, even after the close | Nothing |
 
-1. A counter can't see who the decoys are, where they are or what they answered until the count closes. That holds even if the counter is made a coordinator meanwhile.
-2. Nobody is both a counter and a decoy in one count.
+1. A counter can't see who the decoys are, where they are or what they answered until the count closes. That holds even if the counter is made a coordinator meanwhile, for as long as they're on a team.
+2. Nobody is both a counter and a decoy in one count at the same time.
 3. Only a coordinator who isn't on one of its teams can set up a count or move it on.
 4. A count goes from planning to the night, to the follow-up, to closed. It never skips a stage or goes back.
 5. A zone has one total, which is a number with no names. Only its team or a coordinator can send it, between the start of the night and the close.
@@ -44,7 +55,9 @@ An account is a volunteer's, a coordinator's or an admin's. In each count, a vol
 - Inviting someone again before they've accepted sends a new link, and saves the name that was typed. If a closed count shows them, any other name is refused.
 - Removing a zone frees its team. A zone that has decoys or a total can't be removed.
 - A total is from 0 to 99,999. Sending another replaces it, and only a coordinator can clear one.
+- A tally's buttons work while a total is being sent, and those presses need sending again. They do nothing while the field holds something that isn't a total.
 - A count needs at least one zone before it can move on. One whose date has passed can still be run, with a warning, so that a paper count can be entered later.
 - A coordinator sees a provisional estimate during the follow-up, once every zone has a total.
 - Checking in is optional, has no effect on the estimates, and is only ever shown to that decoy and to the coordinators who run the count. During the follow-up, coordinators are warned of each decoy who reached their spot and hasn't said that they're home.
+- A decoy whose zone or spot changes after they've checked in is shown as at their earlier spot, and still out, until they check in again. If it changes before their press arrives, or while their screen is open, they're told and have to press again.
 - Opening the follow-up emails each decoy a link to the form. The mail doesn't name their zone or spot.
