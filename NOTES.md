@@ -1,26 +1,7 @@
 # Notes
 
 ## Open questions
-The brief doesn't settle these. Each says what the app does for now.
-
-### To settle before a real count
-Each of these can spoil the secret, the estimate or the care of a decoy.
-
-- **May someone who has seen a secret join a team?** Yes. A decoy who is removed, or a coordinator who is demoted, can be put on any team of that count, with no warning. To refuse, the app would have to remember past jobs and roles, and someone who was made a decoy by mistake could then never be a counter in that count.
-- **May a promoted counter run their count once they're off its team?** Yes. If another coordinator takes them off, or removes their zone, they see every decoy and answer, and can still change the total that they sent. They could be kept out until the close instead.
-- **May a decoy be made a coordinator?** Yes. They then run that count, so they can read the other answers and the estimate, change their own answer, and close it. They could stay just a decoy there, as a promoted counter stays a counter.
-- **Should a job outlast its account?** It does, and the count's screens don't say so. A decoy whose invitation is withdrawn can't answer and is taken as uncertain, which in one trial turned an estimate of 98 into 97 to 147. Inviting that address afterward makes a second account, which has no job and can be put on a team. Coordinators could be warned, or withdrawing could free the job until the follow-up opens.
-- **May any coordinator disable a volunteer during a count?** Yes, even a promoted counter. That keeps a decoy from answering, which gets around rule 7. It could be left to admins while a count is under way.
-- **Who looks out for a decoy who is still out when they're removed, or when the count closes?** Nobody is reminded. Removing them erases their check-in, and no screen shows one after the close. Both confirmations could name them, or the warning could stay.
-
-### The rest
-- **What about a decoy who never answers?** They're treated as uncertain, so silence widens the range and isn't guessed at. The results say how many there were.
-- **What about a decoy who never got to their spot?** They can say so, as a fourth answer, and are left out of both estimates. Otherwise they'd have to say "missed", which would inflate the figure.
-- **What if a zone's total is smaller than the number of decoys found in it?** That zone has zero people, and never fewer, so it can't cancel people who were seen elsewhere. Its decoys still count as found. The results point it out.
-- **What about a zone with no total?** The count can't close. A coordinator can enter the total for the team, or 0 if nobody walked the zone.
-- **When is "next morning"?** When a coordinator opens the follow-up. A count's date is only a label, and nothing happens by the clock.
-- **Who sees the decoys after the close?** Everyone who took part in that count, with names, spots, answers and notes. The follow-up form says so. Nothing is public.
-- **Can a misspelled name be corrected after the close?** No. Rule 8 is taken to cover names, so someone whom a closed count shows keeps that name in later counts too.
+None.
 
 ## Rules that always hold
 An account is a volunteer's, a coordinator's or an admin's. In each count, a volunteer can have one job, as a counter or as a decoy.
@@ -47,11 +28,19 @@ An account is a volunteer's, a coordinator's or an admin's. In each count, a vol
 12. No estimate is below the number of people who were seen, and the low one is never above the high one.
 
 ## Other rules
+- A decoy who never answers is uncertain, so silence widens the range. The results say how many there were.
+- A decoy who never got to their spot can say so, as a fourth answer, and is left out of both estimates.
+- A zone whose total is smaller than the number of decoys found in it has zero people, and never fewer. Its decoys still count as found, and the results point it out.
+- A coordinator can enter a missing total for a team, or 0 if nobody walked the zone.
+- "Next morning" is when a coordinator opens the follow-up. A count's date is only a label, and nothing happens by the clock.
+- After the close, everyone who took part in a count sees its decoys, with names, spots, answers and notes. The follow-up form says so. Nothing is public.
+- Someone whom a closed count shows keeps that name, even if it's misspelled, and in later counts too.
 - Estimates are rounded to the nearest person, and a half rounds up.
 - No two zones of a count have the same name, whatever their case or spacing.
 - A count can only be deleted while it's being planned.
 - Anyone can create a volunteer's account. Only a volunteer whose account isn't disabled can be given a job, and they can be given one before they accept an invitation.
-- Disabling an account, or withdrawing an invitation, leaves that person's jobs and name in place.
+- Disabling an account, or withdrawing an invitation, leaves that person's jobs and name in place, and changes no estimate. Any coordinator can do either to a volunteer, at any stage.
+- Until the close, those who run a count see "Can't sign in" beside each counter and decoy whose account is disabled or whose invitation was withdrawn, and a warning on the overview names them all. Enabling the account clears both. Nobody else is shown these. Someone who just hasn't accepted an invitation isn't marked.
 - Inviting someone again before they've accepted sends a new link, and saves the name that was typed. If a closed count shows them, any other name is refused.
 - Removing a zone frees its team. A zone that has decoys or a total can't be removed.
 - A total is from 0 to 99,999. Sending another replaces it, and only a coordinator can clear one.
@@ -59,5 +48,7 @@ An account is a volunteer's, a coordinator's or an admin's. In each count, a vol
 - A count needs at least one zone before it can move on. One whose date has passed can still be run, with a warning, so that a paper count can be entered later.
 - A coordinator sees a provisional estimate during the follow-up, once every zone has a total.
 - Checking in is optional, has no effect on the estimates, and is only ever shown to that decoy and to the coordinators who run the count. During the follow-up, coordinators are warned of each decoy who reached their spot and hasn't said that they're home.
+- A decoy is still out if they've checked in and haven't since said that they're home. The confirmations for removing one and for closing the count name each such decoy, with the spot that they reached and when, and say that someone should contact them. The coordinator can still go ahead.
+- If a decoy arrives after the confirmation for removing them has opened, and is still out, going ahead removes nobody, and the coordinator is told why.
 - A decoy whose zone or spot changes after they've checked in is shown as at their earlier spot, and still out, until they check in again. If it changes before their press arrives, or while their screen is open, they're told and have to press again.
 - Opening the follow-up emails each decoy a link to the form. The mail doesn't name their zone or spot.
