@@ -33,6 +33,8 @@ pub fn State.count(self, user: User, count_id: Str) -> Count {
 
 // A counter who has been made a coordinator is still just a counter in their own count.
 pub fn State.runs(self, user: User, count_id: Str) -> Bool {
+  claim result == @may_run(user, count_id)
+
   is_coordinator(user) and not @counters.has((count_id, user.id))
 }
 

@@ -60,7 +60,8 @@ fn TakingPart.send(self, edit db: State, edit tx: Tx, user: User, id: Text) -> R
   }
 }
 
-// Someone who doesn't run a count is refused in the same words, whatever is in the secret tables.
+// Someone who doesn't run a count is refused in the same words, whatever the secret tables say
+// about other people.
 pub fn refusals_keep_secrets(
   edit db: State,
   edit other: State,
@@ -70,7 +71,7 @@ pub fn refusals_keep_secrets(
   count_id: Text,
   mutation: Running,
 ) -> ProofOnly<Bool> fails nothing {
-  proved require is_volunteer(user) or is_counter(db, user, count_id)
+  proved require is_volunteer(user) or is_same_outsider(db, other, user, count_id)
   proved require share_public_tables(db, other)
   claim result
 
@@ -109,7 +110,7 @@ pub fn taking_part_keeps_secrets(
 
 spec fn is_same_outsider(db: State, other: State, user: User, count_id: Text) -> Bool {
   is_counter(db, user, count_id)
-    or (is_volunteer(user) and share_own_rows(db, other, user, count_id))
+    or (not db.may_run(user, count_id) and share_own_rows(db, other, user, count_id))
 }
 
 spec fn share_totals(db: State, other: State) -> Bool {

@@ -153,7 +153,8 @@ fn is_allowed_step(from: Stage?, to: Stage?) -> Bool {
 fn State.stage_of(self, count_id: Str) -> Stage? { @counts.get(count_id)?.stage }
 
 fn State.is_run_by(self, tx: Tx, count_id: Str) -> Bool {
-  tx.role >= Role.coordinator.rank() and not @counters.has((count_id, tx.user_id))
+  key = (Text(count_id), tx.user_id)
+  tx.role >= Role.coordinator.rank() and not @counters.has(key) and not @placements.has(key)
 }
 
 fn State.may_set_up(self, tx: Tx, count_id: Str) -> Bool {

@@ -31,6 +31,10 @@ fn sample_at(stage: Stage) -> State {
 // Returns whether the rules let someone make this edit to the sample. Cora is a coordinator.
 fn is_allowed(person_id: Str, stage: Stage, make_edit: fn(edit State)) -> Bool {
   role: Role = if person_id is "cora" | "promoted" { :coordinator } else { :volunteer }
+  is_allowed_as(role, person_id, stage, make_edit)
+}
+
+fn is_allowed_as(role: Role, person_id: Str, stage: Stage, make_edit: fn(edit State)) -> Bool {
   before = sample_at(stage)
   var after = copy before, tx = saved_state.fake_tx(person_id, Moment.epoch(), role.rank())
   make_edit(edit after)
@@ -103,6 +107,18 @@ test "only a coordinator places decoys, until the follow-up" {
   expected = person == "cora" and stage is :planning | :night
   expect is_allowed(person, stage, db => db.placements.put(("winter", "ed"), on_bench)) == expected
   expect is_allowed(person, stage, db => db.remove_decoy("winter", "cy")) == expected
+}
+
+test "no role lets someone run a count in which they have a job" {
+  (role, person) = (each(Role.coordinator, Role.admin), each("ann", "cy", "mal"))
+  allowed = [
+    is_allowed_as(role, person, :night, db => db.counts.put("winter", count_at(:follow_up))),
+    is_allowed_as(role, person, :night, db => db.zones.put(("winter", "park"), some_zone)),
+    is_allowed_as(role, person, :night, db => db.counters.put(("winter", "ed"), at_harbor)),
+    is_allowed_as(role, person, :night, db => db.totals.put(("winter", "station"), some_total)),
+    is_allowed_as(role, person, :night, db => db.remove_decoy("winter", "cy")),
+  ]
+  expect allowed == [person == "mal"; 5]
 }
 
 test "nobody is both a counter and a decoy" {

@@ -44,12 +44,19 @@ pub spec fn State.has_part_in(self, user: User, count_id: Str) -> Bool {
     or @placements.row(key) is not none
 }
 
-// Those who run a count may see its decoys and results, and so may all who took part once it
-// closes.
+// Whether someone mustn't run a count, whatever their role.
+pub spec fn State.is_barred_from_running(self, count_id: Str, person_id: Str) -> Bool {
+  key = (count_id, person_id)
+  @counters.row(key) is not none or @placements.row(key) is not none
+}
+
+pub spec fn State.may_run(self, user: User, count_id: Str) -> Bool {
+  user.role >= Role.coordinator.rank() and not @is_barred_from_running(count_id, user.id)
+}
+
+// Those who run a count may see its decoys and results, and so may all who have a part in it once
+// it closes.
 pub spec fn State.may_see_results(self, user: User, count_id: Str) -> Bool {
   count = @counts.row(count_id) else return false
-  key = (count_id, user.id)
-  is_counter = @counters.row(key) is not none
-  (user.role >= Role.coordinator.rank() and not is_counter)
-    or (count.stage is :closed and (is_counter or @placements.row(key) is not none))
+  @may_run(user, count_id) or (count.stage is :closed and @has_part_in(user, count_id))
 }

@@ -85,8 +85,8 @@ pub fn counters_learn_nothing(
   proof_only(identical(here, there))
 }
 
-// Until the close, all that a decoy is told comes from the count's own row, their own rows and
-// their zone's name. The other decoys, the teams and the totals can be anything.
+// Until the close, all that a decoy of any rank is told comes from the count's own row, their own
+// rows and their zone's name. The other decoys, the teams and the totals can be anything.
 pub fn decoys_learn_only_their_own_part(
   db: State,
   other: State,
@@ -94,7 +94,7 @@ pub fn decoys_learn_only_their_own_part(
   count_id: Text,
   query: Query,
 ) -> ProofOnly<Bool> fails nothing {
-  proved require is_volunteer(user) and not is_closed(db, count_id)
+  proved require not db.may_run(user, count_id) and not is_closed(db, count_id)
   proved require not is_counter(db, user, count_id) and not is_counter(other, user, count_id)
   proved require identical(db.counts.row(count_id), other.counts.row(count_id))
   proved require identical(db.names.row(user.id), other.names.row(user.id))
@@ -212,7 +212,7 @@ spec fn share_own_rows(db: State, other: State, user: User, count_id: Text) -> B
 }
 
 spec fn differ_in_hidden_check_ins(db: State, other: State, user: User, count_id: Text) -> Bool {
-  (is_volunteer(user) or is_counter(db, user, count_id))
+  not db.may_run(user, count_id)
     and share_public_tables(db, other)
     and share_own_rows(db, other, user, count_id)
     and db.has_decoys_and_answers_of(other)
