@@ -31,17 +31,17 @@ pub fn State.count(self, user: User, count_id: Str) -> Count {
     else fail calls.not_found("That count doesn't exist, or you don't have a job in it.")
 }
 
-// A counter who has been made a coordinator is still just a counter in their own count.
+// A counter or a decoy who has been made a coordinator has just that job in their own count.
 pub fn State.runs(self, user: User, count_id: Str) -> Bool {
   claim result == @may_run(user, count_id)
 
-  is_coordinator(user) and not @counters.has((count_id, user.id))
+  is_coordinator(user) and @own_job(user, count_id) is none
 }
 
 pub fn State.count_to_run(self, user: User, count_id: Str) -> Count {
   check_coordinator(user)
-  if not @runs(user, count_id) {
-    fail calls.forbidden("You're a counter in this count, so another coordinator has to run it.")
+  if @own_job(user, count_id) is some(job) {
+    fail calls.forbidden("You're a {job.name} in this count, so another coordinator has to run it.")
   }
 
   @count(user, count_id)

@@ -86,7 +86,7 @@ view PersonMenu(person: Person, is_admin: Bool) {
   action give_role(role: Role) {
     skip if running
 
-    detail = "Coordinators and admins see the decoys of every count in which they aren't a counter."
+    detail = "Coordinators and admins see the decoys of every count in which they have no job."
     if await dialog.confirm(
       "Change {person.name} to {role.name}?",
       detail: detail,
