@@ -3,15 +3,18 @@ import calls { Edit, Seen }
 import test_tabs { css }
 import server/scenarios
 import ./decoys
-import ./harbor { at_night }
+import ./harbor { at_night, in_planning }
 import ./main { play }
 import ./progress
 import ./results
-import ./scenes { arrival, first_answer, standing }
+import ./scenes { advance, arrival, first_answer, new_count, new_zone, standing }
+import ./teams
 import ./totals { Tally }
+import ./zones { ZoneDetails }
 import ./check_ins
 
 const still_a_decoy = "You're a decoy in this count, so another coordinator has to run it."
+const was_a_counter = "You've been on a team in this count, so another coordinator has to run it."
 
 test "a decoy who is made an admin stays just a decoy" with scenarios, test_tabs {
   play(() => {
@@ -55,5 +58,65 @@ test "a promoted decoy can check in, and runs the count only if someone else rem
 
     count.kim.client.send(leaving)
     expect cy.send(Server.decoys.list(id)).map(decoy => decoy.name) == ["di"]
+  })
+}
+
+test "a counter who is promoted and taken off their team can't run the count"
+    with scenarios, test_tabs {
+  is_promoted_first = each(true, false)
+  play(() => {
+    count = at_night()
+    (id, ann) = (count.id, count.ann.client)
+    count.send_total(41)
+    if is_promoted_first { count.give_role(count.ann, :coordinator) }
+    count.take_off_team(count.ann)
+    if not is_promoted_first { count.give_role(count.ann, :coordinator) }
+
+    expect ann.send(Server.decoys.list(id)) fails e and e.kind is :forbidden
+    expect ann.send(Server.results.of(id)) fails e and e.kind is :forbidden
+    expect ann.send(Server.zones.list(id)) fails e and e.message == was_a_counter
+    to_43 = Edit.of(Tally { people: 41 }, Tally { people: 43 })
+    expect ann.send(Server.totals.send(id, count.zone_id, to_43)) fails e and e.kind is :forbidden
+    moving_on = Server.progress.advance(id, Seen.of(standing(count.cora, id)))
+    expect ann.send(moving_on) fails e and e.message == was_a_counter
+    tab = ann.open_tab("/counts/{id}")
+    expect tab.texts(css("main h1, [aria-current=step], main .alert, main h2, main button"))
+      == ["Winter count", "Count night", was_a_counter, "Briefing"]
+
+    _ = new_zone(ann, new_count(count.cora, "Spring count"), "Park")
+    count.give_role(count.ann, :volunteer)
+    count.put_on_team(count.ann)
+    expect ann.send(Server.teams.own_zone(id))?.total?.people == 41
+  })
+}
+
+test "a promoted counter whose zone was removed sees what counters do, once the count closes"
+    with scenarios, test_tabs {
+  play(() => {
+    (count, bo) = (at_night(), harbor.actor("bo"))
+    (id, park) = (count.id, new_zone(count.cora, count.id, "Park"))
+    count.cora.send(Server.teams.add(id, park, bo.id))
+    count.cora.send(Server.zones.remove(id, park, Seen.of(ZoneDetails { name: "Park" })))
+    count.give_role(bo, :admin)
+    expect bo.client.send(Server.decoys.list(id)) fails e and e.kind is :forbidden
+
+    count.cy.client.send(arrival(id, count.at("Steps")))
+    count.send_total(41)
+    for _ in 0..2 { count.move_on() }
+    ann = count.ann.client
+    expect bo.client.send(Server.decoys.list(id)) == ann.send(Server.decoys.list(id))
+    expect bo.client.send(Server.results.of(id)) == ann.send(Server.results.of(id))
+    expect bo.client.open_tab("/counts/{id}").texts(css("[role=tab]"))
+      == ["Overview", "Decoys", "Results"]
+  })
+}
+
+test "someone who left a team during planning can run the count" with scenarios {
+  play(() => {
+    count = in_planning()
+    count.give_role(count.ann, :coordinator)
+    count.take_off_team(count.ann)
+    advance(count.ann.client, count.id)
+    expect standing(count.ann.client, count.id).stage is :night
   })
 }
