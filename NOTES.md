@@ -12,11 +12,12 @@ An account is a volunteer's, a coordinator's or an admin's. In each count, a vol
 | A decoy | The briefing, and their own spot and answer | Says when they're at their spot and when they're home, and answers the follow-up |
 | A coordinator | Everything | Sets up counts, places decoys, enters a total for a team, moves a count on, invites volunteers |
 | An admin | What a coordinator sees | What a coordinator does, and gives out roles |
+| A coordinator or an admin with no job, who has been on a team since the night started | The name, date, briefing and stage, and why they can't run it | Nothing in that count |
 | Anyone else | Nothing, even after the close | Nothing |
 
-1. A counter can't see who the decoys are, where they are or what they answered until the count closes. That holds even if the counter is made a coordinator meanwhile, for as long as they're on a team.
+1. A counter can't see who the decoys are, where they are or what they answered until the count closes. That holds whatever their role.
 2. Nobody is both a counter and a decoy in one count at the same time.
-3. Only a coordinator who runs a count can set it up or move it on. Nobody runs a count while they're its decoy or on one of its teams.
+3. Only a coordinator who runs a count can set it up or move it on. Nobody runs a count while they're its decoy or on one of its teams, or once they've been on one of its teams during or after the night.
 4. A count goes from planning to the night, to the follow-up, to closed. It never skips a stage or goes back.
 5. A zone has one total, which is a number with no names. Only its team or a coordinator can send it, between the start of the night and the close.
 6. Only a decoy can give their answer, and only during the follow-up. Only they can say where they are.
@@ -40,6 +41,7 @@ An account is a volunteer's, a coordinator's or an admin's. In each count, a vol
 - A count can only be deleted while it's being planned.
 - Anyone can create a volunteer's account. Only a volunteer whose account isn't disabled can be given a job, and they can be given one before they accept an invitation.
 - A decoy who is promoted stays just a decoy in that count, and can still check in and answer. They run it if someone else removes them.
+- Someone who left a team during planning can run that count. Someone who left later sees what its counters see after the close if they're a coordinator or an admin, and nothing if they're a volunteer with no job.
 - Disabling an account, or withdrawing an invitation, leaves that person's jobs and name in place, and changes no estimate. Any coordinator can do either to a volunteer, at any stage.
 - Until the close, those who run a count see "Can't sign in" beside each counter and decoy whose account is disabled or whose invitation was withdrawn, and a warning on the overview names them all. Enabling the account clears both. Nobody else is shown these. Someone who just hasn't accepted an invitation isn't marked.
 - Inviting someone again before they've accepted sends a new link, and saves the name that was typed. If a closed count shows them, any other name is refused.

@@ -31,17 +31,26 @@ pub fn State.count(self, user: User, count_id: Str) -> Count {
     else fail calls.not_found("That count doesn't exist, or you don't have a job in it.")
 }
 
-// A counter or a decoy who has been made a coordinator has just that job in their own count.
+// A counter or a decoy who has been made a coordinator has just that job in their own count. One
+// who has been a counter since its night started never runs it, since they'd judge their own total.
 pub fn State.runs(self, user: User, count_id: Str) -> Bool {
   claim result == @may_run(user, count_id)
 
-  is_coordinator(user) and @own_job(user, count_id) is none
+  is_coordinator(user)
+    and @own_job(user, count_id) is none
+    and not @former_counters.has((count_id, user.id))
 }
 
 pub fn State.count_to_run(self, user: User, count_id: Str) -> Count {
   check_coordinator(user)
   if @own_job(user, count_id) is some(job) {
     fail calls.forbidden("You're a {job.name} in this count, so another coordinator has to run it.")
+  }
+
+  if not @runs(user, count_id) {
+    fail calls.forbidden(
+      "You've been on a team in this count since its night started, so you can't run it."
+    )
   }
 
   @count(user, count_id)

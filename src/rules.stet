@@ -9,7 +9,18 @@ pub State is saved_state.Stored {
 
   fn rules(before: State, after: State, edit tx: Tx) {
     // A new table won't compile until it's listed here, as a reminder to give it a rule.
-    State { names, counts, zones, counters, totals, placements, check_ins, replies } = after
+    State {
+      names,
+      counts,
+      zones,
+      counters,
+      totals,
+      former_counters,
+      placements,
+      check_ins,
+      replies,
+    } = after
+
     by_coordinator = tx.role >= Role.coordinator.rank()
 
     own_name = names.all_changes(before.names, (person_id, _, _) => person_id == tx.user_id)
@@ -56,6 +67,24 @@ pub State is saved_state.Stored {
       counters.all_changes(before.counters, (key, _, _) => before.may_set_up(tx, key.0)),
     )
     proved require kept_teams
+
+    kept_leavers = tx.keeps_rule(
+      "whoever leaves a team after planning is remembered",
+      counters.all_changes(before.counters, (key, _, counter) => {
+        counter is not none or before.stage_of(key.0) == :planning or former_counters.has(key)
+      }),
+    )
+    proved require kept_leavers
+
+    kept_former_counters = tx.keeps_rule(
+      "a former counter was on a team after planning, and is never forgotten",
+      former_counters.all_changes(before.former_counters, (key, _, row) => {
+        row is not none
+          and before.counters.has(key)
+          and before.stage_of(key.0) is some(:night | :follow_up)
+      }),
+    )
+    proved require kept_former_counters
 
     kept_totals = tx.keeps_rule(
       "only its team or a coordinator sends a zone's total, from the night until the close",
@@ -154,7 +183,10 @@ fn State.stage_of(self, count_id: Str) -> Stage? { @counts.get(count_id)?.stage 
 
 fn State.is_run_by(self, tx: Tx, count_id: Str) -> Bool {
   key = (Text(count_id), tx.user_id)
-  tx.role >= Role.coordinator.rank() and not @counters.has(key) and not @placements.has(key)
+  tx.role >= Role.coordinator.rank()
+    and not @counters.has(key)
+    and not @placements.has(key)
+    and not @former_counters.has(key)
 }
 
 fn State.may_set_up(self, tx: Tx, count_id: Str) -> Bool {

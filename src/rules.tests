@@ -12,7 +12,7 @@ fn count_at(stage: Stage) -> Count {
 }
 
 // Ann counts the harbor. So does Promoted, who has since been made a coordinator. Cy is a decoy.
-// Cora entered the totals, and Mal has no part in the count.
+// Cora entered the totals, Gus has left a team, and Mal has no part in the count.
 fn sample_at(stage: Stage) -> State {
   var sample = State {}
   for id in ["ann", "promoted", "cy", "cora", "mal"] { sample.names.insert(id, "A name") }
@@ -23,6 +23,7 @@ fn sample_at(stage: Stage) -> State {
   }
 
   for id in ["ann", "promoted"] { sample.counters.insert(("winter", id), at_harbor) }
+  sample.former_counters.insert(("winter", "gus"), ())
   sample.placements.insert(("winter", "cy"), on_bench)
   sample.put_check_in("winter", "cy", CheckIn { whereabouts: :at_spot, sent_at: Moment.epoch() })
   sample
@@ -77,7 +78,7 @@ test "only a coordinator changes zones or teams, until the close" {
   (person, stage) = (each("cora", "ann", "promoted"), each(Stage.all))
   expected = person == "cora" and stage != :closed
   expect is_allowed(person, stage, db => db.zones.put(("winter", "park"), some_zone)) == expected
-  expect is_allowed(person, stage, db => db.counters.remove(("winter", "promoted"))) == expected
+  expect is_allowed(person, stage, db => db.remove_counter("winter", "promoted")) == expected
   expect not is_allowed(person, stage, db => db.zones.put(("no count", "park"), some_zone))
 }
 
@@ -95,9 +96,9 @@ test "a total, a counter or a decoy is each enough to keep a zone" {
   left_behind = each("nothing", "total", "counter", "decoy")
   expect is_allowed("cora", :night, db => {
     db.zones.remove(("winter", "harbor"))
-    db.counters.remove(("winter", "promoted"))
+    db.remove_counter("winter", "promoted")
     if left_behind != "total" { db.totals.remove(("winter", "harbor")) }
-    if left_behind != "counter" { db.counters.remove(("winter", "ann")) }
+    if left_behind != "counter" { db.remove_counter("winter", "ann") }
     if left_behind != "decoy" { db.remove_decoy("winter", "cy") }
   }) == (left_behind == "nothing")
 }
@@ -109,8 +110,8 @@ test "only a coordinator places decoys, until the follow-up" {
   expect is_allowed(person, stage, db => db.remove_decoy("winter", "cy")) == expected
 }
 
-test "no role lets someone run a count in which they have a job" {
-  (role, person) = (each(Role.coordinator, Role.admin), each("ann", "cy", "mal"))
+test "no role lets someone run a count in which they have a job, or have counted" {
+  (role, person) = (each(Role.coordinator, Role.admin), each("ann", "cy", "gus", "mal"))
   allowed = [
     is_allowed_as(role, person, :night, db => db.counts.put("winter", count_at(:follow_up))),
     is_allowed_as(role, person, :night, db => db.zones.put(("winter", "park"), some_zone)),
@@ -119,6 +120,16 @@ test "no role lets someone run a count in which they have a job" {
     is_allowed_as(role, person, :night, db => db.remove_decoy("winter", "cy")),
   ]
   expect allowed == [person == "mal"; 5]
+}
+
+test "just those who leave a team after planning are remembered, and for good" {
+  stage = each(Stage.all)
+  ann: InCount = ("winter", "ann")
+  expect is_allowed("cora", stage, db => db.counters.remove(ann)) == (stage is :planning)
+  expect is_allowed("cora", stage, db => db.former_counters.put(ann, ()))
+    == (stage is :night | :follow_up)
+  expect not is_allowed("cora", stage, db => db.former_counters.put(("winter", "mal"), ()))
+  expect not is_allowed("cora", stage, db => db.former_counters.remove(("winter", "gus")))
 }
 
 test "nobody is both a counter and a decoy" {

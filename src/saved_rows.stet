@@ -47,7 +47,9 @@ pub spec fn State.has_part_in(self, user: User, count_id: Str) -> Bool {
 // Whether someone mustn't run a count, whatever their role.
 pub spec fn State.is_barred_from_running(self, count_id: Str, person_id: Str) -> Bool {
   key = (count_id, person_id)
-  @counters.row(key) is not none or @placements.row(key) is not none
+  @counters.row(key) is not none
+    or @placements.row(key) is not none
+    or @former_counters.row(key) is not none
 }
 
 pub spec fn State.may_run(self, user: User, count_id: Str) -> Bool {

@@ -205,6 +205,7 @@ spec fn share_public_tables(db: State, other: State) -> Bool {
     and identical(db.zones, other.zones)
     and identical(db.counters, other.counters)
     and identical(db.totals, other.totals)
+    and identical(db.former_counters, other.former_counters)
 }
 
 spec fn share_own_rows(db: State, other: State, user: User, count_id: Text) -> Bool {

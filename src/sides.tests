@@ -14,7 +14,9 @@ import ./zones { ZoneDetails }
 import ./check_ins
 
 const still_a_decoy = "You're a decoy in this count, so another coordinator has to run it."
-const was_a_counter = "You've been on a team in this count, so another coordinator has to run it."
+
+const was_a_counter =
+  "You've been on a team in this count since its night started, so you can't run it."
 
 test "a decoy who is made an admin stays just a decoy" with scenarios, test_tabs {
   play(() => {

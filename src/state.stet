@@ -23,6 +23,9 @@ pub type State {
   pub counters: store.Table<InCount, Counter, store.InMemory, CounterIndexes> = store.Table(),
   pub totals: store.Table<InCount, Total> = store.Table(),  // by zone
 
+  // Those who have left a team since the night started, even if they've rejoined one.
+  pub former_counters: store.Table<InCount, ()> = store.Table(),
+
   // What follows is secret. Even a key says who is a decoy, so each table is private as a whole,
   // and other modules can only read it through access.stet.
   placements: store.Table<InCount, Placement, store.InMemory, PlacementIndexes> = store.Table(),
@@ -84,6 +87,11 @@ pub fn State.zone(self, count_id: Str, zone_id: Str) -> Zone {
 
 pub fn State.team_ids(self, count_id: Str, zone_id: Str) -> List<Text> {
   @counters.all_with_key(it => it.zone, (count_id, zone_id)).keys().map(key => key.1)
+}
+
+pub fn State.remove_counter(edit self, count_id: Str, person_id: Str) {
+  @counters.remove((count_id, person_id))
+  if @counts.get(count_id)?.stage != :planning { @former_counters.put((count_id, person_id), ()) }
 }
 
 pub fn State.place_decoy(edit self, count_id: Str, person_id: Str, zone_id: Str, spot: Spot) {

@@ -46,5 +46,5 @@ export mutation remove(user: User, edit db: State, count_id: Text, zone_id: Text
     fail calls.invalid("That person has already left this team.")
   }
 
-  db.counters.remove((count_id, person_id))
+  db.remove_counter(count_id, person_id)
 }

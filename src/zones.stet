@@ -72,7 +72,7 @@ export mutation remove(
     fail calls.invalid("A zone can't be removed while it has decoys or a total.")
   }
 
-  for person_id in db.team_ids(count_id, zone_id) { db.counters.remove((count_id, person_id)) }
+  for person_id in db.team_ids(count_id, zone_id) { db.remove_counter(count_id, person_id) }
   db.zones.remove((count_id, zone_id))
 }
 
