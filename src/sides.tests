@@ -1,10 +1,11 @@
 // People stay on their own side of a count, whatever happens to their jobs and roles.
 import calls { Edit, Seen }
 import test_tabs { css }
-import server/scenarios
+import server/scenarios { kill, start }
 import ./decoys
-import ./harbor { at_night, in_planning }
+import ./harbor { actor, at_night, in_planning }
 import ./main { play }
+import ./people { invitee }
 import ./progress
 import ./results
 import ./scenes { advance, arrival, first_answer, new_count, new_zone, standing }
@@ -12,7 +13,9 @@ import ./teams
 import ./totals { Tally }
 import ./zones { ZoneDetails }
 import ./check_ins
+import ./counts
 
+const could_know = "That person could know where a decoy is, so can't be on a team in this count."
 const still_a_decoy = "You're a decoy in this count, so another coordinator has to run it."
 
 const was_a_counter =
@@ -95,7 +98,7 @@ test "a counter who is promoted and taken off their team can't run the count"
 test "a promoted counter whose zone was removed sees what counters do, once the count closes"
     with scenarios, test_tabs {
   play(() => {
-    (count, bo) = (at_night(), harbor.actor("bo"))
+    (count, bo) = (at_night(), actor("bo"))
     (id, park) = (count.id, new_zone(count.cora, count.id, "Park"))
     count.cora.send(Server.teams.add(id, park, bo.id))
     count.cora.send(Server.zones.remove(id, park, Seen.of(ZoneDetails { name: "Park" })))
@@ -113,12 +116,81 @@ test "a promoted counter whose zone was removed sees what counters do, once the 
   })
 }
 
-test "someone who left a team during planning can run the count" with scenarios {
+test "someone who left a team during planning can run the count, and then can't rejoin"
+    with scenarios {
   play(() => {
     count = in_planning()
     count.give_role(count.ann, :coordinator)
     count.take_off_team(count.ann)
     advance(count.ann.client, count.id)
     expect standing(count.ann.client, count.id).stage is :night
+    count.give_role(count.ann, :volunteer)
+    expect count.put_on_team(count.ann) fails e and e.message == could_know
+  })
+}
+
+test "a decoy who was removed can't join a team of that count, even after a restart"
+    with scenarios {
+  play(() => {
+    count = in_planning()
+    count.remove_decoy(count.cy, "Steps")
+    count.move_on()
+    kill()
+    start([])
+
+    expect count.put_on_team(count.cy) fails e and e.message == could_know
+    expect count.cy.client.send(Server.counts.list()).is_empty()
+    count.place(count.cy, "Steps")
+    spring = new_count(count.cora, "Spring count")
+    count.cora.send(Server.teams.add(spring, new_zone(count.cora, spring, "Park"), count.cy.id))
+  })
+}
+
+test "those who could know a spot are offered as decoys, and not for a team"
+    with scenarios, test_tabs {
+  play(() => {
+    (count, _) = (at_night(), actor("bo"))
+    count.remove_decoy(count.cy, "Steps")
+    count.give_role(count.kim, :volunteer)
+
+    office = count.cora.open_tab("/counts/{count.id}/zones")
+    office.click("More for Harbor")
+    office.click("Change the team")
+    office.type("Counters", "example")
+    expect office.texts(css("[role=option]")) == ["bo (bo@example.com)"]
+
+    office.visit("/counts/{count.id}/decoys")
+    office.click("Place a decoy")
+    office.type("Volunteer", "example")
+    expect office.texts(css("[role=option]"))
+      == ["bo (bo@example.com)", "cy (cy@example.com)", "kim (kim@example.com)"]
+  })
+}
+
+test "a demoted coordinator can't join a team of any count that they could have run"
+    with scenarios {
+  play(() => {
+    (count, bo) = (at_night(), actor("bo"))
+    count.give_role(count.kim, :volunteer)
+    expect count.put_on_team(count.kim) fails e and e.message == could_know
+
+    spring = new_count(count.cora, "Spring count")
+    park = new_zone(count.cora, spring, "Park")
+    count.cora.send(Server.teams.add(spring, park, count.kim.id))
+
+    count.give_role(bo, :coordinator)
+    count.give_role(bo, :volunteer)
+    expect count.put_on_team(bo) fails e and e.message == could_know
+    expect count.cora.send(Server.teams.add(spring, park, bo.id)) fails e
+      and e.message == could_know
+  })
+}
+
+test "inviting a coordinator again, as a volunteer, is a demotion too" with scenarios {
+  play(() => {
+    count = at_night()
+    count.cora.send(Server.people.invite("ed", "ed@example.com", :coordinator))
+    adding = Server.teams.add(count.id, count.zone_id, invitee(count.cora, "ed"))
+    expect count.cora.send(adding) fails e and e.message == could_know
   })
 }
