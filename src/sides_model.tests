@@ -13,6 +13,7 @@ import ./zones { ZoneDetails }
 import ./people
 import ./teams
 import ./counts
+import ./volunteers
 
 type Season = winter | spring
 type Who = ann | bo
@@ -35,6 +36,14 @@ fn ran_at_end_of(parts: [Part]) -> Bool {
     and not last.is_counter
     and not last.is_decoy
     and not parts.any(part => part.is_counter and part.stage != :planning)
+}
+
+fn Story.could_know_a_spot(self) -> Bool {
+  for i, part in @parts {
+    if part.is_decoy or ran_at_end_of(@parts[..i + 1]) { return true }
+  }
+
+  false
 }
 
 // The team has a zone to itself, so that nothing keeps it from being removed.
@@ -71,10 +80,17 @@ fn Model.change_role(edit self, who: Who) {
 
 fn ModelCount.change_team(edit self, cora: TestClient, who: Who, person_id: Str) {
   now = @stories[Int(who)].now()
+  joining = Server.teams.add(@id, @team_zone_id, person_id)
   if now.is_counter {
     cora.send(Server.teams.remove(@id, @team_zone_id, person_id))
-  } else if cora.post_call(Server.teams.add(@id, @team_zone_id, person_id)).status() != 200 {
+  } else if @stories[Int(who)].could_know_a_spot() {
+    expect cora.send(joining) fails e and e.message.contains("could know where a decoy is")
     return
+  } else if now.role is not :volunteer {
+    expect cora.send(joining) fails e and e.message.starts_with("A coordinator")
+    return
+  } else {
+    cora.send(joining)
   }
 
   @stories[Int(who)].parts.push(Part { ..now, is_counter: not now.is_counter })
@@ -138,9 +154,20 @@ fn ModelCount.check_access(self, person: Actor, story: Story) {
     == (runs or (has_part and now.stage is :closed))
 }
 
+fn ModelCount.check_offers(self, cora: TestClient, person: Actor, story: Story) {
+  now = story.now()
+  if now.stage is :closed { return }
+  is_free = now.role is :volunteer and not now.is_counter and not now.is_decoy
+  offered = cora.send(Server.volunteers.available(@id, ""))
+  expect offered.any(it => it.id == person.id) == (is_free and not story.could_know_a_spot())
+}
+
 fn Model.check(self) {
   for _, count in @counts {
-    for i, person in @people { count.check_access(person, count.stories[i]) }
+    for i, person in @people {
+      count.check_access(person, count.stories[i])
+      count.check_offers(@cora, person, count.stories[i])
+    }
   }
 }
 
