@@ -27,6 +27,8 @@ An account is a volunteer's, a coordinator's or an admin's. In each count, a vol
 10. The low estimate treats every uncertain decoy as found, and the high one treats them all as missed.
 11. A case in which no decoy was found has no scaled figure.
 12. No estimate is below the number of people who were seen, and the low one is never above the high one.
+13. Nobody who could have seen where a count's decoy is ever joins one of its teams. That's anyone who has ever been its decoy, or been able to run it, even during planning.
+14. What the app remembers of past jobs and roles tells a counter nothing about the decoys.
 
 ## Other rules
 - A decoy who never answers is uncertain, so silence widens the range. The results say how many there were.
@@ -42,6 +44,8 @@ An account is a volunteer's, a coordinator's or an admin's. In each count, a vol
 - Anyone can create a volunteer's account. Only a volunteer whose account isn't disabled can be given a job, and they can be given one before they accept an invitation.
 - A decoy who is promoted stays just a decoy in that count, and can still check in and answer. They run it if someone else removes them.
 - Someone who left a team during planning can run that count. Someone who left later sees what its counters see after the close if they're a coordinator or an admin, and nothing if they're a volunteer with no job.
+- Someone who could know a spot isn't offered for that count's teams, but is still offered as a decoy. That goes by their role, even if their account was disabled or they hadn't accepted their invitation. Inviting an address again after withdrawing it makes a new account with no past, since the old one never signed in.
+- Rules 3 and 13 go count by count, and never keep a role from being changed. In counts that were saved before the app had them, the jobs and roles held at the upgrade count as held, and earlier ones are unknown.
 - Disabling an account, or withdrawing an invitation, leaves that person's jobs and name in place, and changes no estimate. Any coordinator can do either to a volunteer, at any stage.
 - Until the close, those who run a count see "Can't sign in" beside each counter and decoy whose account is disabled or whose invitation was withdrawn, and a warning on the overview names them all. Enabling the account clears both. Nobody else is shown these. Someone who just hasn't accepted an invitation isn't marked.
 - Inviting someone again before they've accepted sends a new link, and saves the name that was typed. If a closed count shows them, any other name is refused.

@@ -33,12 +33,15 @@ pub fn State.count(self, user: User, count_id: Str) -> Count {
 
 // A counter or a decoy who has been made a coordinator has just that job in their own count. One
 // who has been a counter since its night started never runs it, since they'd judge their own total.
+fn State.is_free_to_run(self, count_id: Str, person_id: Str) -> Bool {
+  key: InCount = (count_id, person_id)
+  not (@counters.has(key) or @placements.has(key) or @former_counters.has(key))
+}
+
 pub fn State.runs(self, user: User, count_id: Str) -> Bool {
   claim result == @may_run(user, count_id)
 
-  is_coordinator(user)
-    and @own_job(user, count_id) is none
-    and not @former_counters.has((count_id, user.id))
+  is_coordinator(user) and @is_free_to_run(count_id, user.id)
 }
 
 pub fn State.count_to_run(self, user: User, count_id: Str) -> Count {
@@ -77,6 +80,28 @@ pub fn State.people_with_jobs(self, user: User, count_id: Str) -> Set<Text> {
   _ = @count_to_run(user, count_id)
   keys = @counters.all().under(count_id).keys() + @placements.all().under(count_id).keys()
   Set.of(keys.map(key => key.1))
+}
+
+// The volunteers whose present or past part in a count keeps them from this job.
+pub fn State.unavailable_for(self, user: User, count_id: Str, job: Job) -> Set<Text> {
+  var ids = @people_with_jobs(user, count_id)
+  if job is :counter {
+    for key in @former_insiders.all().under(count_id).keys() { ids.add(key.1) }
+  }
+
+  ids
+}
+
+// A team that knew where to look would find too many decoys.
+pub fn State.check_knows_no_spot(self, user: User, count_id: Str, person_id: Str, rank: Int) {
+  _ = @count_to_run(user, count_id)
+  key: InCount = (count_id, person_id)
+  can_run = rank >= Role.coordinator.rank() and @is_free_to_run(count_id, person_id)
+  if can_run or @placements.has(key) or @former_insiders.has(key) {
+    fail calls.invalid(
+      "That person could know where a decoy is, so can't be on a team in this count."
+    )
+  }
 }
 
 pub fn State.check_has_no_job(self, user: User, count_id: Str, person_id: Str) {

@@ -128,7 +128,7 @@ fn set_up_search(name: Str) -> Customer {
   admin.send(Server.decoys.place(id, person_id, at_gate))
   _ = admin.send(Server.decoys.move(id, person_id, Edit.of(at_gate, at_pond)))
   admin.send(Server.decoys.remove(id, person_id, Seen.of(at_pond)))
-  admin.send(Server.teams.add(id, zone.id, person_id))
+  admin.send(Server.teams.add(id, zone.id, id_of(admin, name)))
   admin.send(Server.zones.remove(id, zone.id, Seen.of(zone.details)))
   admin.send(Server.counts.delete(id, Seen.of(details("Draft of {name}"))))
   admin.send(Server.people.set_role(invitee(admin, "guest-{name}"), :coordinator))

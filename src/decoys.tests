@@ -48,7 +48,9 @@ test "someone who is made a counter and a decoy at once gets one job" with scena
     first = each(0, 1)
     replies = tasks.map_index(2, i => count.cora.post_call(both[(first + i) % 2]))
     expect replies.count(reply => reply.status() == 200) == 1
-    expect replies.any(reply => reply.contains("That person is already"))
+    is_counter = replies[first].status() == 200
+    reason = if is_counter { "is already on a team" } else { "could know where a decoy is" }
+    expect replies.any(reply => reply.contains("That person {reason}"))
   })
 }
 

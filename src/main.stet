@@ -10,11 +10,15 @@ import server/compression
 import server/config
 import server/earlier_pages
 import server/http
+import server/members
 import server/saved_state
 import ./people
 import ./routes
 import ./secrecy  // so that `stet prove` proves it
 import ./state { database }
+
+// No role changes without the counts hearing of it.
+claim never uses members.set_role except [people.give_role]
 
 fn main() {
   system.private_file_modes()  // so that this machine's other users can't read what it saves

@@ -63,7 +63,7 @@ Invitation is backend.Change {
   fn save(self, staff: Staff, edit db: State, edit tx: Tx) {
     if @role is not :volunteer { roles.check_at_least(staff.role, :admin) }
     member = password_reset.invite(edit tx, @email, members.as_staff(staff), database)
-    members.set_role(edit tx, member.id, @role.rank(), members.as_staff(staff), database)
+    give_role(staff, edit db, edit tx, member.id, @role)
     db.set_name(member.id, @name)
   }
 }
@@ -74,9 +74,24 @@ export mutation withdraw(staff: Staff, edit _db: State, edit tx: Tx, id: Text) {
   members.withdraw_invitation(edit tx, id, members.as_staff(staff), database)
 }
 
-export mutation set_role(staff: Staff, edit _db: State, edit tx: Tx, id: Text, role: Role) {
+export mutation set_role(staff: Staff, edit db: State, edit tx: Tx, id: Text, role: Role) {
   roles.check_at_least(staff.role, :admin)
+  give_role(staff, edit db, edit tx, id, role)
+}
+
+// Every role is given here, so that a new one never hides what the old one could see.
+pub fn give_role(staff: Staff, edit db: State, edit tx: Tx, id: Str, role: Role) {
+  claim if succeeds and (old tx).members.get(id) is some(was) {
+    every count_id: Text {
+      if db.is_open(count_id) and (old db).could_know_a_spot(count_id, id, was.role) {
+        db.could_know_a_spot(count_id, id, role.rank())
+      }
+    }
+  }
+
+  was_coordinator = tx.members.get(id) is some(person) and person.role >= Role.coordinator.rank()
   members.set_role(edit tx, id, role.rank(), members.as_staff(staff), database)
+  if was_coordinator and role.rank() < Role.coordinator.rank() { db.record_demotion(id) }
 }
 
 // For someone who has left. They're signed out and can't sign in, and their rows stay.

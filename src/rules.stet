@@ -19,6 +19,7 @@ pub State is saved_state.Stored {
       placements,
       check_ins,
       replies,
+      former_insiders,
     } = after
 
     by_coordinator = tx.role >= Role.coordinator.rank()
@@ -68,6 +69,14 @@ pub State is saved_state.Stored {
     )
     proved require kept_teams
 
+    kept_joiners = tx.keeps_rule(
+      "nobody who could know where a decoy is joins a team",
+      counters.all_changes(before.counters, (key, was, _) => {
+        was is not none or before.may_join_team(tx, key)
+      }),
+    )
+    proved require kept_joiners
+
     kept_leavers = tx.keeps_rule(
       "whoever leaves a team after planning is remembered",
       counters.all_changes(before.counters, (key, _, counter) => {
@@ -97,6 +106,23 @@ pub State is saved_state.Stored {
       placements.all_changes(before.placements, (key, _, _) => before.may_place(tx, key.0)),
     )
     proved require kept_placements
+
+    kept_removed_decoys = tx.keeps_rule(
+      "a decoy who is removed is remembered",
+      placements.all_changes(before.placements, (key, _, placement) => {
+        placement is not none or former_insiders.has(key) or not counts.has(key.0)
+      }),
+    )
+    proved require kept_removed_decoys
+
+    kept_former_insiders = tx.keeps_rule(
+      "a coordinator adds a former insider, before the close, and they only go with their count",
+      former_insiders.all_changes(before.former_insiders, (key, _, row) => {
+        if row is none { return not counts.has(key.0) }
+        by_coordinator and before.stage_of(key.0) != :closed
+      }),
+    )
+    proved require kept_former_insiders
 
     // A check-in goes when its decoy is removed.
     kept_check_ins = tx.keeps_rule(
@@ -182,7 +208,7 @@ fn is_allowed_step(from: Stage?, to: Stage?) -> Bool {
 fn State.stage_of(self, count_id: Str) -> Stage? { @counts.get(count_id)?.stage }
 
 fn State.is_run_by(self, tx: Tx, count_id: Str) -> Bool {
-  key = (Text(count_id), tx.user_id)
+  key: InCount = (count_id, tx.user_id)
   tx.role >= Role.coordinator.rank()
     and not @counters.has(key)
     and not @placements.has(key)
@@ -191,6 +217,14 @@ fn State.is_run_by(self, tx: Tx, count_id: Str) -> Bool {
 
 fn State.may_set_up(self, tx: Tx, count_id: Str) -> Bool {
   @is_run_by(tx, count_id) and @stage_of(count_id) is some(:planning | :night | :follow_up)
+}
+
+fn State.may_join_team(self, tx: Tx, key: InCount) -> Bool {
+  if tx.members.get(key.1) is some(person) and person.role >= Role.coordinator.rank() {
+    return false
+  }
+
+  not @placements.has(key) and not @former_insiders.has(key)
 }
 
 fn State.may_send_total(self, tx: Tx, count_id: Str, zone_id: Str) -> Bool {

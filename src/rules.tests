@@ -12,7 +12,8 @@ fn count_at(stage: Stage) -> Count {
 }
 
 // Ann counts the harbor. So does Promoted, who has since been made a coordinator. Cy is a decoy.
-// Cora entered the totals, Gus has left a team, and Mal has no part in the count.
+// Cora entered the totals, Gus has left a team, Hal was once a decoy, and Mal has no part in the
+// count.
 fn sample_at(stage: Stage) -> State {
   var sample = State {}
   for id in ["ann", "promoted", "cy", "cora", "mal"] { sample.names.insert(id, "A name") }
@@ -24,6 +25,7 @@ fn sample_at(stage: Stage) -> State {
 
   for id in ["ann", "promoted"] { sample.counters.insert(("winter", id), at_harbor) }
   sample.former_counters.insert(("winter", "gus"), ())
+  sample.former_insiders.insert(("winter", "hal"), ())
   sample.placements.insert(("winter", "cy"), on_bench)
   sample.put_check_in("winter", "cy", CheckIn { whereabouts: :at_spot, sent_at: Moment.epoch() })
   sample
@@ -132,6 +134,21 @@ test "just those who leave a team after planning are remembered, and for good" {
   expect not is_allowed("cora", stage, db => db.former_counters.remove(("winter", "gus")))
 }
 
+test "someone who could know a spot is remembered, and can't join a team" {
+  stage = each(Stage.all)
+  expect not is_allowed("cora", stage, db => db.counters.put(("winter", "hal"), at_harbor))
+  expect not is_allowed("cora", stage, db => db.former_insiders.remove(("winter", "hal")))
+  expect not is_allowed("cora", stage, db => db.placements.remove(("winter", "cy")))
+  expect not is_allowed("cora", stage, db => {
+    db.remove_decoy("winter", "cy")
+    db.counters.put(("winter", "cy"), at_harbor)
+  })
+
+  person = each("cora", "ann")
+  expect is_allowed(person, stage, db => db.former_insiders.put(("winter", "mal"), ()))
+    == (person == "cora" and stage != :closed)
+}
+
 test "nobody is both a counter and a decoy" {
   expect not is_allowed("cora", :night, db => db.placements.put(("winter", "ann"), on_bench))
   expect not is_allowed("cora", :night, db => db.counters.put(("winter", "cy"), at_harbor))
@@ -174,9 +191,11 @@ test "a count that's deleted takes its rows along, and no other count's" {
     db.zones.insert((id, "harbor"), some_zone)
     db.counters.insert((id, "ann"), at_harbor)
     db.placements.insert((id, "cy"), on_bench)
+    db.former_insiders.insert((id, "hal"), ())
   }
 
   db.delete_count("winter")
   expect [db.counts.size(), db.zones.size(), db.counters.size(), db.placements.size()] == [1; 4]
   expect db.placements.has(("winter 2", "cy"))
+  expect db.former_insiders.all().keys() == [("winter 2", "hal")]
 }

@@ -62,3 +62,15 @@ pub spec fn State.may_see_results(self, user: User, count_id: Str) -> Bool {
   count = @counts.row(count_id) else return false
   @may_run(user, count_id) or (count.stage is :closed and @has_part_in(user, count_id))
 }
+
+pub spec fn State.is_open(self, count_id: Str) -> Bool {
+  @counts.row(count_id)?.stage is some(:planning | :night | :follow_up)
+}
+
+// Whether someone of this rank can see where one of a count's decoys is, or once could.
+pub spec fn State.could_know_a_spot(self, count_id: Str, person_id: Str, rank: Int) -> Bool {
+  key = (count_id, person_id)
+  (rank >= Role.coordinator.rank() and not @is_barred_from_running(count_id, person_id))
+    or @placements.row(key) is not none
+    or @former_insiders.row(key) is not none
+}

@@ -15,7 +15,7 @@ import ./replies
 import ./results
 import ./roles { Role }
 import ./rows { InCount, Name }
-import ./state { State }
+import ./state { Job, State }
 import ./teams
 import ./totals
 import ./volunteers
@@ -42,7 +42,7 @@ pub type Query =
   | results
   | own_zone
   | zones
-  | volunteers(accounts: Members, search: Text)
+  | volunteers(accounts: Members, job: Job, search: Text)
 
 type Told =
   | summary(Outcome<counts.Summary>)
@@ -63,8 +63,8 @@ fn ask(db: State, user: User, count_id: Text, query: Query) -> Told {
     :results => :results(outcome(() => results.of(user, db, count_id)))
     :own_zone => :own_zone(outcome(() => teams.own_zone(user, db, count_id)))
     :zones => :zones(outcome(() => zones.list(user, db, count_id)))
-    :volunteers(accounts, search) =>
-      :volunteers(outcome(() => volunteers.candidates(user, db, accounts, count_id, search)))
+    :volunteers(accounts, job, search) =>
+      :volunteers(outcome(() => volunteers.candidates(user, db, accounts, count_id, job, search)))
   }
 }
 

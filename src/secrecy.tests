@@ -10,6 +10,7 @@ import ./scenes {
   Scene, advance, arrival, first_answer, new_count, new_zone, next_morning, on_pier, planned,
   send_totals, under_way,
 }
+import ./teams
 
 test "counters and other decoys can't tell that a decoy is in place" with scenarios {
   set_time_limit(10m)
@@ -68,6 +69,7 @@ fn pry_from_another_count(count: Scene, person_id: Str) {
   in_park = Position { zone_id: new_zone(count.ann, spring, "Park"), spot: "Gate" }
   for id in [copy count.id, spring] {
     _ = count.ann.post_call(Server.volunteers.available(id, ""))
+    _ = count.ann.post_call(Server.volunteers.available_for_team(id, ""))
     _ = count.ann.post_call(Server.decoys.place(id, person_id, in_park))
   }
 }
@@ -121,6 +123,25 @@ test "nobody else can tell that a zone's only decoy was removed" with scenarios 
 
     pry_from_another_count(count, count.cy_id)
     count.ann.send(Server.people.withdraw(invitee(count.ann, "ed")))
+  })
+}
+
+test "a counter who is an admin can't tell who was once a decoy" with scenarios {
+  set_time_limit(10m)
+  two_worlds.run(play, worlds => {
+    count = under_way()
+    (ed_id, steps) = (invitee(count.cora, "ed"), on_steps(count.harbor))
+    count.cora.send(Server.people.set_role(count.ann_id, :admin))
+    _ = worlds.secretly(owner: count.cora, outsiders: [count.ann, count.bo], () => {
+      count.cora.send(Server.decoys.place(count.id, ed_id, steps))
+      count.cora.post_call(Server.decoys.remove(count.id, ed_id, Seen.of(steps)))
+    })
+
+    count.cora.send(Server.teams.remove(count.id, count.harbor, count.ann_id))
+    _ = count.ann.post_call(Server.teams.add(count.id, count.harbor, ed_id))
+    _ = count.cora.post_call(Server.volunteers.available_for_team(count.id, ""))
+    for role in Role.all.reversed() { _ = count.ann.post_call(Server.people.set_role(ed_id, role)) }
+    pry_from_another_count(count, ed_id)
   })
 }
 

@@ -158,8 +158,10 @@ fn ModelCount.check_offers(self, cora: TestClient, person: Actor, story: Story) 
   now = story.now()
   if now.stage is :closed { return }
   is_free = now.role is :volunteer and not now.is_counter and not now.is_decoy
-  offered = cora.send(Server.volunteers.available(@id, ""))
-  expect offered.any(it => it.id == person.id) == (is_free and not story.could_know_a_spot())
+  as_decoy = cora.send(Server.volunteers.available(@id, ""))
+  for_team = cora.send(Server.volunteers.available_for_team(@id, ""))
+  expect as_decoy.any(it => it.id == person.id) == is_free
+  expect for_team.any(it => it.id == person.id) == (is_free and not story.could_know_a_spot())
 }
 
 fn Model.check(self) {

@@ -31,6 +31,9 @@ pub type State {
   placements: store.Table<InCount, Placement, store.InMemory, PlacementIndexes> = store.Table(),
   check_ins: store.Table<InCount, CheckIn> = store.Table(),
   replies: store.Table<InCount, Reply> = store.Table(),
+
+  // Those who have been removed as a decoy, or demoted while they could run the count.
+  former_insiders: store.Table<InCount, ()> = store.Table(),
 }
 
 pub State is store.Tables
@@ -102,6 +105,17 @@ pub fn State.place_decoy(edit self, count_id: Str, person_id: Str, zone_id: Str,
 pub fn State.remove_decoy(edit self, count_id: Str, person_id: Str) {
   @placements.remove((count_id, person_id))
   @check_ins.remove((count_id, person_id))
+  @former_insiders.put((count_id, person_id), ())
+}
+
+// A coordinator can't be given a job, so one who could ever run a count still can when they're
+// demoted. Closed counts are left alone, since nobody joins their teams.
+pub fn State.record_demotion(edit self, person_id: Str) {
+  for count_id in @counts.all().keys() {
+    if @counts.get(count_id)?.stage != :closed and @is_free_to_run(count_id, person_id) {
+      @former_insiders.put((count_id, person_id), ())
+    }
+  }
 }
 
 pub fn State.put_check_in(edit self, count_id: Str, person_id: Str, check_in: CheckIn) {
@@ -115,6 +129,7 @@ pub fn State.put_reply(edit self, count_id: Str, person_id: Str, reply: Reply) {
 // Only a count that's being planned is deleted, so it has just the rows that planning adds.
 pub fn State.delete_count(edit self, count_id: Str) {
   for key in @placements.all().under(count_id).keys() { @placements.remove(key) }
+  for key in @former_insiders.all().under(count_id).keys() { @former_insiders.remove(key) }
   for key in @counters.all().under(count_id).keys() { @counters.remove(key) }
   for key in @zones.all().under(count_id).keys() { @zones.remove(key) }
   @counts.remove(count_id)

@@ -47,6 +47,7 @@ test "a coordinator, a disabled account or a made-up one can't be put on a team"
     (count, (_, boss), (_, leaver)) = (planned(), invited("boss", :coordinator), invited("ed"))
     count.cora.send(Server.people.set_disabled(leaver, true))
     expect count.cora.send(Server.volunteers.available(count.id, "")).is_empty()
+    expect count.cora.send(Server.volunteers.available_for_team(count.id, "")).is_empty()
     for person_id in [boss, leaver, "nobody"] {
       expect count.cora.send(Server.teams.add(count.id, count.harbor, person_id)) fails e
         and e.kind is :invalid

@@ -5,7 +5,7 @@ import server/backend { Tx, User }
 import server/members { Member, Members }
 import ./account
 import ./roles { Role }
-import ./state { database, State }
+import ./state { database, Job, State }
 
 pub data Volunteer { key id: Text, name: Text }
 pub data Candidate { id: Text, name: Text, email: Text, is_invited: Bool }
@@ -18,7 +18,12 @@ pub fn Volunteer.new(db: State, id: Str) -> Volunteer {
 
 // Those who have no job in the count yet, and whose name or address has `search` in it.
 export query available(user: User, count_id: Text, search: Text) -> List<Candidate> {
-  candidates(user, database.state(), database.members(), count_id, search)
+  candidates(user, database.state(), database.members(), count_id, :decoy, search)
+}
+
+// The same, without those who could know where a decoy is.
+export query available_for_team(user: User, count_id: Text, search: Text) -> List<Candidate> {
+  candidates(user, database.state(), database.members(), count_id, :counter, search)
 }
 
 // secrecy.stet can't call a query that uses a port. It calls this, so keep all the logic here.
@@ -27,12 +32,13 @@ pub fn candidates(
   db: State,
   accounts: Members,
   count_id: Str,
+  job: Job,
   search: Str,
 ) -> List<Candidate> {
-  busy = db.people_with_jobs(user, count_id)
+  unavailable = db.unavailable_for(user, count_id, job)
   var found = List<Candidate>()
   for member in accounts.list().items {
-    if busy.has(member.id) or unfit_reason(member) is not none { continue }
+    if unavailable.has(member.id) or unfit_reason(member) is not none { continue }
     name = account.name_of(db, member.id)
     if text_search.contains("{name} {member.name}", search) {
       found.push(Candidate { id: member.id, name, email: member.name, is_invited: member.invited })

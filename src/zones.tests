@@ -82,5 +82,7 @@ test "removing a zone frees its team" with scenarios {
 
     expect count.cora.send(Server.volunteers.available(count.id, "")).map(it => it.name)
       == ["ann", "cy"]
+    expect count.cora.send(Server.volunteers.available_for_team(count.id, "")).map(it => it.name)
+      == ["ann"]
   })
 }

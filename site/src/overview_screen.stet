@@ -20,7 +20,9 @@ view OverviewScreen(id: Text) at "/counts/{id}" in CountLayout {
     <div class="stack">
       // Someone with no job only gets this far if they're a coordinator.
       if @count.my_job is none and not @count.is_run_by_me {
-        <p class="alert">"You've been on a team in this count since its night started, so you can't run it."</p>
+        <p class="alert">
+          "You've been on a team in this count since its night started, so you can't run it."
+        </p>
       }
       if @zone is some(zone) { <CounterCard count={@count} zone={zone}/> }
       if @decoy is some(decoy) { <DecoyCard count={@count} decoy={decoy}/> }

@@ -86,7 +86,7 @@ view PersonMenu(person: Person, is_admin: Bool) {
   action give_role(role: Role) {
     skip if running
 
-    detail = "Coordinators and admins see the decoys of every count in which they have no job."
+    detail = "Coordinators and admins run every count, unless they have a job in it or have been on one of its teams since its night started. Anyone who could run a count can never join its teams."
     if await dialog.confirm(
       "Change {person.name} to {role.name}?",
       detail: detail,

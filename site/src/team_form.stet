@@ -12,7 +12,7 @@ pub fn option_for(candidate: Candidate) -> Option {
 
 pub view TeamDialog(count_id: Str, zone: ListedZone, on.close) {
   var search = ""
-  live found = Server.volunteers.available(count_id, @search)
+  live found = Server.volunteers.available_for_team(count_id, @search)
   live team = zone.team.map(person => Option { value: person.id, label: person.name })
 
   action save(was: List<Option>, now: List<Option>) {
