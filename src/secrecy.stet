@@ -43,6 +43,7 @@ pub type Query =
   | own_zone
   | zones
   | volunteers(accounts: Members, job: Job, search: Text)
+  | locked_out(accounts: Members)
 
 type Told =
   | summary(Outcome<counts.Summary>)
@@ -53,6 +54,7 @@ type Told =
   | own_zone(Outcome<teams.OwnZone?>)
   | zones(Outcome<List<zones.ListedZone>>)
   | volunteers(Outcome<List<volunteers.Candidate>>)
+  | locked_out(Outcome<List<volunteers.Volunteer>>)
 
 fn ask(db: State, user: User, count_id: Text, query: Query) -> Told {
   match query {
@@ -65,6 +67,8 @@ fn ask(db: State, user: User, count_id: Text, query: Query) -> Told {
     :zones => :zones(outcome(() => zones.list(user, db, count_id)))
     :volunteers(accounts, job, search) =>
       :volunteers(outcome(() => volunteers.candidates(user, db, accounts, count_id, job, search)))
+    :locked_out(accounts) =>
+      :locked_out(outcome(() => volunteers.find_locked_out(user, db, accounts, count_id)))
   }
 }
 

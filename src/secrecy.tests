@@ -145,6 +145,23 @@ test "a counter who is an admin can't tell who was once a decoy" with scenarios 
   })
 }
 
+test "nobody else can tell that someone who can't sign in is a decoy" with scenarios {
+  set_time_limit(10m)
+  two_worlds.run(play, worlds => {
+    count = under_way()
+    ed_id = invitee(count.cora, "ed")
+    count.cora.send(Server.people.set_role(count.ann_id, :coordinator))
+    count.cora.send(Server.people.set_role(count.cy_id, :admin))
+    _ = worlds.secretly(
+      owner: count.cora,
+      outsiders: [count.ann, count.cy],
+      () => count.cora.post_call(Server.decoys.place(count.id, ed_id, on_steps(count.harbor))),
+    )
+
+    _ = count.ann.post_call(Server.people.set_disabled(ed_id, true))
+  })
+}
+
 test "after the close, nobody else can tell that a decoy checked in" with scenarios {
   set_time_limit(10m)
   two_worlds.run(play, worlds => {

@@ -1,4 +1,4 @@
-// The volunteers whom a coordinator can give a job in a count.
+// The volunteers whom a coordinator can give a job in a count, and those who can't do theirs.
 import calls
 import text_search
 import server/backend { Tx, User }
@@ -48,6 +48,24 @@ pub fn candidates(
   found.sort_by(candidate => text_search.fold(candidate.name))
   found.truncate(max_candidates)
   found
+}
+
+// An open count's counters and decoys whose account is disabled, or whose invitation was withdrawn.
+export query locked_out(user: User, count_id: Text) -> List<Volunteer> {
+  find_locked_out(user, database.state(), database.members(), count_id)
+}
+
+// This is for secrecy.stet too.
+pub fn find_locked_out(user: User, db: State, accounts: Members, count_id: Str) -> List<Volunteer> {
+  if db.count_to_run(user, count_id).stage is :closed { return [] }
+
+  var found = List<Volunteer>()
+  for id in db.people_with_jobs(user, count_id) {
+    can_sign_in = accounts.get(id) is some(member) and not member.disabled
+    if not can_sign_in { found.push(Volunteer(db, id)) }
+  }
+
+  found.sorted_by(person => text_search.fold(person.name))
 }
 
 pub fn check_is_volunteer(tx: Tx, person_id: Str) {

@@ -5,6 +5,7 @@ import ../../share/stages { Stage }
 import ../../src/decoys { ListedDecoy }
 import ./answers { AnswerBadge, answer_name }
 import ./check_in_card { CheckInStatus, whereabouts_name }
+import ./sign_in_marks { MarkedName }
 
 // The table sorts and searches by these fields.
 data Row {
@@ -51,6 +52,7 @@ fn columns_at(stage: Stage) -> List<Column> {
 }
 
 pub view DecoyTable(
+  count_id: Str,
   listed: List<ListedDecoy>,
   stage: Stage,
   buttons: view(),
@@ -70,6 +72,11 @@ pub view DecoyTable(
     view cell(row, field) {
       decoy = @by_id.get(row.id) else return
       match field {
+        "name" if stage is not :closed => <MarkedName
+          count_id={count_id}
+          person_id={decoy.person_id}
+          name={decoy.name}
+        />
         "whereabouts" => <CheckInStatus heard={decoy.last_heard}/>
         "answer" => <AnswerBadge answer={decoy.response.answer}/>
         "actions" => menu(decoy)

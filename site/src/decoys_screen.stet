@@ -20,7 +20,7 @@ view DecoysScreen(id: Text) at "/counts/{id}/decoys" in CountLayout {
       <Icon name={icons.eye_off}/>"Counters can't see any of this until the count closes."
     </p>
   }
-  <DecoyTable listed={@listed} stage={@count.stage}>
+  <DecoyTable count_id={id} listed={@listed} stage={@count.stage}>
     view buttons() {
       if @count.stage.allows(:place_decoys) {
         <button class="primary" on.click={@is_placing = true}>

@@ -6,6 +6,7 @@ import ../../share/stages { Stage }
 import ../../src/counts { Summary }
 import ../../src/progress { Progress }
 import ./progress_views { ProgressFigures }
+import ./sign_in_marks { SignInWarning }
 
 data Guide { title: Str, advice: Str, button: Str, consequence: Str }
 
@@ -42,6 +43,7 @@ pub view NextStep(count: Summary, progress: Progress) {
   <section class="card stack">
     <hgroup><h2>{guide.title}</h2><p>{guide.advice}</p></hgroup>
     <ProgressFigures count_id={count.id} progress={progress}/>
+    <SignInWarning count_id={count.id}/>
     if count.stage is :planning
         and @today is some(today)
         and count.details.night < (today.plus_days(-1) else today) {

@@ -4,6 +4,7 @@ import widgets/dialog
 import ../../src/teams
 import ../../src/volunteers { Candidate }
 import ../../src/zones { ListedZone }
+import ./sign_in_marks { cant_sign_in }
 
 pub fn option_for(candidate: Candidate) -> Option {
   invited = if candidate.is_invited { ", invited" } else { "" }
@@ -13,7 +14,11 @@ pub fn option_for(candidate: Candidate) -> Option {
 pub view TeamDialog(count_id: Str, zone: ListedZone, on.close) {
   var search = ""
   live found = Server.volunteers.available_for_team(count_id, @search)
-  live team = zone.team.map(person => Option { value: person.id, label: person.name })
+  live locked_out = Server.volunteers.locked_out(count_id)
+  live team = zone.team.map(person => {
+    mark = if @locked_out?.has(person) == true { " ({cant_sign_in})" } else { "" }
+    Option { value: person.id, label: "{person.name}{mark}" }
+  })
 
   action save(was: List<Option>, now: List<Option>) {
     queue if running

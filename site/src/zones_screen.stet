@@ -10,6 +10,7 @@ import ../../src/counts
 import ../../src/rows { Headcount }
 import ../../src/zones { ListedZone }
 import ./count_layout { CountLayout }
+import ./sign_in_marks { MarkedName }
 import ./team_form { TeamDialog }
 import ./total_form { TotalDialog }
 import ./zone_forms { CopyZonesDialog, EditZoneDialog, NewZoneDialog }
@@ -103,7 +104,10 @@ view Cell(count_id: Str, stage: Stage, zone: ListedZone, field: Str, on.open: Zo
         "Choose the team"
       </button>
     }
-    "team" => "{Row(zone).team}"
+    "team" => for i, person in zone.team {
+      if i > 0 { ", " }
+      <MarkedName count_id={count_id} person_id={person.id} name={person.name}/>
+    }
     "decoys" => "{zone.decoys}"
     "total" => match zone.total {
       some(total) => "{total.people.with_commas()}"
