@@ -49,6 +49,9 @@ fieldset[name=code] { display: contents }
 /* Text that someone typed keeps its line breaks. */
 .typed { white-space: pre-line; overflow-wrap: anywhere }
 
+/* So does a confirmation, which may list several decoys and their spots. */
+dialog[role=alertdialog] p { white-space: pre-line; overflow-wrap: anywhere }
+
 .two-lines { display: grid; overflow-wrap: anywhere }
 .two-lines strong { font-weight: 600 }
 .two-lines small { color: var(--muted-foreground); font-weight: 400 }

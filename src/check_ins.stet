@@ -2,9 +2,10 @@
 // home. This is only for their safety, and plays no part in the estimates.
 import calls { Seen }
 import server/backend { Tx, User }
+import ./account
 import ./decoys { Position }
 import ./rows { CheckIn, Placement, Spot, Whereabouts }
-import ./state { State }
+import ./state { Decoy, State }
 
 // `earlier_spot` is where they checked in, if they've been moved since.
 pub data LastHeard { whereabouts: Whereabouts, at: Moment, earlier_spot: Spot? }
@@ -17,6 +18,19 @@ pub fn LastHeard.new(check_in: CheckIn, placement: Placement) -> LastHeard {
   }
 
   LastHeard { whereabouts: check_in.whereabouts, at: check_in.sent_at, earlier_spot }
+}
+
+// A decoy who has checked in, and hasn't said that they're home. `spot` is the one that they
+// reached.
+pub data StillOut { name: Text, spot: Spot, since: Moment }
+
+pub fn still_out(db: State, decoy: Decoy) -> StillOut? {
+  check_in = try decoy.check_in
+  if check_in.whereabouts is :home { return none }
+
+  // The app's first release didn't save which spot a check-in was for.
+  spot = check_in.reached?.spot else decoy.placement.spot
+  StillOut { name: account.name_of(db, decoy.person_id), spot, since: check_in.sent_at }
 }
 
 // With `seen`, a decoy whose phone hasn't heard of a move isn't taken to be at the new spot.

@@ -3,7 +3,7 @@ import calls { Seen }
 import server/backend { Tx, User }
 import ../share/estimate { Estimate }
 import ../share/stages { Stage }
-import ./account
+import ./check_ins { StillOut }
 import ./follow_up_mail
 import ./results { AnswerCounts }
 import ./rows { Count, InCount }
@@ -19,7 +19,7 @@ pub data Progress {
   zones_without_total: List<Text>,
   decoys: Int,
   decoys_not_checked_in: Int,
-  decoys_still_out: List<Text>,
+  decoys_still_out: List<StillOut>,
   answers: AnswerCounts,
 }
 
@@ -50,7 +50,7 @@ export query of(user: User, db: State, count_id: Text) -> Progress? {
   if not db.runs(user, count_id) { return none }
 
   decoys = db.decoys(user, count_id)
-  still_out = decoys.filter(decoy => decoy.check_in?.whereabouts == :at_spot)
+  still_out = decoys.filter_map(decoy => check_ins.still_out(db, decoy))
   Progress {
     standing: Standing(db, user, count_id),
     zones: db.zones.count_under(count_id),
@@ -58,7 +58,7 @@ export query of(user: User, db: State, count_id: Text) -> Progress? {
     zones_without_total: zone_names(db, count_id, id => not db.totals.has((count_id, id))),
     decoys: decoys.size,
     decoys_not_checked_in: decoys.count(decoy => decoy.check_in is none),
-    decoys_still_out: still_out.map(decoy => account.name_of(db, decoy.person_id)).sorted(),
+    decoys_still_out: still_out.sorted_by(decoy => decoy.name),
     answers: AnswerCounts(decoys),
   }
 }

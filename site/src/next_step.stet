@@ -7,6 +7,7 @@ import ../../src/counts { Summary }
 import ../../src/progress { Progress }
 import ./progress_views { ProgressFigures }
 import ./sign_in_marks { SignInWarning }
+import ./still_out
 
 data Guide { title: Str, advice: Str, button: Str, consequence: Str }
 
@@ -34,6 +35,16 @@ fn guide_for(stage: Stage) -> Guide? {
   }
 }
 
+// Nobody can arrive during the follow-up, so this misses no decoy however long it's left open.
+fn with_warning(consequence: Str, progress: Progress) -> Text {
+  var lines: List<Text> = [consequence]
+  if progress.standing.stage is :follow_up {
+    lines += still_out.warning_lines(progress.decoys_still_out)
+  }
+
+  lines.join("\n\n")
+}
+
 pub view NextStep(count: Summary, progress: Progress) {
   live decision = calls.deciding_on(progress.standing)
   var today = locale.local_date(Clock.now())
@@ -55,7 +66,7 @@ pub view NextStep(count: Summary, progress: Progress) {
         on.click={
           if await dialog.confirm(
             "{guide.button}?",
-            detail: guide.consequence,
+            detail: with_warning(guide.consequence, progress),
             accept: "Yes, go ahead",
           ) {
             await Server.progress.advance(count.id, @decision.seen)

@@ -56,7 +56,8 @@ pub view ProgressFigures(count_id: Str, progress: Progress) {
     <Gap what="No total yet" names={progress.zones_without_total}/>
   }
   if @stage is :follow_up and not progress.decoys_still_out.is_empty() {
-    <p class="alert warning">"Not yet home safe: {locale.list(progress.decoys_still_out)}."</p>
+    names = progress.decoys_still_out.map(decoy => decoy.name)
+    <p class="alert warning">"Not yet home safe: {locale.list(names)}."</p>
   }
   if progress.zones > 0 and progress.decoys == 0 {
     <p class="alert warning">"Without decoys, there's no way to estimate who was missed."</p>
