@@ -195,7 +195,9 @@ pub fn State.decoys_in_zone(self, user: User, count_id: Str, zone_id: Str) -> In
   @placements.count_by(it => it.zone, (count_id, zone_id))
 }
 
-pub fn State.placement_to_change(self, user: User, count_id: Str, person_id: Str) -> Placement {
+pub fn State.decoy_to_change(self, user: User, count_id: Str, person_id: Str) -> Decoy {
   _ = @count_to_change(user, count_id, :place_decoys)
-  @placements.get((count_id, person_id)) else fail calls.not_found("That decoy has been removed.")
+  key: InCount = (count_id, person_id)
+  placement = @placements.get(key) else fail calls.not_found("That decoy has been removed.")
+  @decoy(key, placement, with_check_in: true)
 }

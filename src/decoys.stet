@@ -2,7 +2,7 @@
 import calls { Edit, Seen }
 import server/backend { Tx, User }
 import ./account
-import ./check_ins { LastHeard }
+import ./check_ins { LastHeard, StillOut }
 import ./replies { Response }
 import ./rows { Placement, Spot }
 import ./state { Decoy, State }
@@ -16,6 +16,7 @@ pub data ListedDecoy {
   zone_name: Text,
   position: Position,
   last_heard: LastHeard?,
+  still_out: StillOut?,
   response: Response,
 }
 
@@ -31,6 +32,7 @@ fn ListedDecoy.new(db: State, count_id: Str, decoy: Decoy) -> ListedDecoy {
     zone_name: zone.name,
     position: Position(decoy.placement),
     last_heard: decoy.check_in.map(check_in => LastHeard(check_in, decoy.placement)),
+    still_out: check_ins.still_out(db, decoy),
     response: Response(decoy.reply),
   }
 }
@@ -69,18 +71,32 @@ export mutation move(
   person_id: Text,
   change: Edit<Position>,
 ) -> Position {
-  position = change.over(Position(db.placement_to_change(user, count_id, person_id)))
+  position = change.over(Position(db.decoy_to_change(user, count_id, person_id).placement))
   db.place_decoy(count_id, person_id, position.zone_id, position.spot)
   position
 }
 
+// `warned_of` is what the confirmation said of a decoy who was out. It isn't part of `seen`, since
+// a check-in from before the confirmation opened, or getting home, is no reason to stop.
 export mutation remove(
   user: User,
   edit db: State,
   count_id: Text,
   person_id: Text,
   seen: Seen<Position>,
+  warned_of: StillOut? = none,
 ) {
-  seen.check_unchanged(Position(db.placement_to_change(user, count_id, person_id)))
+  claim if succeeds and (old db).saved_decoy(count_id, person_id).check_in is some(last) {
+    last.whereabouts is :home or warned_of?.since == last.sent_at
+  }
+
+  decoy = db.decoy_to_change(user, count_id, person_id)
+  if check_ins.still_out(db, decoy) is some(out) and out != warned_of {
+    fail calls.invalid(
+      "{out.name} has just checked in, so wasn't removed. Try again to see where they are."
+    )
+  }
+
+  seen.check_unchanged(Position(decoy.placement))
   db.remove_decoy(count_id, person_id)
 }

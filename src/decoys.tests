@@ -1,6 +1,6 @@
 import tasks
 import test_tabs { css }
-import server/scenarios
+import server/scenarios { becomes_true }
 import ./main { play }
 import ./people { invited }
 import ./scenes { advance, planned }
@@ -28,6 +28,7 @@ test "a coordinator places, moves and removes a decoy, who sees each change"
     office.type("In zone", "Harbor")
     office.type("Where to wait", "Ferry steps")
     office.click("Save")
+    expect becomes_true(1s, () => phone.is_visible("Ferry steps"))
     expect phone.texts(css(".job hgroup > *")) == ["Your spot as a decoy, in Harbor", "Ferry steps"]
 
     office.click("More for ed")

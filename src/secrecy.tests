@@ -114,7 +114,8 @@ test "nobody else can tell that a zone's only decoy was removed" with scenarios 
   two_worlds.run(play, worlds => {
     count = under_way()
     count.cy.send(arrival(count.id, on_pier(count)))
-    removing = Server.decoys.remove(count.id, count.cy_id, Seen.of(on_pier(count)))
+    still_out = count.cora.send(Server.decoys.list(count.id))[0].still_out
+    removing = Server.decoys.remove(count.id, count.cy_id, Seen.of(on_pier(count)), still_out)
     _ = worlds.secretly(
       owner: count.cora,
       outsiders: [count.ann, count.di, joined("mal")],

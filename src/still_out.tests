@@ -1,7 +1,8 @@
 // A coordinator is warned before a decoy who is still out drops out of sight.
-import calls { Edit }
+import calls { Edit, Seen }
+import tasks
 import test_tabs { BrowserTab, css }
-import server/scenarios { wait }
+import server/scenarios { becomes_true, wait }
 import ./check_ins
 import ./decoys
 import ./harbor { at_night }
@@ -50,5 +51,70 @@ test "the confirmation for closing has no warning if nobody is out" with scenari
     office = count.cora.open_tab("/counts/{count.id}")
     office.click("Close the count")
     expect detail(office) == on_closing
+  })
+}
+
+fn ask_to_remove_di(office: BrowserTab) {
+  office.click("More for di")
+  office.click("Remove decoy")
+}
+
+test "a decoy who arrives while their removal is being confirmed isn't removed"
+    with scenarios, test_tabs {
+  has_page_heard = each(true, false)
+  play(() => {
+    count = at_night()
+    office = count.cora.open_tab("/counts/{count.id}/decoys")
+    ask_to_remove_di(office)
+    expect detail(office) == ""
+    if not has_page_heard { office.set_network(:offline) }
+    count.di.client.send(arrival(count.id, count.at("Pier")))
+    wait(5s)
+    office.click("Remove")
+    office.set_network(:ok)
+    expect becomes_true(20s, () => office.has_text(css("body"), "di has just checked in"))
+    expect count.cora.send(Server.decoys.list(count.id)).size == 2
+
+    ask_to_remove_di(office)
+    expect detail(office) == "{out_at("di", "Pier", "9:00 AM")} {contact_them}"
+    office.click("Remove")
+    expect office.texts(css("tbody tr > :first-child")) == ["cy"]
+  })
+}
+
+type Meanwhile = nothing | goes_home | comes_back
+
+test "a coordinator who has been warned can remove a decoy, unless they've arrived again"
+    with scenarios, test_tabs {
+  meanwhile = each(Meanwhile.all)
+  play(() => {
+    count = at_night()
+    (di, office) = (count.di.client, count.cora.open_tab("/counts/{count.id}/decoys"))
+    di.send(arrival(count.id, count.at("Pier")))
+    wait(5s)
+    ask_to_remove_di(office)
+    expect detail(office) == "{out_at("di", "Pier", "9:00 AM")} {contact_them}"
+    if meanwhile is not :nothing { di.send(Server.check_ins.go_home(count.id)) }
+    if meanwhile is :comes_back { di.send(arrival(count.id, count.at("Pier"))) }
+    wait(5s)
+    office.click("Remove")
+    expect office.is_visible("di") == (meanwhile is :comes_back)
+  })
+}
+
+test "of a check-in and a removal that are sent at once, just one is saved" with scenarios {
+  first = each(0, 1)
+  play(() => {
+    count = at_night()
+    both = [
+      (count.di.client, arrival(count.id, count.at("Pier"))),
+      (count.cora, Server.decoys.remove(count.id, count.di.id, Seen.of(count.at("Pier")))),
+    ]
+    replies = tasks.map_index(2, i => {
+      (sender, call) = both[(first + i) % 2]
+      sender.post_call(call)
+    })
+
+    expect replies.count(reply => reply.status() == 200) == 1
   })
 }

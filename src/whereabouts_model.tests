@@ -79,5 +79,11 @@ test "a decoy is only ever shown where they said that they were" (steps: [Step; 
     advance(count.cora, count.id)
     office.visit("/counts/{count.id}")
     expect office.is_visible("Not yet home safe: cy.") == (model.said is :at(_))
+    office.click("Close the count")
+    if model.said is :at(place) {
+      expect office.has_text(css("dialog"), "cy reached \"{place.position(count).spot}\"")
+    } else {
+      expect not office.has_text(css("dialog"), "reached")
+    }
   })
 }

@@ -8,6 +8,7 @@ import ../../src/decoys { ListedDecoy }
 import ./count_layout { CountLayout }
 import ./decoy_forms { MoveDecoyDialog, PlaceDecoyDialog }
 import ./decoy_table { DecoyTable }
+import ./still_out
 
 view DecoysScreen(id: Text) at "/counts/{id}/decoys" in CountLayout {
   live count = await Server.counts.one(id)
@@ -46,12 +47,15 @@ view DecoyMenu(count_id: Str, decoy: ListedDecoy, on.move) {
   action remove() {
     skip if running
 
+    warned_of = decoy.still_out
+    warning = warned_of.map(out => still_out.warning([out]))
     if await dialog.confirm(
       "Remove {decoy.name} as a decoy?",
+      detail: warning else "",
       accept: "Remove",
       is_destructive: true,
     ) {
-      await Server.decoys.remove(count_id, decoy.person_id, @decision.seen)
+      await Server.decoys.remove(count_id, decoy.person_id, @decision.seen, warned_of)
     }
   }
 

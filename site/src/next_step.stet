@@ -37,12 +37,11 @@ fn guide_for(stage: Stage) -> Guide? {
 
 // Nobody can arrive during the follow-up, so this misses no decoy however long it's left open.
 fn with_warning(consequence: Str, progress: Progress) -> Text {
-  var lines: List<Text> = [consequence]
-  if progress.standing.stage is :follow_up {
-    lines += still_out.warning_lines(progress.decoys_still_out)
+  if progress.standing.stage is not :follow_up or progress.decoys_still_out.is_empty() {
+    return consequence
   }
 
-  lines.join("\n\n")
+  "{consequence}\n\n{still_out.warning(progress.decoys_still_out)}"
 }
 
 pub view NextStep(count: Summary, progress: Progress) {
