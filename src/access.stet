@@ -45,6 +45,8 @@ pub fn State.runs(self, user: User, count_id: Str) -> Bool {
 }
 
 pub fn State.count_to_run(self, user: User, count_id: Str) -> Count {
+  claim succeeds == (@may_run(user, count_id) and @counts.row(count_id) is not none)
+
   check_coordinator(user)
   if @own_job(user, count_id) is some(job) {
     fail calls.forbidden("You're a {job.name} in this count, so another coordinator has to run it.")
@@ -94,6 +96,10 @@ pub fn State.unavailable_for(self, user: User, count_id: Str, job: Job) -> Set<T
 
 // A team that knew where to look would find too many decoys.
 pub fn State.check_knows_no_spot(self, user: User, count_id: Str, person_id: Str, rank: Int) {
+  claim if @may_run(user, count_id) and @is_open(count_id) {
+    fails == @could_know_a_spot(count_id, person_id, rank)
+  }
+
   _ = @count_to_run(user, count_id)
   key: InCount = (count_id, person_id)
   can_run = rank >= Role.coordinator.rank() and @is_free_to_run(count_id, person_id)

@@ -73,11 +73,20 @@ pub fn refusals_keep_secrets(
 ) -> ProofOnly<Bool> fails nothing {
   proved require is_volunteer(user) or is_same_outsider(db, other, user, count_id)
   proved require share_public_tables(db, other)
+
+  // Copying zones names a second count, and they know whether they're a decoy in that.
+  proved require if mutation is :copy_zones_to(target) {
+    is_volunteer(user) or is_counter(db, user, target) or share_own_rows(db, other, user, target)
+  }
+
   claim result
 
   here = outcome(() => mutation.send(edit db, edit tx, user, count_id))
   there = outcome(() => mutation.send(edit other, edit other_tx, user, count_id))
-  prove here is :refused(_) and identical(here, there) by { cases mutation }
+  prove here is :refused(_) by { cases mutation }
+  prove if mutation is :update_count(_) { identical(here, there) }
+  prove if mutation is not :copy_zones_to(_) { identical(here, there) } by { cases mutation }
+  prove identical(here, there) by { cases mutation }
   proof_only(here is :refused(_) and identical(here, there))
 }
 

@@ -74,3 +74,10 @@ pub spec fn State.could_know_a_spot(self, count_id: Str, person_id: Str, rank: I
     or @placements.row(key) is not none
     or @former_insiders.row(key) is not none
 }
+
+// Whether a count would still know of someone who could run it, if they lost their role.
+spec fn State.is_safe_to_demote(self, count_id: Str, person_id: Str) -> Bool {
+  not @is_open(count_id)
+    or @is_barred_from_running(count_id, person_id)
+    or @former_insiders.row((count_id, person_id)) is not none
+}

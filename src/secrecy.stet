@@ -90,7 +90,8 @@ pub fn counters_learn_nothing(
 }
 
 // Until the close, all that a decoy of any rank is told comes from the count's own row, their own
-// rows and their zone's name. The other decoys, the teams and the totals can be anything.
+// rows and their zone's name. The other decoys, the teams and the totals can be anything. That
+// also covers a coordinator who has left a team, and so has no rows as a decoy.
 pub fn decoys_learn_only_their_own_part(
   db: State,
   other: State,
@@ -98,7 +99,8 @@ pub fn decoys_learn_only_their_own_part(
   count_id: Text,
   query: Query,
 ) -> ProofOnly<Bool> fails nothing {
-  proved require not db.may_run(user, count_id) and not is_closed(db, count_id)
+  proved require not is_closed(db, count_id)
+  proved require not db.may_run(user, count_id) and not other.may_run(user, count_id)
   proved require not is_counter(db, user, count_id) and not is_counter(other, user, count_id)
   proved require identical(db.counts.row(count_id), other.counts.row(count_id))
   proved require identical(db.names.row(user.id), other.names.row(user.id))

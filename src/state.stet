@@ -111,7 +111,13 @@ pub fn State.remove_decoy(edit self, count_id: Str, person_id: Str) {
 // A coordinator can't be given a job, so one who could ever run a count still can when they're
 // demoted. Closed counts are left alone, since nobody joins their teams.
 pub fn State.record_demotion(edit self, person_id: Str) {
-  for count_id in @counts.all().keys() {
+  claim identical(self, State { ..old self, former_insiders: @former_insiders })
+  claim every count_id: Text { @is_safe_to_demote(count_id, person_id) }
+
+  count_ids = @counts.all().keys()
+  for done, count_id in count_ids {
+    invariant every i in 0..done { @is_safe_to_demote(count_ids[i], person_id) }
+
     if @counts.get(count_id)?.stage != :closed and @is_free_to_run(count_id, person_id) {
       @former_insiders.put((count_id, person_id), ())
     }
