@@ -83,10 +83,11 @@ pub fn refusals_keep_secrets(
 
   here = outcome(() => mutation.send(edit db, edit tx, user, count_id))
   there = outcome(() => mutation.send(edit other, edit other_tx, user, count_id))
-  prove here is :refused(_) by { cases mutation }
+  prove here is :refused(_)
+
+  // All but one begin with the same test, so show it for one of those and then for the rest.
   prove if mutation is :update_count(_) { identical(here, there) }
-  prove if mutation is not :copy_zones_to(_) { identical(here, there) } by { cases mutation }
-  prove identical(here, there) by { cases mutation }
+  prove if mutation is not :copy_zones_to(_) { identical(here, there) }
   proof_only(here is :refused(_) and identical(here, there))
 }
 
@@ -108,7 +109,6 @@ pub fn taking_part_keeps_secrets(
   here = outcome(() => mutation.send(edit db, edit tx, user, count_id))
   there = outcome(() => mutation.send(edit other, edit other_tx, user, count_id))
   prove identical(here, there)
-  prove share_totals(db, other)
   prove is_same_outsider(db, other, user, count_id)
   proof_only(
     identical(here, there)

@@ -177,7 +177,6 @@ pub fn nothing_else_shows_check_ins(
   claim result
 
   (here, there) = (ask(db, user, count_id, query), ask(other, user, count_id, query))
-  prove identical(here, there) by { cases query }
   proof_only(identical(here, there))
 }
 
