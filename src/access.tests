@@ -128,9 +128,16 @@ fn set_up_search(name: Str) -> Customer {
   admin.send(Server.decoys.place(id, person_id, at_gate))
   _ = admin.send(Server.decoys.move(id, person_id, Edit.of(at_gate, at_pond)))
   admin.send(Server.decoys.remove(id, person_id, Seen.of(at_pond)))
-  admin.send(Server.teams.add(id, zone.id, id_of(admin, name)))
+  counter_id = id_of(admin, name)
+  admin.send(Server.teams.add(id, zone.id, counter_id))
+  admin.send(Server.teams.remove(id, zone.id, counter_id))
+  admin.send(Server.teams.add(id, zone.id, counter_id))
   admin.send(Server.zones.remove(id, zone.id, Seen.of(zone.details)))
-  admin.send(Server.counts.delete(id, Seen.of(details("Draft of {name}"))))
-  admin.send(Server.people.set_role(invitee(admin, "guest-{name}"), :coordinator))
+  renamed = details("Trial of {name}")
+  _ = admin.send(Server.counts.update(id, Edit.of(details("Draft of {name}"), renamed)))
+  admin.send(Server.counts.delete(id, Seen.of(renamed)))
+  guest_id = invitee(admin, "guest-{name}")
+  admin.send(Server.people.set_role(guest_id, :coordinator))
+  admin.send(Server.people.set_role(guest_id, :volunteer))
   customer
 }
