@@ -108,6 +108,7 @@ label.choice:hover { background: var(--muted); cursor: pointer }
 .night-sky .badge { background: #ffffff26; color: inherit }
 .night-sky .badge.danger { background: var(--lamp); color: var(--night) }
 
+.badge.after-name { margin-inline: 0.25rem 0 }
 .badge.unanswered { background: none; outline: 1px dashed; outline-offset: -1px }
 
 .caveat p { flex: 1 1 22rem }

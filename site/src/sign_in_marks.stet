@@ -11,7 +11,7 @@ pub view MarkedName(count_id: Str, person_id: Str, name: Str) {
 
   {name}
   if @locked_out?.any(person => person.id == person_id) == true {
-    " " <span class="badge danger">{cant_sign_in}</span>
+    " " <span class="badge danger after-name">{cant_sign_in}</span>
   }
 }
 

@@ -36,7 +36,9 @@ pub view TeamDialog(count_id: Str, zone: ListedZone, on.close) {
     <div class="stack">
       <hgroup>
         <h2>"Who walks {zone.details.name}?"</h2>
-        <p>"Anyone on the team can send its total. A volunteer has one job in a count."</p>
+        <p>
+          "Anyone on the team can send its total. A volunteer has one job in a count, and nobody who could know where a decoy is can join."
+        </p>
       </hgroup>
       <combobox.MultiSelect
         aria-label="Counters"
