@@ -1,7 +1,8 @@
 // People stay on their own side of a count, whatever happens to their jobs and roles.
 import calls { Edit, Seen }
+import tasks
 import test_tabs { css }
-import server/scenarios { kill, start }
+import server/scenarios { kill, start, wait }
 import ./decoys
 import ./harbor { actor, at_night, in_planning }
 import ./main { play }
@@ -192,5 +193,42 @@ test "inviting a coordinator again, as a volunteer, is a demotion too" with scen
     count.cora.send(Server.people.invite("ed", "ed@example.com", :coordinator))
     adding = Server.teams.add(count.id, count.zone_id, invitee(count.cora, "ed"))
     expect count.cora.send(adding) fails e and e.message == could_know
+  })
+}
+
+test "someone who is picked for a team just as they lose a role or a spot is refused"
+    with scenarios {
+  (first, is_decoy) = (each(0, 1), each(true, false))
+  play(() => {
+    count = at_night()
+    person_id = if is_decoy { count.cy.id } else { count.kim.id }
+    both = [
+      Server.teams.add(count.id, count.zone_id, person_id),
+      if is_decoy {
+        Server.decoys.remove(count.id, person_id, Seen.of(count.at("Steps")))
+      } else {
+        Server.people.set_role(person_id, :volunteer)
+      },
+    ]
+    replies = tasks.map_index(2, i => count.cora.post_call(both[(first + i) % 2]))
+    expect replies[first].contains(could_know) and replies[1 - first].status() == 200
+  })
+}
+
+test "a demoted counter's open page doesn't start to run the count when they leave their team"
+    with scenarios, test_tabs {
+  play(() => {
+    count = in_planning()
+    count.give_role(count.ann, :coordinator)
+    tab = count.ann.client.open_tab("/counts/{count.id}")
+    wait(5s)
+    count.give_role(count.ann, :volunteer)
+    count.take_off_team(count.ann)
+    for _ in 0..50 {
+      wait(100ms)
+      expect not tab.is_visible("Start the night")
+    }
+
+    expect tab.is_visible("That count doesn't exist, or you don't have a job in it.")
   })
 }
