@@ -1,7 +1,8 @@
 # Notes
 
 ## Open questions
-None.
+1. Should a roster invite someone again after their invitation was withdrawn? It does, and the preview lists them. Withdrawing erases the address, so the app can't tell that the row is for the same person. Their old job stays, marked "Can't sign in", until someone removes it.
+2. Should a row with more cells than the header be a problem? It's only pointed out, and the extra cells are ignored like any other column. But the usual cause is a comma that wasn't quoted, which cuts a route or a spot short.
 
 ## Rules that always hold
 An account is a volunteer's, a coordinator's or an admin's. In each count, a volunteer can have one job, as a counter or as a decoy.
@@ -10,7 +11,7 @@ An account is a volunteer's, a coordinator's or an admin's. In each count, a vol
 |-|-|-|
 | A counter | The briefing, and their own zone, team and total | Sends and corrects that total |
 | A decoy | The briefing, and their own spot and answer | Says when they're at their spot and when they're home, and answers the follow-up |
-| A coordinator | Everything | Sets up counts, places decoys, enters a total for a team, moves a count on, invites volunteers |
+| A coordinator | Everything | Sets up counts, by hand or from a roster, places decoys, enters a total for a team, moves a count on, invites volunteers |
 | An admin | What a coordinator sees | What a coordinator does, and gives out roles |
 | A coordinator or an admin with no job, who has been on a team since the night started | The name, date, briefing and stage, and why they can't run it | Nothing in that count |
 | Anyone else | Nothing, even after the close | Nothing |
@@ -29,6 +30,9 @@ An account is a volunteer's, a coordinator's or an admin's. In each count, a vol
 12. No estimate is below the number of people who were seen, and the low one is never above the high one.
 13. Nobody who could have seen where a count's decoy is ever joins one of its teams. That's anyone who has ever been its decoy, or been able to run it, even during planning.
 14. What the app remembers of past jobs and roles tells a counter nothing about the decoys.
+15. An import does exactly what its preview listed, or saves nothing and mails nobody.
+16. An import only adds, and only what could be added by hand. Importing the same roster again changes nothing and mails nobody.
+17. A roster tells someone who doesn't run the count nothing about its decoys.
 
 ## Other rules
 - A decoy who never answers is uncertain, so silence widens the range. The results say how many there were.
@@ -59,3 +63,11 @@ An account is a volunteer's, a coordinator's or an admin's. In each count, a vol
 - If a decoy arrives after the confirmation for removing them has opened, and is still out, going ahead removes nobody, and the coordinator is told why.
 - A decoy whose zone or spot changes after they've checked in is shown as at their earlier spot, and still out, until they check in again. If it changes before their press arrives, or while their screen is open, they're told and have to press again.
 - Opening the follow-up emails each decoy a link to the form. The mail doesn't name their zone or spot.
+- A roster's header is its first row that isn't blank, and is row 1. A row is blank if it has nothing in the six columns that are read, and blank rows don't count toward the 5,000. A header that names one of the six twice can't be read.
+- A quote in the middle of a roster's cell is kept as it's typed. A file has to be UTF-8, or UTF-16 with a byte-order mark.
+- A row with several problems is listed once, with the first. Rows that agree about one person count as one row that's already in place.
+- A roster's spot, route or name is compared exactly with the saved one, apart from the spaces around it. A blank route or name never differs.
+- While the site can't send email, a row with an unknown address is a problem, as inviting by hand is refused.
+- An import is stopped by any change to the zones, invitations, jobs or problems that its preview listed, even to how a name is spelled there. A change to what was only pointed out doesn't stop it.
+- An import invites and mails people in the order of their addresses, so that the list of people doesn't show how the roster was arranged.
+- The mail about a job from an import isn't sent if, by the time that it can go, that person has no job in the count or is disabled, or the count has closed.
