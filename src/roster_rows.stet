@@ -1,0 +1,117 @@
+// Reads a roster's text into rows. What they mean is up to roster_preview.stet.
+import calls
+import csv
+import unicode
+import ../share/roster_size
+
+type Column = zone | route | name | email | job | spot
+
+// The header's `number` is 1. A cell that's missing is "".
+pub data Row {
+  number: Int,
+  zone: Text = "",
+  route: Text = "",
+  name: Text = "",
+  email: Text = "",
+  job: Text = "",
+  spot: Text = "",
+  runs_past_header: Bool = false,
+}
+
+pub fn Row.is_for_person(self) -> Bool {
+  not (@name.is_empty() and @email.is_empty() and @job.is_empty() and @spot.is_empty())
+}
+
+fn Row.is_blank(self) -> Bool {
+  @zone.is_empty() and @route.is_empty() and not @is_for_person()
+}
+
+// Returns the rows that aren't blank.
+pub fn read(roster: Str) -> List<Row> {
+  claim if succeeds { roster.size <= 1_000_000 and result.size <= 5_000 }
+
+  roster_size.check_bytes(roster.size)
+  separator: csv.Separator = if has_tab_in_header(roster) { '\t' } else { ',' }
+  read_with(roster, separator) catch csv.ParseError(cause) {
+    fail calls.invalid("The roster can't be read at line {cause.line}: {cause.kind.message()}.")
+  }
+}
+
+// A cell as it's saved and compared.
+pub fn tidy(cell: Str) -> Text { unicode.trim(cell).replace("\r\n", "\n") }
+
+fn has_tab_in_header(roster: Str) -> Bool {
+  text = strict(roster, '\t')
+  var reader = csv.reader(text, '\t')
+  _ = go_to_header(edit reader) catch _ { return false }
+  reader.row.size > 1
+}
+
+// Cells that are copied from a spreadsheet are separated by tabs, and their quotes aren't escaped.
+fn strict(roster: Str, separator: csv.Separator) -> Text {
+  quotes: csv.QuoteMode = if separator == '\t' { :allow_stray } else { :allow_bare }
+  csv.repair(roster, separator, csv.Leniency { quotes, trim_around_quotes: true })
+}
+
+fn go_to_header(edit reader: csv.Reader) {
+  while reader.next() {
+    if has_text(reader.row) { return }
+  }
+
+  fail calls.invalid("The roster is empty.")
+}
+
+fn has_text(cells: [Text]) -> Bool { cells.any(cell => not unicode.trim(cell).is_empty()) }
+
+fn read_with(roster: Str, separator: csv.Separator) -> List<Row> {
+  text = strict(roster, separator)
+  var reader = csv.reader(text, separator), rows = List<Row>()
+  go_to_header(edit reader)
+  header = Header(reader.row, reader.row_number)
+  while reader.next() {
+    row = header.read_row(reader.row, reader.row_number)
+    if row.is_blank() { continue }
+    roster_size.check_rows(rows.size + 1)
+    rows.push(row)
+  }
+
+  rows
+}
+
+data Header { positions: Map<Column, Size>, width: Size, row_number: Size }
+
+fn Header.new(cells: [Text], row_number: Size) -> Header {
+  var positions = Map<Column, Size>()
+  for position, cell in cells {
+    column = Column.from_name(unicode.trim(cell).lower_ascii()) else continue
+    if positions.has(column) {
+      fail calls.invalid("The roster has two {column.name} columns.")
+    }
+
+    positions[column] = position
+  }
+
+  if not positions.has(:zone) {
+    fail calls.invalid("The roster's header has no zone column.")
+  }
+
+  Header { positions, width: cells.size, row_number }
+}
+
+fn Header.read_row(self, cells: [Text], row_number: Size) -> Row {
+  Row {
+    number: Int(row_number) - @row_number + 1,
+    zone: @cell(cells, :zone),
+    route: @cell(cells, :route),
+    name: @cell(cells, :name),
+    email: @cell(cells, :email),
+    job: @cell(cells, :job),
+    spot: @cell(cells, :spot),
+    runs_past_header: cells.size > @width and has_text(cells[@width..]),
+  }
+}
+
+fn Header.cell(self, cells: [Text], column: Column) -> Text {
+  position = @positions.get(column) else return ""
+  tidy(cells.get(position) else "")
+}
