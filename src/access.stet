@@ -84,6 +84,17 @@ pub fn State.people_with_jobs(self, user: User, count_id: Str) -> Set<Text> {
   Set.of(keys.map(key => key.1))
 }
 
+// Someone's job and where it is. Only a decoy has a spot.
+pub data Post { zone_id: Text, spot: Spot? }
+
+pub fn State.post_of(self, user: User, count_id: Str, person_id: Str) -> Post? {
+  _ = @count_to_run(user, count_id)
+  key: InCount = (count_id, person_id)
+  if @counters.get(key) is some(counter) { return Post { zone_id: counter.zone_id, spot: none } }
+  placement = try @placements.get(key)
+  Post { zone_id: placement.zone_id, spot: placement.spot }
+}
+
 // The volunteers whose present or past part in a count keeps them from this job.
 pub fn State.unavailable_for(self, user: User, count_id: Str, job: Job) -> Set<Text> {
   var ids = @people_with_jobs(user, count_id)

@@ -48,6 +48,7 @@ const only_for_coordinators: List<Text> = [
   "/_calls/people/*",
   "/_calls/counts/* except /_calls/counts/list /_calls/counts/one",
   "/_calls/progress/advance",
+  "/_calls/rosters/*",
   "/_calls/zones/*",
   "/_calls/decoys/* except /_calls/decoys/list /_calls/decoys/own",
   "/_calls/teams/* except /_calls/teams/own_zone",

@@ -59,8 +59,7 @@ export mutation place(
   position: Position,
 ) {
   _ = db.count_to_change(user, count_id, :place_decoys)
-  volunteers.check_is_volunteer(tx, person_id)
-  db.check_has_no_job(user, count_id, person_id)
+  volunteers.check_can_be(:decoy, user, db, tx.members, count_id, person_id)
   db.place_decoy(count_id, person_id, position.zone_id, position.spot)
 }
 

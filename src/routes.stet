@@ -1,6 +1,7 @@
 // The server's routes.
 import server/backend
 import server/http
+import ../share/roster_size
 import ./account
 import ./account_mail
 import ./check_ins
@@ -12,6 +13,7 @@ import ./progress
 import ./replies
 import ./reset
 import ./results
+import ./rosters
 import ./state { database }
 import ./teams
 import ./totals
@@ -26,6 +28,9 @@ pub fn config() -> http.Config {
   }
 }
 
+// JSON may take six bytes to send each of a roster's.
+const roster_options = http.Options { max_body: 6 * roster_size.max_bytes + 1_000 }
+
 // A file's add_routes serves its queries and mutations.
 pub fn add(edit router: backend.Router) {
   account.add_routes(edit router)
@@ -37,6 +42,7 @@ pub fn add(edit router: backend.Router) {
   replies.add_routes(edit router)
   reset.add_routes(edit router)
   results.add_routes(edit router)
+  router.with(roster_options, group => rosters.add_routes(edit group))
   teams.add_routes(edit router)
   totals.add_routes(edit router)
   volunteers.add_routes(edit router)

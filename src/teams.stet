@@ -35,12 +35,7 @@ export mutation add(
 ) {
   _ = db.count_to_change(user, count_id, :set_up)
   _ = db.zone(count_id, zone_id)
-  if tx.members.get(person_id) is some(person) {
-    db.check_knows_no_spot(user, count_id, person_id, person.role)
-  }
-
-  volunteers.check_is_volunteer(tx, person_id)
-  db.check_has_no_job(user, count_id, person_id)
+  volunteers.check_can_be(:counter, user, db, tx.members, count_id, person_id)
   db.counters.insert((count_id, person_id), Counter { zone_id })
 }
 

@@ -1,7 +1,7 @@
 // The volunteers whom a coordinator can give a job in a count, and those who can't do theirs.
 import calls
 import text_search
-import server/backend { Tx, User }
+import server/backend { User }
 import server/members { Member, Members }
 import ./account
 import ./roles { Role }
@@ -68,9 +68,12 @@ pub fn find_locked_out(user: User, db: State, accounts: Members, count_id: Str) 
   found.sorted_by(person => text_search.fold(person.name))
 }
 
-pub fn check_is_volunteer(tx: Tx, person_id: Str) {
-  member = tx.members.get(person_id) else fail calls.invalid("That person has no account.")
+// Whether a job is given by hand or by a roster, this says who may have it.
+pub fn check_can_be(job: Job, user: User, db: State, accounts: Members, count_id: Str, person_id: Str) {
+  member = accounts.get(person_id) else fail calls.invalid("That person has no account.")
+  if job is :counter { db.check_knows_no_spot(user, count_id, person_id, member.role) }
   if unfit_reason(member) is some(reason) { fail calls.invalid(reason) }
+  db.check_has_no_job(user, count_id, person_id)
 }
 
 fn unfit_reason(member: Member) -> Literal? {

@@ -104,6 +104,6 @@ fn save(edit db: State, count_id: Str, zone_id: Str, details: ZoneDetails) {
   db.zones.put((count_id, zone_id), Zone { name: details.name, route: details.route })
 }
 
-fn ids_by_name(db: State, count_id: Str) -> Map<Text, Text> {
+pub fn ids_by_name(db: State, count_id: Str) -> Map<Text, Text> {
   Map.of(db.zone_ids(count_id), id => (unicode.name_key(db.zone(count_id, id).name), id))
 }
