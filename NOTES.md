@@ -69,5 +69,5 @@ An account is a volunteer's, a coordinator's or an admin's. In each count, a vol
 - A roster's spot, route or name is compared exactly with the saved one, apart from the spaces around it. A blank route or name never differs.
 - While the site can't send email, a row with an unknown address is a problem, as inviting by hand is refused.
 - An import is stopped by any change to the zones, invitations, jobs or problems that its preview listed, even to how a name is spelled there. A change to what was only pointed out doesn't stop it.
-- An import invites and mails people in the order of their addresses, so that the list of people doesn't show how the roster was arranged.
+- A preview lists people by address. The accounts that an import adds show nothing of the roster's order, though any coordinator sees them under People, as they would if they were invited by hand.
 - The mail about a job from an import isn't sent if, by the time that it can go, that person has no job in the count or is disabled, or the count has closed.

@@ -1,5 +1,8 @@
 // Works out what a roster would add to a count, and what's wrong with it. This saves nothing.
 import calls
+import codec
+import json { Json }
+import sha256
 import unicode
 import server/account as logins
 import server/backend { User }
@@ -27,8 +30,16 @@ pub data Lists {
   problems: List<Remark>,
 }
 
+pub Invitee is Json
+pub NewJob is Json
+pub Remark is Json
+pub Lists is Json
+
+// The page sends this back in place of the lists, which can be several times the roster's size.
+pub fn Lists.fingerprint(self) -> Text { codec.hex(sha256.sha256(json.encode(self))) }
+
 // `differences` are only pointed out.
-pub data Preview { lists: Lists, rows_in_place: Int, differences: List<Remark> }
+pub data Preview { lists: Lists, fingerprint: Text, rows_in_place: Int, differences: List<Remark> }
 
 // What a roster is compared with, beside the count's own rows.
 pub data Site { accounts: read Members, can_send_mail: Bool }
@@ -239,17 +250,20 @@ fn Findings.point_out(edit self, row: Row, text: Str) {
   @differences.push(Remark { row: row.number, text })
 }
 
-// Any coordinator can see the order in which accounts were added, even one who is a counter. So
-// people go by address, since a roster's own order may have the decoys together, or by their zones.
+// A counter who is a coordinator can see the new accounts and their ids. So people go by address,
+// and nothing about those follows the roster's own order, which may have the decoys together.
 fn Findings.into_preview(self) -> Preview {
   recruits = @recruits.keys().sorted().map(key => copy @recruits[key])
+  lists = Lists {
+    zones: @zones.values(),
+    invitations: recruits.filter_map(recruit => recruit.invitation),
+    jobs: recruits.map(recruit => recruit.job),
+    problems: @problems,
+  }
+
   Preview {
-    lists: Lists {
-      zones: @zones.values(),
-      invitations: recruits.filter_map(recruit => recruit.invitation),
-      jobs: recruits.map(recruit => recruit.job),
-      problems: @problems,
-    },
+    fingerprint: lists.fingerprint(),
+    lists,
     rows_in_place: @people_in_place.size + @zone_rows_in_place,
     differences: @differences,
   }

@@ -30,33 +30,27 @@ test "a preview lists what's new, and saves and mails nothing" with scenarios {
   roster = each(Text(usual), usual_with_tabs())
   play(() => {
     (count, since, before) = (fresh(), checkpoint(), stored_rows("zones") + stored_rows("names"))
-    expect count.preview(roster) == Preview {
-      lists: Lists {
-        zones: [
-          ZoneDetails { name: "Station", route: "Main St, then the yard" },
-          ZoneDetails { name: "Park" },
-        ],
-        invitations: [
-          Invitee { name: "Ed", email: "ed@example.com" },
-          Invitee { name: "Flo", email: "flo@example.com" },
-        ],
-        jobs: [
-          NewJob { name: "ann", email: "ann@example.com", zone: "Harbor", spot: none },
-          NewJob { name: "cy", email: "cy@example.com", zone: "Station", spot: "Ticket hall" },
-          NewJob { name: "Ed", email: "ed@example.com", zone: "Station", spot: none },
-          NewJob {
-            name: "Flo",
-            email: "flo@example.com",
-            zone: "Harbor",
-            spot: `The "blue" bench`,
-          },
-        ],
-        problems: [],
-      },
-      rows_in_place: 0,
-      differences: [Remark { row: 2, text: "Annie is saved as ann." }],
+    preview = count.preview(roster)
+    expect preview.lists == Lists {
+      zones: [
+        ZoneDetails { name: "Station", route: "Main St, then the yard" },
+        ZoneDetails { name: "Park" },
+      ],
+      invitations: [
+        Invitee { name: "Ed", email: "ed@example.com" },
+        Invitee { name: "Flo", email: "flo@example.com" },
+      ],
+      jobs: [
+        NewJob { name: "ann", email: "ann@example.com", zone: "Harbor", spot: none },
+        NewJob { name: "cy", email: "cy@example.com", zone: "Station", spot: "Ticket hall" },
+        NewJob { name: "Ed", email: "ed@example.com", zone: "Station", spot: none },
+        NewJob { name: "Flo", email: "flo@example.com", zone: "Harbor", spot: `The "blue" bench` },
+      ],
+      problems: [],
     }
 
+    expect preview.rows_in_place == 0
+    expect preview.differences == [Remark { row: 2, text: "Annie is saved as ann." }]
     expect mailed(since).is_empty() and stored_rows("zones") + stored_rows("names") == before
     expect count.contents() == ["Harbor ()"] and count.invitees().is_empty()
   })

@@ -1,4 +1,5 @@
 // The scene for the tests of rosters.
+import calls { ExportCall, Seen }
 import server/scenarios { Checkpoint, TestClient, wait }
 import ./account { signed_in }
 import ./decoys
@@ -41,6 +42,13 @@ pub fn Fresh.preview(self, roster: Str) -> Preview {
   @cora.send(Server.rosters.preview(@id, roster))
 }
 
+// The call that imports a roster as Cora's preview shows it now.
+pub fn Fresh.importing(self, roster: Str) -> ExportCall<()> {
+  Server.rosters.add(@id, roster, Seen.of(@preview(roster).fingerprint))
+}
+
+pub fn Fresh.import_now(self, roster: Str) { @cora.send(@importing(roster)) }
+
 pub fn Fresh.problems(self, roster: Str) -> List<Text> {
   @preview(roster).lists.problems.map(problem => "{problem.row}: {problem.text}")
 }
@@ -65,6 +73,7 @@ pub fn Fresh.invitees(self) -> List<Text> {
   @cora.send(Server.people.list())
     .filter(person => person.is_invited)
     .map(person => "{person.name} {person.email} {person.role.name}")
+    .sorted()
 }
 
 // Waits for the queues to empty, and returns the part before the @ for each mail.

@@ -1,12 +1,67 @@
 // Setting up a count from a roster.
-import server/backend { User }
+import calls { Seen }
+import unicode
+import server/backend { After, Staff, Tx, User }
+import server/members
+import server/password_reset
 import ./account_mail
-import ./roster_preview { Preview, Site }
-import ./state { database }
+import ./decoys { Position }
+import ./roster_preview { Invitee, Lists, NewJob, Preview, Site }
+import ./rows { Zone }
+import ./state { database, State }
+import ./teams
+import ./zones
 
 // secrecy.stet can't call a query that uses a port, so keep all the logic in roster_preview.stet.
 export query preview(user: User, count_id: Text, roster: Text) -> Preview {
   accounts = database.members()
   site = Site { accounts, can_send_mail: account_mail.can_send() }
   roster_preview.of(user, database.state(), site, count_id, roster)
+}
+
+// `seen` is the preview's fingerprint. Checking the mail settings needs a port, so this returns
+// `After`, and Import's `save` is the transaction.
+export mutation add(_: Staff, count_id: Text, roster: Text, seen: Seen<Text>) -> After<Import, ()> {
+  After(Import { count_id, roster, seen, can_send_mail: account_mail.can_send() })
+}
+
+pub data Import { count_id: Text, roster: Text, seen: Seen<Text>, can_send_mail: Bool }
+
+pub Import is backend.Change {
+  fn save(self, staff: Staff, edit db: State, edit tx: Tx) {
+    user = User.of_staff(staff)
+    site = Site { accounts: tx.members, can_send_mail: @can_send_mail }
+    Preview { lists, fingerprint, .. } = roster_preview.of(user, db, site, @count_id, @roster)
+    @seen.check_unchanged(fingerprint, message: has_changed)
+    if not lists.problems.is_empty() {
+      fail calls.invalid("A roster that has a problem can't be imported.")
+    }
+
+    // From here on only the lists are read, and never the roster.
+    for zone in lists.zones {
+      db.zones.insert((@count_id, tx.new_id()), Zone { name: zone.name, route: zone.route })
+    }
+
+    for invitee in lists.invitations {
+      member = password_reset.invite(edit tx, invitee.email, members.as_staff(staff), database)
+      db.names.insert(member.id, invitee.name)
+    }
+
+    zone_ids = zones.ids_by_name(db, @count_id)
+    for job in lists.jobs {
+      give(job, user, edit db, edit tx, @count_id, zone_ids[unicode.name_key(job.zone)])
+    }
+  }
+}
+
+const has_changed = "Something has changed since the preview, so nothing was imported."
+
+// This calls the mutations that give a job by hand, so it can't do what they'd refuse.
+fn give(job: NewJob, user: User, edit db: State, edit tx: Tx, count_id: Text, zone_id: Text) {
+  person = tx.members.by_name(job.email) else panic("they had an account, or were just invited")
+  match job.spot {
+    none => teams.add(user, edit db, edit tx, count_id, zone_id, person.id)
+    some(spot) =>
+      decoys.place(user, edit db, edit tx, count_id, person.id, Position { zone_id, spot })
+  }
 }

@@ -1,5 +1,6 @@
 // The zones that a coordinator splits a count into.
 import calls { Edit, Seen }
+import json { Json }
 import unicode
 import server/backend { Tx, User }
 import ./rows { Name, Note, Zone }
@@ -9,6 +10,8 @@ import ./totals { SentTotal }
 import ./volunteers { Volunteer }
 
 pub data ZoneDetails { name: Name, route: Note = "" }
+
+pub ZoneDetails is Json
 
 pub data ListedZone {
   key id: Text,

@@ -1,0 +1,200 @@
+import calls { Edit }
+import tasks
+import server/scenarios { checkpoint, count_files_containing }
+import ./main { play }
+import ./people
+import ./roster_preview { faulty }
+import ./roster_rows { usual, usual_with_tabs }
+import ./roster_scene { Fresh, fresh, mailed }
+import ./scenes { advance, first_total, new_zone }
+import ./zones { ZoneDetails }
+
+pub const usual_contents: List<Text> = [
+  "Harbor ()",
+  `Harbor: Flo at The "blue" bench`,
+  "Harbor: ann",
+  "Park ()",
+  "Station (Main St, then the yard)",
+  "Station: Ed",
+  "Station: cy at Ticket hall",
+]
+
+const could_know = "That person could know where a decoy is, so can't be on a team in this count."
+
+fn zone_id(count: Fresh, name: Str) -> Text {
+  listed = count.cora.send(Server.zones.list(count.id))
+  listed.first_where(zone => zone.details.name == name)?.id else panic("there's no such zone")
+}
+
+test "an import adds what its preview listed, and a second one adds nothing" with scenarios {
+  roster = each(Text(usual), usual_with_tabs())
+  play(() => {
+    (count, since) = (fresh(), checkpoint())
+    count.import_now(roster)
+    expect count.contents() == usual_contents
+    expect count.invitees() == ["Ed ed@example.com volunteer", "Flo flo@example.com volunteer"]
+    expect mailed(since) == ["ed", "flo"]
+    expect count_files_containing("555-0101") == 0 and since.places_reached("555-0101").is_empty()
+
+    (again, later) = (count.preview(roster), checkpoint())
+    expect again.rows_in_place == 5
+    expect again.lists == Lists { zones: [], invitations: [], jobs: [], problems: [] }
+    count.import_now(roster)
+    expect count.contents() == usual_contents and mailed(later).is_empty()
+  })
+}
+
+test "a roster that has a problem isn't imported" with scenarios {
+  play(() => {
+    (count, since) = (fresh(), checkpoint())
+    expect count.import_now(faulty) fails e
+      and e.message == "A roster that has a problem can't be imported."
+    expect count.contents() == ["Harbor ()"] and count.invitees().is_empty()
+    expect mailed(since).is_empty()
+  })
+}
+
+test "a roster can't move anyone, or give a job that would be refused by hand" with scenarios {
+  play(() => {
+    count = fresh()
+    count.import_now(usual)
+    in_hall = Position { zone_id: zone_id(count, "Station"), spot: "Ticket hall" }
+    count.cora.send(Server.decoys.remove(count.id, count.cy.id, Seen.of(in_hall)))
+    count.cora.send(Server.people.set_disabled(count.bo.id, true))
+    refused = """
+      zone,email,job,spot
+      Harbor,cy@example.com,counter
+      Park,bo@example.com,counter
+      Station,ann@example.com,counter
+      Harbor,flo@example.com,decoy,Steps
+      """
+    expect count.problems(refused) == [
+      "2: {could_know}",
+      "3: That person's account is disabled.",
+      "4: That person is already on a team in this count.",
+      "5: That person is already a decoy in this count.",
+    ]
+
+    expect count.problems(
+      "zone,email,job,spot\nHarbor,ann@example.com,decoy,Steps\nHarbor,flo@example.com,counter"
+    ) == ["2: That person is already on a team in this count.", "3: {could_know}"]
+
+    count.import_now("zone,email,job,spot\n" + "Park,cy@example.com,decoy,Gate\n".repeat(2))
+    expect count.contents().filter(line => line.contains("cy")) == ["Park: cy at Gate"]
+  })
+}
+
+test "a roster adds counters in the follow-up but no decoys, and nothing after the close"
+    with scenarios {
+  play(() => {
+    count = fresh()
+    count.import_now(usual)
+    for _ in 0..2 { advance(count.cora, count.id) }
+    expect count.problems("{usual}\nPark,,,di@example.com,decoy,Gate")
+      == ["7: Decoys can't be added, moved or removed once the follow-up is open."]
+    count.import_now("{usual}\nPark,,,bo@example.com,counter")
+    expect count.contents() == (usual_contents + ["Park: bo"]).sorted()
+
+    importing = count.importing(usual)
+    for zone in count.cora.send(Server.zones.list(count.id)) {
+      _ = count.cora.send(first_total(count.id, zone.id, 0))
+    }
+
+    advance(count.cora, count.id)
+    closed = "This count has closed, so it can't be changed."
+    expect count.preview(usual) fails e and e.message == closed
+    expect count.cora.send(importing) fails e and e.message == closed
+  })
+}
+
+type Meanwhile = place_ann | seat_ann | add_park | rename_harbor | invite_ed | disable_cy
+
+test "a change that alters the preview's lists stops the import" with scenarios {
+  change = each(Meanwhile.all)
+  play(() => {
+    count = fresh()
+    (importing, kim, id) = (count.importing(usual), count.kim.client, count.id)
+    match change {
+      :place_ann => kim.send(Server.decoys.place(id, count.ann.id, Position {
+        zone_id: count.harbor,
+        spot: "Steps",
+      }))
+      :seat_ann => kim.send(Server.teams.add(id, count.harbor, count.ann.id))
+      :add_park => _ = new_zone(kim, id, "Park")
+      :rename_harbor => _ = kim.send(
+        Server.zones.update(
+          id,
+          count.harbor,
+          Edit.of(ZoneDetails { name: "Harbor" }, ZoneDetails { name: "Wharf" }),
+        )
+      )
+      :invite_ed => _ = people.invited("ed")
+      :disable_cy => kim.send(Server.people.set_disabled(count.cy.id, true))
+    }
+
+    (before, since) = (count.contents(), checkpoint())
+    expect count.cora.send(importing) fails e and e.message == has_changed
+    expect count.contents() == before and count.invitees().is_empty() and mailed(since).is_empty()
+  })
+}
+
+test "other changes don't stop an import" with scenarios {
+  play(() => {
+    count = fresh()
+    (importing, kim, id) = (count.importing("{usual}\nHarbor,The quay"), count.kim.client, count.id)
+    mall = new_zone(kim, id, "Mall")
+    kim.send(Server.decoys.place(id, count.di.id, Position { zone_id: mall, spot: "Steps" }))
+    routed = ZoneDetails { name: "Harbor", route: "The quay" }
+    _ = kim.send(
+      Server.zones.update(id, count.harbor, Edit.of(ZoneDetails { name: "Harbor" }, routed))
+    )
+    advance(kim, id)
+    count.cora.send(importing)
+    expect count.contents()
+      == (usual_contents[1..] + ["Harbor (The quay)", "Mall ()", "Mall: di at Steps"]).sorted()
+  })
+}
+
+test "a preview of one roster doesn't let another be imported" with scenarios {
+  play(() => {
+    count = fresh()
+    seen = Seen.of(count.preview(usual).fingerprint)
+    importing = Server.rosters.add(count.id, usual.replace("Ticket hall", "Platform"), seen)
+    expect count.cora.send(importing) fails e and e.message == has_changed
+  })
+}
+
+test "of two coordinators who import at once, one succeeds" with scenarios {
+  play(() => {
+    (count, since) = (fresh(), checkpoint())
+    importing = count.importing(usual)
+    statuses =
+      tasks.map([count.cora, count.kim.client], client => client.post_call(importing).status())
+    expect statuses.count(status => status == 200) == 1
+    expect count.contents() == usual_contents and mailed(since) == ["ed", "flo"]
+  })
+}
+
+test "those who don't run the count are refused in the same words, whoever their roster names"
+    with scenarios {
+  play(() => {
+    count = fresh()
+    count.import_now(usual)
+    advance(count.cora, count.id)
+    count.cora.send(Server.people.set_role(count.ann.id, :coordinator))
+    count.cora.send(Server.people.set_role(count.cy.id, :admin))
+    for outsider in [count.ann, count.cy, count.bo] {
+      told = ["flo", "di"].map(name => {
+        roster = "zone,email,job\nPark,{name}@example.com,counter"
+        previewed = outsider.client.post_call(Server.rosters.preview(count.id, roster))
+        imported = outsider.client.post_call(count.importing(roster))
+        (previewed.status(), imported.status(), previewed.body, imported.body)
+      })
+
+      expect told[0] == told[1] and told[0].0 == 403 and told[0].1 == 403
+    }
+
+    preview = count.preview(usual)
+    expect preview.rows_in_place == 5 and preview.lists.problems.is_empty()
+  })
+}
