@@ -84,6 +84,11 @@ pub fn State.people_with_jobs(self, user: User, count_id: Str) -> Set<Text> {
   Set.of(keys.map(key => key.1))
 }
 
+// This asks for no user, so main.stet lets only the mail about a job call it.
+pub fn State.has_job(self, count_id: Str, person_id: Str) -> Bool {
+  @counters.has((count_id, person_id)) or @placements.has((count_id, person_id))
+}
+
 // Someone's job and where it is. Only a decoy has a spot.
 pub data Post { zone_id: Text, spot: Spot? }
 

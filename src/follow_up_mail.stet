@@ -1,12 +1,9 @@
 // The email that asks each decoy to fill in the follow-up form. Anyone who sees it learns that they
 // were a decoy, so it doesn't also say where.
-import error
 import json { Json }
-import smtp
 import server/backend { Tx, User }
 import server/jobs
-import server/mail
-import ./mail_settings
+import ./count_mail
 import ./state { database, State }
 
 data Request { count_id: Text, person_id: Text }
@@ -38,16 +35,6 @@ fn send(request: Request) {
   member = database.members().get(request.person_id) else return
   if count.stage is :closed or member.disabled { return }
 
-  address =
-    smtp.Address.parse_international(member.name) else fail jobs.give_up(error.other("bad address"))
-  mailer = mail_settings.mailer()
-  link: Href = "{mail_settings.site_url()}/counts/{request.count_id}"
-  message = smtp.Mail {
-    sender: smtp.Mailbox { name: "Night Count", address: mailer.sender },
-    to: [smtp.Mailbox { name: "", address }],
-    subject: "One question about last night",
-    text: "Thank you for helping with {count.name}. Did a team count you? Tell us here:\n\n{link}\n",
-  }
-
-  with mail.Transport = mailer.relay { jobs.require_sent(mail.try_send("", message)) }
+  text = "Thank you for helping with {count.name}. Did a team count you? Tell us here:"
+  count_mail.send(member.name, request.count_id, "One question about last night", text)
 }

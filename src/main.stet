@@ -12,6 +12,7 @@ import server/earlier_pages
 import server/http
 import server/members
 import server/saved_state
+import ./job_mail
 import ./people
 import ./routes
 import ./secrecy  // so that `stet prove` proves it
@@ -19,6 +20,9 @@ import ./state { database }
 
 // No role changes without the counts hearing of it.
 claim never uses members.set_role except [people.give_role]
+
+// Whoever has a job and isn't a counter is a decoy, so no reply may depend on this.
+claim never uses state.State.has_job except [job_mail.send]
 
 fn main() {
   system.private_file_modes()  // so that this machine's other users can't read what it saves

@@ -1,6 +1,6 @@
 // The scene for the tests of rosters.
 import calls { ExportCall, Seen }
-import server/scenarios { Checkpoint, TestClient, wait }
+import server/scenarios { Checkpoint, TestClient, checkpoint, wait }
 import ./account { signed_in }
 import ./decoys
 import ./harbor { Actor, actor }
@@ -80,4 +80,9 @@ pub fn Fresh.invitees(self) -> List<Text> {
 pub fn mailed(since: Checkpoint) -> List<Text> {
   wait(1m)
   since.outgoing_calls("MAIL ").map(mail => Text(mail.text["MAIL ".size..].cut('@').0)).sorted()
+}
+
+pub fn once_mail_is_sent() -> Checkpoint {
+  wait(1m)
+  checkpoint()
 }

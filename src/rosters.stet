@@ -6,6 +6,7 @@ import server/members
 import server/password_reset
 import ./account_mail
 import ./decoys { Position }
+import ./job_mail
 import ./roster_preview { Invitee, Lists, NewJob, Preview, Site }
 import ./rows { Zone }
 import ./state { database, State }
@@ -64,4 +65,6 @@ fn give(job: NewJob, user: User, edit db: State, edit tx: Tx, count_id: Text, zo
     some(spot) =>
       decoys.place(user, edit db, edit tx, count_id, person.id, Position { zone_id, spot })
   }
+
+  job_mail.tell(edit tx, count_id, person.id)
 }

@@ -5,7 +5,7 @@ import ./main { play }
 import ./people
 import ./roster_preview { faulty }
 import ./roster_rows { usual, usual_with_tabs }
-import ./roster_scene { Fresh, fresh, mailed }
+import ./roster_scene { Fresh, fresh, mailed, once_mail_is_sent }
 import ./scenes { advance, first_total, new_zone }
 import ./zones { ZoneDetails }
 
@@ -18,6 +18,9 @@ pub const usual_contents: List<Text> = [
   "Station: Ed",
   "Station: cy at Ticket hall",
 ]
+
+// Ed and Flo are invited too.
+pub const usual_mail: List<Text> = ["ann", "cy", "ed", "ed", "flo", "flo"]
 
 const could_know = "That person could know where a decoy is, so can't be on a team in this count."
 
@@ -33,7 +36,7 @@ test "an import adds what its preview listed, and a second one adds nothing" wit
     count.import_now(roster)
     expect count.contents() == usual_contents
     expect count.invitees() == ["Ed ed@example.com volunteer", "Flo flo@example.com volunteer"]
-    expect mailed(since) == ["ed", "flo"]
+    expect mailed(since) == usual_mail
     expect count_files_containing("555-0101") == 0 and since.places_reached("555-0101").is_empty()
 
     (again, later) = (count.preview(roster), checkpoint())
@@ -79,8 +82,10 @@ test "a roster can't move anyone, or give a job that would be refused by hand" w
       "zone,email,job,spot\nHarbor,ann@example.com,decoy,Steps\nHarbor,flo@example.com,counter"
     ) == ["2: That person is already on a team in this count.", "3: {could_know}"]
 
+    since = once_mail_is_sent()
     count.import_now("zone,email,job,spot\n" + "Park,cy@example.com,decoy,Gate\n".repeat(2))
     expect count.contents().filter(line => line.contains("cy")) == ["Park: cy at Gate"]
+    expect mailed(since) == ["cy"]
   })
 }
 
@@ -92,8 +97,9 @@ test "a roster adds counters in the follow-up but no decoys, and nothing after t
     for _ in 0..2 { advance(count.cora, count.id) }
     expect count.problems("{usual}\nPark,,,di@example.com,decoy,Gate")
       == ["7: Decoys can't be added, moved or removed once the follow-up is open."]
+    since = once_mail_is_sent()
     count.import_now("{usual}\nPark,,,bo@example.com,counter")
-    expect count.contents() == (usual_contents + ["Park: bo"]).sorted()
+    expect count.contents() == (usual_contents + ["Park: bo"]).sorted() and mailed(since) == ["bo"]
 
     importing = count.importing(usual)
     for zone in count.cora.send(Server.zones.list(count.id)) {
@@ -171,7 +177,7 @@ test "of two coordinators who import at once, one succeeds" with scenarios {
     statuses =
       tasks.map([count.cora, count.kim.client], client => client.post_call(importing).status())
     expect statuses.count(status => status == 200) == 1
-    expect count.contents() == usual_contents and mailed(since) == ["ed", "flo"]
+    expect count.contents() == usual_contents and mailed(since) == usual_mail
   })
 }
 

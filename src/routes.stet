@@ -8,6 +8,7 @@ import ./check_ins
 import ./counts
 import ./decoys
 import ./follow_up_mail
+import ./job_mail
 import ./people
 import ./progress
 import ./replies
@@ -51,6 +52,7 @@ pub fn add(edit router: backend.Router) {
   router.background(() => account_mail.send_codes(database))
   router.background(() => account_mail.send_links(database))
   router.background(() => follow_up_mail.send_queued())
+  router.background(() => job_mail.send_queued())
 }
 
 // Says who sent each request.
