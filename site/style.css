@@ -46,6 +46,15 @@ fieldset[name=code] { display: contents }
 .overview { display: grid; gap: 1.25rem; align-items: start; grid-template-columns: minmax(0, 1fr) }
 @media (min-width: 56rem) { .overview { grid-template-columns: minmax(0, 2fr) minmax(0, 1fr) } }
 
+.roster-entry { display: grid; gap: 1.25rem; align-items: start; grid-template-columns: minmax(0, 1fr) }
+@media (min-width: 56rem) { .roster-entry { grid-template-columns: repeat(2, minmax(0, 1fr)) } }
+.roster-entry textarea { field-sizing: fixed; width: 100%; height: 16rem; max-height: none; font-family: ui-monospace, monospace; white-space: pre; text-overflow: clip }
+.roster-entry pre { margin: 0; overflow-x: auto }
+.verdict { outline: none; scroll-margin-block: 6rem }
+.verdict header { display: flex; flex-wrap: wrap; gap: 1rem; align-items: center; justify-content: space-between }
+.listing { --gap: 0.5rem }
+.listing .row-number { width: 5rem }
+
 /* Text that someone typed keeps its line breaks. */
 .typed { white-space: pre-line; overflow-wrap: anywhere }
 

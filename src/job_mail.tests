@@ -7,7 +7,6 @@ import ./roster_rows { usual }
 import ./roster_scene { fresh, mailed }
 import ./scenes { advance, first_total }
 import ./teams
-import ./zones
 
 test "everyone who gets a job from an import is sent the same mail" with scenarios {
   play(() => {

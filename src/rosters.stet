@@ -26,6 +26,8 @@ export mutation add(_: Staff, count_id: Text, roster: Text, seen: Seen<Text>) ->
   After(Import { count_id, roster, seen, can_send_mail: account_mail.can_send() })
 }
 
+const has_changed = "Something has changed since the preview, so nothing was imported."
+
 pub data Import { count_id: Text, roster: Text, seen: Seen<Text>, can_send_mail: Bool }
 
 pub Import is backend.Change {
@@ -54,8 +56,6 @@ pub Import is backend.Change {
     }
   }
 }
-
-const has_changed = "Something has changed since the preview, so nothing was imported."
 
 // This calls the mutations that give a job by hand, so it can't do what they'd refuse.
 fn give(job: NewJob, user: User, edit db: State, edit tx: Tx, count_id: Text, zone_id: Text) {

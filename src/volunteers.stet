@@ -69,9 +69,19 @@ pub fn find_locked_out(user: User, db: State, accounts: Members, count_id: Str) 
 }
 
 // Whether a job is given by hand or by a roster, this says who may have it.
-pub fn check_can_be(job: Job, user: User, db: State, accounts: Members, count_id: Str, person_id: Str) {
+pub fn check_can_be(
+  job: Job,
+  user: User,
+  db: State,
+  accounts: Members,
+  count_id: Str,
+  person_id: Str,
+) {
   member = accounts.get(person_id) else fail calls.invalid("That person has no account.")
-  if job is :counter { db.check_knows_no_spot(user, count_id, person_id, member.role) }
+  if job is :counter {
+    db.check_knows_no_spot(user, count_id, person_id, member.role)
+  }
+
   if unfit_reason(member) is some(reason) { fail calls.invalid(reason) }
   db.check_has_no_job(user, count_id, person_id)
 }

@@ -10,6 +10,7 @@ import ./overview_screen
 import ./people_screen
 import ./reset_screens
 import ./results_screen
+import ./roster_screen
 import ./welcome { Welcome }
 import ./zones_screen
 

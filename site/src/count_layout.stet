@@ -10,11 +10,13 @@ table Section | title: Str {
   overview    | "Overview"
   zones       | "Zones"
   decoys      | "Decoys"
+  roster      | "Roster"
   results     | "Results"
 }
 
 fn sections_of(count: Summary) -> List<Section> {
-  if count.is_run_by_me { return Section.all }
+  if count.is_run_by_me and count.stage.allows(:set_up) { return Section.all }
+  if count.is_run_by_me { return [:overview, :zones, :decoys, :results] }
   if count.stage is :closed { [:overview, :decoys, :results] } else { [:overview] }
 }
 
