@@ -1,35 +1,11 @@
 #!/usr/bin/env python3
 """Takes a count the size of a very large city's through the built server."""
-import http.cookiejar
-import json
-import os
 import re
-import subprocess
 import time
-import urllib.request
+
+from built_server import call, running, sign_in
 
 ZONES, DECOYS, TOTAL = 1_500, 200, 99_999
-URL = os.environ["URL"].rstrip("/")
-opener = urllib.request.build_opener(urllib.request.HTTPCookieProcessor(http.cookiejar.CookieJar()))
-
-
-def call(export, **arguments):
-    headers = {"content-type": "application/json", "origin": URL}
-    request = urllib.request.Request(f"{URL}/_calls/{export}", json.dumps(arguments).encode(), headers)
-    try:
-        with opener.open(request, timeout=30) as reply:
-            return json.loads(reply.read() or "null")
-    except urllib.error.HTTPError as refusal:
-        raise SystemExit(f"{export}: {refusal.code} {refusal.read().decode()}")
-
-
-def wait_for_server():
-    for _ in range(300):
-        try:
-            return opener.open(f"{URL}/healthz", timeout=5).close()
-        except OSError:
-            time.sleep(0.1)
-    raise SystemExit("the server didn't start")
 
 
 def advance(count_id):
@@ -45,10 +21,6 @@ def place_decoys(count_id, zone_ids):
         position = {"zone_id": zone_id, "spot": "x" * 300}
         call("decoys/place", count_id=count_id, person_id=person["id"], position=position)
     return [person["id"] for person in volunteers]
-
-
-def sign_in(email):
-    call("account/sign_in", email=email, password="a-password")
 
 
 def first_mailed_code():
@@ -103,17 +75,5 @@ def run_count():
     assert len(call("zones/list", count_id=count_id)) == ZONES
 
 
-settings = {
-    **os.environ,
-    "ADMIN_EMAIL": "admin@example.com",
-    "ADMIN_PASSWORD": "a-password",
-    "SMTP": "log",
-}
-with open("server.log", "w") as log:
-    server = subprocess.Popen([os.environ["PROGRAM"]], env=settings, stdout=log, stderr=log)
-    try:
-        wait_for_server()
-        run_count()
-    finally:
-        server.terminate()
-        server.wait()
+with running():
+    run_count()
