@@ -141,12 +141,18 @@ data NamedPerson { key: Text, member: Member?, name: Text, email: Text, rows_agr
 // Accounts' addresses are compared whatever their case, and however an accent was typed.
 fn address_key(email: Str) -> Text { unicode.fold_simple(unicode.nfd(email)) }
 
+// A name is repeated for each of its person's rows. One that's cut to this is still too long.
+const most_name_bytes = 500
+
 fn people_in(rows: [Row], db: State, accounts: Members) -> Map<Text, NamedPerson> {
   var found = Map<Text, NamedPerson>(), first_posts = Map<Text, (Job?, Text, Text)>()
   for row in rows {
     key = address_key(row.email)
     edit person = found.get_or_insert(key, NamedPerson(key, row.email, db, accounts))
-    if person.member is none and person.name.is_empty() { person.name = row.name }
+    if person.member is none and person.name.is_empty() {
+      person.name = row.name.first_bytes(most_name_bytes)
+    }
+
     post = (job_of(row), unicode.name_key(row.zone), row.spot)
     if first_posts.get_or_insert(key, post) != post { person.rows_agree = false }
   }

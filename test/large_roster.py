@@ -88,6 +88,11 @@ def import_the_largest():
         preview_and_import(count_id, "zone,x\nPark,".ljust(MAX_BYTES, "\x01"))
         preview_and_import(count_id, "zone\nPark".ljust(MAX_BYTES, ","))
 
+        twins = "Park,Ed,ed@example.com,counter\n" * 4_999
+        roster = f"zone,name,email,job\nPark,{'🌙' * 200_000},ed@example.com,counter\n{twins}"
+        problems = timed("rosters/preview", count_id=count_id, roster=roster)["lists"]["problems"]
+        assert [problem["text"] for problem in problems] == ["Enter a name of up to 100 characters."] * 5_000
+
 
 def kill_during_import(delay):
     with running() as server:
