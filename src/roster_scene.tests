@@ -78,11 +78,11 @@ pub fn Fresh.invitees(self) -> List<Text> {
 
 // Waits for the queues to empty, and returns the part before the @ for each mail.
 pub fn mailed(since: Checkpoint) -> List<Text> {
-  wait(1m)
+  wait(5s)
   since.outgoing_calls("MAIL ").map(mail => Text(mail.text["MAIL ".size..].cut('@').0)).sorted()
 }
 
 pub fn once_mail_is_sent() -> Checkpoint {
-  wait(1m)
+  wait(5s)
   checkpoint()
 }

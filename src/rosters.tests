@@ -1,6 +1,6 @@
 import calls { Edit }
 import tasks
-import server/scenarios { checkpoint, count_files_containing }
+import server/scenarios { checkpoint, count_files_containing, wait }
 import ./main { play }
 import ./people
 import ./roster_preview { faulty }
@@ -174,10 +174,35 @@ test "of two coordinators who import at once, one succeeds" with scenarios {
   play(() => {
     (count, since) = (fresh(), checkpoint())
     importing = count.importing(usual)
-    statuses =
+    statuses = simulate(only: [], () => {
       tasks.map([count.cora, count.kim.client], client => client.post_call(importing).status())
+    })
+
     expect statuses.count(status => status == 200) == 1
     expect count.contents() == usual_contents and mailed(since) == usual_mail
+  })
+}
+
+test "through crashes and faults, a count has all of a roster or none, and mail follows that"
+    with scenarios {
+  set_time_limit(5m)
+  play(() => {
+    (count, since) = (fresh(), checkpoint())
+    importing = count.importing(usual)
+    was_confirmed = simulate(() => {
+      count.cora.send(importing) catch _ { return false }
+      true
+    })
+
+    wait(15m)
+    if count.contents() == usual_contents {
+      // A crash between sending a mail and recording that sends it again.
+      expect count.invitees().size == 2
+      expect Set.of(mailed(since)) == Set.of(usual_mail)
+    } else {
+      expect not was_confirmed and count.contents() == ["Harbor ()"]
+      expect count.invitees().is_empty() and mailed(since).is_empty()
+    }
   })
 }
 

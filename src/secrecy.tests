@@ -6,6 +6,7 @@ import ./account { joined }
 import ./decoys { Position }
 import ./main { play }
 import ./people { invited, invitee }
+import ./rosters
 import ./scenes {
   Scene, advance, arrival, first_answer, new_count, new_zone, next_morning, on_pier, planned,
   send_totals, under_way,
@@ -176,5 +177,45 @@ test "after the close, nobody else can tell that a decoy checked in" with scenar
     send_totals(count, 6, 4)
     for _ in 0..2 { advance(count.cora, count.id) }
     count.cora.send(Server.people.set_role(count.ann_id, :coordinator))
+  })
+}
+
+fn import_roster(count: Scene, rows: Str) -> scenarios.Reply {
+  roster = "zone,name,email,job,spot\n{rows}"
+  seen = Seen.of(count.cora.send(Server.rosters.preview(count.id, roster)).fingerprint)
+  count.cora.post_call(Server.rosters.add(count.id, roster, seen))
+}
+
+test "nobody else can tell who a roster made a decoy, or where, even by a roster of their own"
+    with scenarios {
+  set_time_limit(10m)
+  two_worlds.run(play, worlds => {
+    count = under_way()
+    count.cora.send(Server.people.set_role(count.ann_id, :coordinator))
+    count.cora.send(Server.people.set_role(count.cy_id, :admin))
+    _ = worlds.secretly_either(
+      owner: count.cora,
+      outsiders: [count.ann, count.bo, count.cy],
+      () => import_roster(
+        count,
+        "Park,Ed,ed@example.com,counter\nHarbor,Flo,flo@example.com,decoy,Steps",
+      ),
+      () => import_roster(
+        count,
+        "Park,Flo,flo@example.com,counter\nStation,Ed,ed@example.com,decoy,Gate",
+      ),
+    )
+
+    roster = "zone,email,job,spot\nHarbor,flo@example.com,decoy,Steps\nPark,ed@example.com,counter"
+    for id in [copy count.id, new_count(count.ann, "Spring count")] {
+      for outsider in [count.ann, count.cy] {
+        _ = outsider.post_call(Server.rosters.preview(id, roster))
+        _ = outsider.post_call(Server.rosters.add(id, roster, Seen.of(Text(""))))
+      }
+    }
+
+    flo_id = people.id_of(count.ann, "flo")
+    pry_from_another_count(count, flo_id)
+    _ = count.ann.post_call(Server.people.withdraw(flo_id))
   })
 }
