@@ -17,6 +17,7 @@ pub type Running =
   | place_decoy(person_id: Text, position: decoys.Position)
   | move_decoy(person_id: Text, change: Edit<decoys.Position>)
   | remove_decoy(person_id: Text, seen: Seen<decoys.Position>)
+  | import_roster(rosters.Import)
 
 fn Running.send(self, edit db: State, edit tx: Tx, user: User, id: Text) {
   match self {
@@ -33,6 +34,8 @@ fn Running.send(self, edit db: State, edit tx: Tx, user: User, id: Text) {
     :place_decoy(person, position) => decoys.place(user, edit db, edit tx, id, person, position)
     :move_decoy(person, change) => _ = decoys.move(user, edit db, id, person, change)
     :remove_decoy(person, seen) => decoys.remove(user, edit db, id, person, seen)
+    :import_roster(request) =>
+      rosters.Import { ..request, count_id: id }.save(user, edit db, edit tx)
   }
 }
 

@@ -45,6 +45,8 @@ pub data Preview { lists: Lists, fingerprint: Text, rows_in_place: Int, differen
 pub data Site { accounts: read Members, can_send_mail: Bool }
 
 pub fn of(user: User, db: State, site: Site, count_id: Str, roster: Str) -> Preview {
+  claim if succeeds { db.may_run(user, count_id) and db.is_open(count_id) }
+
   _ = db.count_to_change(user, count_id, :set_up)
   rows = roster_rows.read(roster)
   (named_zones, named_people) = (zones_in(rows, db, count_id), people_in(rows, db, site.accounts))

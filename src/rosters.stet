@@ -1,7 +1,7 @@
 // Setting up a count from a roster.
 import calls { Seen }
 import unicode
-import server/backend { After, Staff, Tx, User }
+import server/backend { After, Tx, User }
 import server/members
 import server/password_reset
 import ./account_mail
@@ -22,7 +22,7 @@ export query preview(user: User, count_id: Text, roster: Text) -> Preview {
 
 // `seen` is the preview's fingerprint. Checking the mail settings needs a port, so this returns
 // `After`, and Import's `save` is the transaction.
-export mutation add(_: Staff, count_id: Text, roster: Text, seen: Seen<Text>) -> After<Import, ()> {
+export mutation add(_: User, count_id: Text, roster: Text, seen: Seen<Text>) -> After<Import, ()> {
   After(Import { count_id, roster, seen, can_send_mail: account_mail.can_send() })
 }
 
@@ -31,8 +31,19 @@ const has_changed = "Something has changed since the preview, so nothing was imp
 pub data Import { count_id: Text, roster: Text, seen: Seen<Text>, can_send_mail: Bool }
 
 pub Import is backend.Change {
-  fn save(self, staff: Staff, edit db: State, edit tx: Tx) {
-    user = User.of_staff(staff)
+  fn save(self, user: User, edit db: State, edit tx: Tx) {
+    claim if succeeds {
+      (old db).may_run(user, @count_id) and (old db).is_open(@count_id)
+    }
+
+    claim if succeeds {
+      last roster_preview.of returned fresh
+        and fresh.fingerprint == @seen.value
+        and fresh.lists.problems.is_empty()
+    }
+
+    claim db.only_adds_to(old db, @count_id)
+
     site = Site { accounts: tx.members, can_send_mail: @can_send_mail }
     Preview { lists, fingerprint, .. } = roster_preview.of(user, db, site, @count_id, @roster)
     @seen.check_unchanged(fingerprint, message: has_changed)
@@ -42,16 +53,23 @@ pub Import is backend.Change {
 
     // From here on only the lists are read, and never the roster.
     for zone in lists.zones {
+      invariant db.only_adds_to(old db, @count_id)
+
       db.zones.insert((@count_id, tx.new_id()), Zone { name: zone.name, route: zone.route })
     }
 
     for invitee in lists.invitations {
-      member = password_reset.invite(edit tx, invitee.email, members.as_staff(staff), database)
+      invariant db.only_adds_to(old db, @count_id)
+
+      // This permission covers nobody else's account, so it can only add a new one.
+      member = password_reset.invite(edit tx, invitee.email, members.as_self(), database)
       db.names.insert(member.id, invitee.name)
     }
 
     zone_ids = zones.ids_by_name(db, @count_id)
     for job in lists.jobs {
+      invariant db.only_adds_to(old db, @count_id)
+
       give(job, user, edit db, edit tx, @count_id, zone_ids[unicode.name_key(job.zone)])
     }
   }

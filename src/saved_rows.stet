@@ -81,3 +81,25 @@ spec fn State.is_safe_to_demote(self, count_id: Str, person_id: Str) -> Bool {
     or @is_barred_from_running(count_id, person_id)
     or @former_insiders.row((count_id, person_id)) is not none
 }
+
+// Whether all that's different is new names, and new zones, counters and decoys in this count.
+pub spec fn State.only_adds_to(self, before: State, count_id: Str) -> Bool {
+  identical(self, State {
+    ..before,
+    names: @names,
+    zones: @zones,
+    counters: @counters,
+    placements: @placements,
+  })
+    and (every id: Text {
+      before.names.row(id) is none or @names.row(id) == before.names.row(id)
+    })
+    and every key: InCount {
+      is_here = key.0 == count_id
+      (@zones.row(key) == before.zones.row(key) or (is_here and before.zones.row(key) is none))
+        and (@counters.row(key) == before.counters.row(key)
+          or (is_here and before.counters.row(key) is none))
+        and (@placements.row(key) == before.placements.row(key)
+          or (is_here and before.placements.row(key) is none))
+    }
+}

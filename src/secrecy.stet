@@ -14,6 +14,8 @@ import ./progress
 import ./replies
 import ./results
 import ./roles { Role }
+import ./roster_preview
+import ./rosters
 import ./rows { InCount, Name }
 import ./state { Job, State }
 import ./teams
@@ -44,6 +46,7 @@ pub type Query =
   | zones
   | volunteers(accounts: Members, job: Job, search: Text)
   | locked_out(accounts: Members)
+  | roster(accounts: Members, can_send_mail: Bool, roster: Text)
 
 type Told =
   | summary(Outcome<counts.Summary>)
@@ -55,6 +58,7 @@ type Told =
   | zones(Outcome<List<zones.ListedZone>>)
   | volunteers(Outcome<List<volunteers.Candidate>>)
   | locked_out(Outcome<List<volunteers.Volunteer>>)
+  | roster(Outcome<roster_preview.Preview>)
 
 fn ask(db: State, user: User, count_id: Text, query: Query) -> Told {
   match query {
@@ -69,6 +73,10 @@ fn ask(db: State, user: User, count_id: Text, query: Query) -> Told {
       :volunteers(outcome(() => volunteers.candidates(user, db, accounts, count_id, job, search)))
     :locked_out(accounts) =>
       :locked_out(outcome(() => volunteers.find_locked_out(user, db, accounts, count_id)))
+    :roster(accounts, can_send_mail, roster) => {
+      site = roster_preview.Site { accounts, can_send_mail }
+      :roster(outcome(() => roster_preview.of(user, db, site, count_id, roster)))
+    }
   }
 }
 

@@ -122,7 +122,9 @@ view Listing(title: Str, lines: List<Line>, columns: List<Column>) {
   live table = data_table.table(lines, line => line.id, columns)
 
   if lines.is_empty() { return }
+
   cards = columns.size > 2
+
   <div class="stack listing" data-list={title}>
     <h3>{title}</h3>
     if lines.size > data_table.Query {}.page_size {

@@ -68,7 +68,13 @@ view RosterForm(count_id: Text) {
     <form class="stack" data-never-store="" on.submit={await show_preview(@roster)}>
       <label>
         "Paste a roster"
-        <textarea value={edit @roster} on.input={@previewed = none} wrap="off" spellcheck="false" required></textarea>
+        <textarea
+          value={edit @roster}
+          on.input={@previewed = none}
+          wrap="off"
+          spellcheck="false"
+          required
+        ></textarea>
       </label>
       <div class="row">
         <button>"Preview"</button>
@@ -85,7 +91,11 @@ view RosterForm(count_id: Text) {
   </div>
   if @previewed is some(shown) and shown.roster == @roster {
     <section class="stack" aria-label="Preview" key={shown.preview.fingerprint}>
-      <Verdict preview={shown.preview} why_redone={shown.why_redone} on.import={await import_roster(shown)}/>
+      <Verdict
+        preview={shown.preview}
+        why_redone={shown.why_redone}
+        on.import={await import_roster(shown)}
+      />
       <RosterLists preview={shown.preview}/>
     </section>
   }
