@@ -7,7 +7,7 @@ import server/password_reset
 import ./account_mail
 import ./decoys { Position }
 import ./job_mail
-import ./roster_preview { Invitee, Lists, NewJob, Preview, Site }
+import ./roster_preview { NewJob, Preview, Site }
 import ./rows { Zone }
 import ./state { database, State }
 import ./teams

@@ -3,7 +3,7 @@ import tasks
 import server/scenarios { checkpoint, count_files_containing, wait }
 import ./main { play }
 import ./people
-import ./roster_preview { faulty }
+import ./roster_preview { Lists, faulty }
 import ./roster_rows { usual, usual_with_tabs }
 import ./roster_scene { Fresh, fresh, mailed, once_mail_is_sent }
 import ./scenes { advance, first_total, new_zone }
