@@ -17,7 +17,6 @@ pub type Running =
   | place_decoy(person_id: Text, position: decoys.Position)
   | move_decoy(person_id: Text, change: Edit<decoys.Position>)
   | remove_decoy(person_id: Text, seen: Seen<decoys.Position>)
-  | import_roster(rosters.Import)
 
 fn Running.send(self, edit db: State, edit tx: Tx, user: User, id: Text) {
   match self {
@@ -34,8 +33,6 @@ fn Running.send(self, edit db: State, edit tx: Tx, user: User, id: Text) {
     :place_decoy(person, position) => decoys.place(user, edit db, edit tx, id, person, position)
     :move_decoy(person, change) => _ = decoys.move(user, edit db, id, person, change)
     :remove_decoy(person, seen) => decoys.remove(user, edit db, id, person, seen)
-    :import_roster(request) =>
-      rosters.Import { ..request, count_id: id }.save(user, edit db, edit tx)
   }
 }
 
@@ -91,6 +88,25 @@ pub fn refusals_keep_secrets(
   // All but one begin with the same test, so show it for one of those and then for the rest.
   prove if mutation is :update_count(_) { identical(here, there) }
   prove if mutation is not :copy_zones_to(_) { identical(here, there) }
+  proof_only(here is :refused(_) and identical(here, there))
+}
+
+// The same of an import, whatever its roster says. In `Running` it would make that proof too slow.
+pub fn imports_keep_secrets(
+  edit db: State,
+  edit other: State,
+  edit tx: Tx,
+  edit other_tx: Tx,
+  user: User,
+  request: rosters.Import,
+) -> ProofOnly<Bool> fails nothing {
+  proved require is_volunteer(user) or is_same_outsider(db, other, user, request.count_id)
+  proved require share_public_tables(db, other)
+  claim result
+
+  prove not db.may_run(user, request.count_id) and not other.may_run(user, request.count_id)
+  here = outcome(() => request.save(user, edit db, edit tx))
+  there = outcome(() => request.save(user, edit other, edit other_tx))
   proof_only(here is :refused(_) and identical(here, there))
 }
 
