@@ -1,8 +1,9 @@
 # Notes
 
 ## Open questions
-1. Should a roster invite someone again after their invitation was withdrawn? It does, and the preview lists them. Withdrawing erases the address, so the app can't tell that the row is for the same person. Their old job stays, marked "Can't sign in", until someone removes it.
-2. Should a row with more cells than the header be a problem? It's only pointed out, and the extra cells are ignored like any other column. But the usual cause is a comma that wasn't quoted, which cuts a route or a spot short.
+1. What is lowest likely when the allowance is more than the decoys who were missed? It stops at all of them found, so it's the people seen. Going on would give a share over 100%, and an estimate below the people seen, against rule 12.
+2. Should there be a lowest likely when the low case found no decoy at all? There's none, by rule 11, though adding the allowance would give a share to divide by.
+3. Should a roster also catch an unquoted comma whose text lands under a later header cell, such as `phone` or a blank one? It doesn't, since that can't be told from a column that's meant to be ignored. The preview shows the spot as it would be saved.
 
 ## Rules that always hold
 An account is a volunteer's, a coordinator's or an admin's. In each count, a volunteer can have one job, as a counter or as a decoy.
@@ -26,13 +27,15 @@ An account is a volunteer's, a coordinator's or an admin's. In each count, a vol
 8. A count closes only when every zone has a total, and nothing in it changes afterward, including the names that it shows.
 9. Found decoys are taken out of their zone's total. What's left is divided by the share of decoys who were found.
 10. The low estimate treats every uncertain decoy as found, and the high one treats them all as missed.
-11. A case in which no decoy was found has no scaled figure.
-12. No estimate is below the number of people who were seen, and the low one is never above the high one.
+11. A case in which no decoy was found has no scaled figure, even allowing for chance.
+12. No estimate is below the number of people who were seen. Lowest likely is never above the low one, the low above the high, or the high above highest likely.
 13. Nobody who could have seen where a count's decoy is ever joins one of its teams. That's anyone who has ever been its decoy, or been able to run it, even during planning.
 14. What the app remembers of past jobs and roles tells a counter nothing about the decoys.
 15. An import does exactly what its preview listed, or saves nothing and mails nobody.
 16. An import only adds, and only what could be added by hand. Importing the same roster again changes nothing and mails nobody.
 17. A roster tells someone who doesn't run the count nothing about its decoys.
+18. The allowance for chance is the square root of the number of decoys that the estimates use, rounded up. Lowest likely is the low estimate as if that many more had been found, and highest likely is the high one as if that many fewer had. Only the share found changes, and the low and high estimates don't.
+19. The screen and the download give the same figures, to the same people.
 
 ## Other rules
 - A decoy who never answers is uncertain, so silence widens the range. The results say how many there were.
@@ -43,6 +46,8 @@ An account is a volunteer's, a coordinator's or an admin's. In each count, a vol
 - After the close, everyone who took part in a count sees its decoys, with names, spots, answers and notes. The follow-up form says so. Nothing is public.
 - Someone whom a closed count shows keeps that name, even if it's misspelled, and in later counts too.
 - Estimates are rounded to the nearest person, and a half rounds up.
+- Highest likely has no figure if the high case found no more decoys than the allowance. The working and the download give the whole allowance, even where there weren't that many decoys to add or take away.
+- Lowest and highest likely are under the low and high estimates wherever those are shown, including a coordinator's overview.
 - No two zones of a count have the same name, whatever their case or spacing.
 - A count can only be deleted while it's being planned.
 - Anyone can create a volunteer's account. Only a volunteer whose account isn't disabled can be given a job, and they can be given one before they accept an invitation.
@@ -63,8 +68,10 @@ An account is a volunteer's, a coordinator's or an admin's. In each count, a vol
 - If a decoy arrives after the confirmation for removing them has opened, and is still out, going ahead removes nobody, and the coordinator is told why.
 - A decoy whose zone or spot changes after they've checked in is shown as at their earlier spot, and still out, until they check in again. If it changes before their press arrives, or while their screen is open, they're told and have to press again.
 - Opening the follow-up emails each decoy a link to the form. The mail doesn't name their zone or spot.
-- A roster's header is its first row that isn't blank, and is row 1. A row is blank if it has nothing in the six columns that are read, and blank rows don't count toward the 5,000. A header that names one of the six twice can't be read.
+- A roster's header is its first row that isn't blank, and is row 1. A row is blank if it has nothing in the six columns that are read, or past the header's last cell, and blank rows don't count toward the 5,000. A header that names one of the six twice can't be read.
 - A quote in the middle of a roster's cell is kept as it's typed. A file has to be UTF-8, or UTF-16 with a byte-order mark.
+- A row with text past the header's last cell is a problem, even if it would otherwise be blank or already in place. That reason comes before any other. Blank cells there are fine.
+- A roster invites someone again if their invitation was withdrawn, and the preview lists them. Their old job stays, marked "Can't sign in", until someone removes it.
 - A row with several problems is listed once, with the first. Rows that agree about one person count as one row that's already in place.
 - A roster's spot, route or name is compared exactly with the saved one, apart from the spaces around it. A blank route or name never differs.
 - While the site can't send email, a row with an unknown address is a problem, as inviting by hand is refused.
