@@ -18,7 +18,11 @@ pub fn ZoneTally.found(self, assumption: Assumption) -> Int {
 pub fn ZoneTally.seen(self, assumption: Assumption) -> Int { max(0, @total - @found(assumption)) }
 
 // The working under one assumption. `people` is the scaled figure, if there is one.
-pub data Case { reported: Int, decoys: Int, found: Int, seen: Int, people: Int? }
+pub data Case { reported: Int, decoys: Int, found: Int, seen: Int, people: Int?, likely: Likely }
+
+// A case worked out again, allowing for luck in which decoys were found. That gives the lowest
+// likely figure for the low case, and the highest likely for the high one.
+pub data Likely { allowance: Int, found: Int, people: Int? }
 
 pub data Estimate { low: Case, high: Case }
 
@@ -36,7 +40,27 @@ pub fn Case.new(zones: [ZoneTally], assumption: Assumption) -> Case {
     found,
     seen,
     people: scale(seen, found, decoys),
+    likely: Likely(seen, found, decoys, assumption),
   }
+}
+
+// Luck can't find more decoys than there were, or fewer than none. Nor does it give a figure to a
+// case in which none was really found.
+fn Likely.new(seen: Int, really_found: Int, decoys: Int, assumption: Assumption) -> Likely {
+  allowance = allowance_for(decoys)
+  found = match assumption {
+    :all_found => really_found + min(allowance, decoys - really_found)
+    :all_missed => max(0, really_found - allowance)
+  }
+
+  people = if really_found == 0 { none } else { scale(seen, found, decoys) }
+  Likely { allowance, found, people }
+}
+
+// The square root, rounded up to a whole decoy.
+fn allowance_for(decoys: Int) -> Int {
+  root = decoys.isqrt()
+  if root * root == decoys { root } else { root + 1 }
 }
 
 // Divides `seen` by the share of the decoys who were found, to the nearest person.

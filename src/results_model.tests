@@ -62,11 +62,23 @@ fn ModelCount.how_many(self, area: Area, answers: [Answer?]) -> Int {
   @parts.count(part => part.area == area and answers.has(part.answer))
 }
 
-fn ModelCount.figure(self, taken_as_found: [Answer?]) -> Int? {
-  present = @parts.count(part => part.area is not none and part.answer != :absent)
+fn ModelCount.present(self) -> Int {
+  @parts.count(part => part.area is not none and part.answer != :absent)
+}
+
+fn ModelCount.allowance(self) -> Int {
+  var root = 0
+  while root * root < @present() { root += 1 }
+  root
+}
+
+// The figure as if `luck` more decoys had been found.
+fn ModelCount.figure(self, taken_as_found: [Answer?], luck: Int = 0) -> Int? {
   found = Area.all.sum(area => @how_many(area, taken_as_found))
   seen = Area.all.sum(area => max(0, @totals[Int(area)] - @how_many(area, taken_as_found)))
-  if found == 0 { none } else { (F64(seen * present) / F64(found) + 0.5).floor().to_int() }
+  if found == 0 or found + luck <= 0 { return none }
+  if found + luck > @present() { return seen }
+  (F64(seen * @present()) / F64(found + luck) + 0.5).floor().to_int()
 }
 
 fn ModelCount.check(self, cora: TestClient) {
@@ -85,6 +97,11 @@ fn ModelCount.check(self, cora: TestClient) {
   expect shown.estimate.low.reported == @totals.sum()
   expect shown.estimate.low.people == @figure([:counted, :unsure, none])
   expect shown.estimate.high.people == @figure([:counted])
+
+  (lowest, highest) = (shown.estimate.low.likely, shown.estimate.high.likely)
+  expect lowest.allowance == @allowance() and highest.allowance == @allowance()
+  expect lowest.people == @figure([:counted, :unsure, none], luck: @allowance())
+  expect highest.people == @figure([:counted], luck: -@allowance())
 }
 
 test "the results of two counts agree with a plain model" (
