@@ -13,8 +13,14 @@
 .bar-caption { display: flex; flex-wrap: wrap; gap: 0 1rem; margin-top: 0.4rem }
 .lamp { color: var(--lamp); font-weight: 600 }
 
-.working { display: grid; grid-template-columns: 1fr; gap: 0; margin: 0 }
-.working div { display: flex; justify-content: space-between; gap: 1rem; padding-block: 0.4rem }
-.working :is(dt, dd) { margin: 0; color: inherit; font: inherit }
-.working dd { font-variant-numeric: tabular-nums; white-space: nowrap }
-.working .sum { border-top: 1px solid var(--border); font-weight: 600 }
+.likely { display: grid; gap: 0.5rem 2rem; align-items: baseline; padding-top: 1rem; border-top: 1px solid #ffffff33 }
+@media (min-width: 40rem) { .likely { grid-template-columns: 12rem minmax(0, 1fr) } }
+.likely dl { display: flex; flex-wrap: wrap; gap: 0.5rem 2rem; margin: 0 }
+.likely :is(dt, dd) { margin: 0; color: inherit; font: inherit }
+.likely dd { font-size: 1.5rem; font-weight: 600; overflow-wrap: anywhere }
+
+.working, .working-likely { display: grid; grid-template-columns: 1fr; gap: 0; margin: 0 }
+:is(.working, .working-likely) div { display: flex; justify-content: space-between; gap: 1rem; padding-block: 0.4rem }
+:is(.working, .working-likely) :is(dt, dd) { margin: 0; color: inherit; font: inherit }
+:is(.working, .working-likely) dd { font-variant-numeric: tabular-nums; white-space: nowrap }
+:is(.working, .working-likely) .sum { border-top: 1px solid var(--border); font-weight: 600 }

@@ -1,6 +1,6 @@
-// The low and the high estimate, and the working behind each.
+// The low and the high estimate, the wider range that allows for chance, and the working for each.
 import locale
-import ../../share/estimate { Case, Estimate }
+import ../../share/estimate { Case, Estimate, Likely }
 
 pub view Headline(estimate: Estimate, is_final: Bool) {
   // Both bars are drawn to the scale of the longer one.
@@ -16,8 +16,17 @@ pub view Headline(estimate: Estimate, is_final: Bool) {
     </hgroup>
     <Figure label="Low estimate" case={estimate.low} widest={@widest}/>
     <Figure label="High estimate" case={estimate.high} widest={@widest}/>
+    <div class="likely">
+      <p class="eyebrow">"Allowing for chance"</p>
+      <dl>
+        <Line label="Lowest likely">{figure_text(estimate.low.likely.people)}</Line>
+        <Line label="Highest likely">{figure_text(estimate.high.likely.people)}</Line>
+      </dl>
+    </div>
   </section>
 }
+
+fn figure_text(people: Int?) -> Text { people?.with_commas() else "No figure" }
 
 view Figure(label: Str, case: Case, widest: Int) {
   live missed = (case.people else case.seen) - case.seen
@@ -49,7 +58,7 @@ view Figure(label: Str, case: Case, widest: Int) {
 
 fn percent_of(part: Int, whole: Int) -> F64 { F64(part * 1_000 / whole) / 10.0 }
 
-pub view Working(title: Str, assumption: Str, case: Case) {
+pub view Working(title: Str, assumption: Str, likely_label: Str, case: Case) {
   <section class="card stack">
     <hgroup><h2>{title}</h2><p>{assumption}</p></hgroup>
     <dl class="working">
@@ -65,7 +74,31 @@ pub view Working(title: Str, assumption: Str, case: Case) {
         <Line label="Estimate" class="sum">"No figure"</Line>
       }
     </dl>
+    <LikelyWorking label={likely_label} case={case}/>
   </section>
+}
+
+view LikelyWorking(label: Str, case: Case) {
+  likely = case.likely
+
+  <dl class="working-likely">
+    <Line label="Allowance for chance">{likely.allowance.with_noun("decoy", "decoys")}</Line>
+    if likely.people is not none {
+      <Line label="As if {luck_text(case)} had been found">
+        "{case.seen.with_commas()} ÷ {likely.found}/{case.decoys}"
+      </Line>
+    } else if case.people is not none {
+      <Line label="As if none had been found">"0 of {case.decoys}"</Line>
+    }
+    <Line label={label} class="sum">{figure_text(likely.people)}</Line>
+  </dl>
+}
+
+// There may have been too few decoys left to add the whole allowance.
+fn luck_text(case: Case) -> Text {
+  Likely { allowance, found, .. } = case.likely
+  if found == case.decoys { return "all" }
+  if found > case.found { "{allowance} more" } else { "{allowance} fewer" }
 }
 
 view Line(label: Str, children: view(), ...div) {<div ...><dt>{label}</dt><dd>children()</dd></div>}

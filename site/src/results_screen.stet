@@ -26,7 +26,7 @@ view Report(count: Summary, report: Results) {
   <Headline estimate={report.estimate} is_final={count.stage is :closed}/>
   <div class="row caveat">
     <p class="aside">
-      "The range only reflects the uncertain decoys, and isn't a margin of error. The true number may be outside it, most of all if there were few decoys or people slept out of sight."
+      "The low and high estimates only reflect the uncertain decoys. The wider range allows for luck in which decoys were found, but not for people who slept out of sight, so the true number may still be outside it."
     </p>
     <button class="end" on.click={download_results(count, report)}>
       <Icon name={icons.download}/>"Download CSV"
@@ -46,11 +46,13 @@ view Report(count: Summary, report: Results) {
     <Working
       title="The low estimate"
       assumption="Every uncertain decoy was found."
+      likely_label="Lowest likely"
       case={report.estimate.low}
     />
     <Working
       title="The high estimate"
       assumption="Every uncertain decoy was missed."
+      likely_label="Highest likely"
       case={report.estimate.high}
     />
   </div>
