@@ -77,7 +77,13 @@ fn allowances(tab: BrowserTab) -> List<Text> {
   tab.texts(css(".working-likely div:first-child dd"))
 }
 
-test "the wider range is shown under the estimates, with its working" {
+// The download's rows for the two cases, with their header.
+fn downloaded(tab: BrowserTab) -> List<Text> {
+  tab.click("Download CSV")
+  tab.downloads()[0].text().lines().filter(line => line.has(','))[1..4].map(line => Text(line))
+}
+
+test "the wider range is shown under the estimates, with its working, and is in the download" {
   play(() => {
     count = played([Plan { total: 315, counted: 15, unsure: 2, missed: 8 }])
     tab = count.open_results()
@@ -94,6 +100,12 @@ test "the wider range is shown under the estimates, with its working" {
       css(".caveat p"),
       "allows for luck in which decoys were found, but not for people who slept out of sight",
     )
+
+    expect downloaded(tab) == [
+      "Case,Total,Decoys,Decoys found,People seen,Estimate,Allowance for chance,Estimate allowing for chance",
+      "Low (uncertain decoys found),315,25,17,298,438,5,339",
+      "High (uncertain decoys missed),315,25,15,300,500,5,750",
+    ]
 
     tab.click("Overview")
     expect figures(tab) == ["339", "438", "500", "750"]
@@ -119,6 +131,10 @@ test "a counter and a decoy see the same four figures, but only after the close"
     for person in [count.counter, count.last_decoy] {
       final = person.open_tab("/counts/{count.id}/results")
       expect final.is_visible("Final estimate") and figures(final) == ["141", "200", "200", "343"]
+      expect downloaded(final)[1..] == [
+        "Low (uncertain decoys found),132,20,12,120,200,5,141",
+        "High (uncertain decoys missed),132,20,12,120,200,5,343",
+      ]
     }
   })
 }
@@ -175,6 +191,9 @@ test "a count in which no decoy was found shows no likely figure" {
       "Allowance for chance {allowance}",
       "Highest likely No figure",
     ]
+    for row in downloaded(tab)[1..] {
+      expect row.ends_with(",No figure,{allowance.cut(' ').0},No figure")
+    }
   })
 }
 
@@ -189,6 +208,10 @@ test "a large count that has already closed gets the wider range, which fits a p
     tab = count.open_results()
     expect figures(tab) == ["2,560", "2,800", "3,229", "3,616"]
     expect allowances(tab) == ["15 decoys", "15 decoys"]
+    expect downloaded(tab)[1..] == [
+      "Low (uncertain decoys found),2400,200,160,2240,2800,15,2560",
+      "High (uncertain decoys missed),2400,200,140,2260,3229,15,3616",
+    ]
 
     tab.resize(320, 640)
     for part in ["html", ".headline", ".likely"] {

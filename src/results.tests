@@ -79,9 +79,9 @@ test "the results can be downloaded" with scenarios, test_tabs {
     expect file.name == "Winter count 2027-03-01.csv" and file.body.starts_with("\u{feff}")
     expect file.text().lines().filter(line => line.has(',')) == [
       "Winter count,2027-03-01,Provisional",
-      "Case,Total,Decoys,Decoys found,People seen,Estimate",
-      "Low (uncertain decoys found),85,7,5,80,112",
-      "High (uncertain decoys missed),85,7,3,82,191",
+      "Case,Total,Decoys,Decoys found,People seen,Estimate,Allowance for chance,Estimate allowing for chance",
+      "Low (uncertain decoys found),85,7,5,80,112,3,80",
+      "High (uncertain decoys missed),85,7,3,82,191,3,No figure",
       "Zone,Total,Decoys counted,Decoys uncertain,Decoys missed",
       "Harbor,60,2,1,0",
       "Station,25,1,1,2",

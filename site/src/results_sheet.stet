@@ -14,7 +14,7 @@ pub fn download_results(count: Summary, report: Results) {
   sheet.write_row([count.details.name, "{count.details.night}", status])
 
   sheet.write_row([""])
-  sheet.write_row(["Case", "Total", "Decoys", "Decoys found", "People seen", "Estimate"])
+  sheet.write_row(["Case", "Total", "Decoys", "Decoys found", "People seen", "Estimate", "Allowance for chance", "Estimate allowing for chance"])
   write_case(edit sheet, "Low (uncertain decoys found)", report.estimate.low)
   write_case(edit sheet, "High (uncertain decoys missed)", report.estimate.high)
 
@@ -36,13 +36,16 @@ pub fn download_results(count: Summary, report: Results) {
 }
 
 fn write_case(edit sheet: csv.Writer, title: Str, case: Case) {
-  figure = case.people.map(people => "{people}") else "No figure"
   sheet.write_row([
     title,
     "{case.reported}",
     "{case.decoys}",
     "{case.found}",
     "{case.seen}",
-    figure,
+    figure_cell(case.people),
+    "{case.likely.allowance}",
+    figure_cell(case.likely.people),
   ])
 }
+
+fn figure_cell(figure: Int?) -> Text { figure.map(people => "{people}") else "No figure" }
