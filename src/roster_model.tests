@@ -16,8 +16,11 @@ type Who = ann | bo | cy | kim | ed | flo
 type Way = east | west
 type Part = counter | at_steps | at_pier
 
+// How many commas follow the header's last cell. Only a sixth has text after it.
+type Overrun = Int where 0 <= it <= 6
+
 data Entry { who: Who, part: Part, nickname: Way? }
-data Line { place: Place, route: Way?, entry: Entry?, is_loud: Bool }
+data Line { place: Place, route: Way?, entry: Entry?, is_loud: Bool, overrun: Overrun }
 
 type Change = nothing | move_on | remove_decoys | disable_bo
 data Step { lines: [Line; 5], then: Change }
@@ -38,11 +41,18 @@ fn Line.spell(self, word: Str) -> Text {
 
 fn Line.post(self) -> (Place, Part)? { (@place, (try @entry).part) }
 
+fn Line.tail(self) -> Text {
+  ",".repeat(@overrun) + if @overrun == 6 { "north" } else { "" }
+}
+
 fn Line.text(self) -> Text {
   zone = "{@spell(@place.name)},{@route?.name else ""}"
-  Entry { who, part, nickname } = @entry else return zone
+  Entry { who, part, nickname } = @entry else {
+    return if @overrun == 0 { zone } else { "{zone},,,,{@tail()}" }
+  }
+
   (job, spot) = if part is :counter { ("counter", "") } else { ("decoy", part.name) }
-  "{zone},{nickname?.name else ""},{@spell("{who.name}@example.com")},{@spell(job)},{spot}"
+  "{zone},{nickname?.name else ""},{@spell("{who.name}@example.com")},{@spell(job)},{spot}{@tail()}"
 }
 
 fn roster_of(lines: [Line]) -> Text {
@@ -50,6 +60,7 @@ fn roster_of(lines: [Line]) -> Text {
 }
 
 fn Model.is_problem(self, line: Line, lines: [Line]) -> Bool {
+  if line.overrun == 6 { return true }
   if not @zones.has(line.place) and line.route is not none {
     if lines.any(it => it.place == line.place and it.route is not none and it.route != line.route) {
       return true

@@ -78,6 +78,11 @@ pub fn of(user: User, db: State, site: Site, count_id: Str, roster: Str) -> Prev
 fn job_of(row: Row) -> Job? { Job.from_name(row.job.lower_ascii()) }
 
 fn check_cells(row: Row) {
+  // This comes first, since a stray comma puts every cell after it in the wrong column.
+  if row.runs_past_header {
+    fail calls.invalid("There's text past the header's last cell. Is a comma missing its quotes?")
+  }
+
   if row.zone.is_empty() { fail calls.invalid("Every row needs a zone.") }
   if not row.is_for_person() { return }
   if row.email.is_empty() { fail calls.invalid("A person needs an email address.") }
@@ -245,10 +250,6 @@ fn Findings.point_out_differences(edit self, row: Row, zone: NamedZone, person: 
   if not row.email.is_empty() and differs(row.name, person.name) {
     verb = if person.member is none { "will be invited" } else { "is saved" }
     @point_out(row, "{row.name} {verb} as {person.name}.")
-  }
-
-  if row.runs_past_header {
-    @point_out(row, "The cells past the header's end are ignored. Is a comma missing its quotes?")
   }
 }
 

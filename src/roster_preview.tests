@@ -100,17 +100,38 @@ test "a new zone has one route, and a saved zone keeps its own" with scenarios {
   play(() => {
     count = fresh()
     agreed =
-      count.preview("zone,route\nCafé\nCAFE\u{301},East\ncafé,East\ncafé\nHARBOR,A\nharbor,B,C")
+      count.preview("zone,route\nCafé\nCAFE\u{301},East\ncafé,East\ncafé\nHARBOR,A\nharbor,B")
     expect agreed.lists.zones == [ZoneDetails { name: "Café", route: "East" }]
     expect agreed.lists.problems.is_empty() and agreed.rows_in_place == 2
     expect agreed.differences.map(it => "{it.row}: {it.text}") == [
       "6: Harbor is saved with no route, and stays that way.",
       "7: Harbor is saved with no route, and stays that way.",
-      "7: The cells past the header's end are ignored. Is a comma missing its quotes?",
     ]
 
     expect count.problems("zone,route\nPark,East\nPark\npark,West\nPark,East")
       == [2, 4, 5].map(row => "{row}: The rows for this zone give different routes.")
+  })
+}
+
+test "text past the header's last cell is a problem, whatever else is in the row" with scenarios {
+  separator = each(",", "\t")
+  play(() => {
+    count = fresh()
+    count.cora.send(Server.teams.add(count.id, count.harbor, count.ann.id))
+    roster = """
+      zone,route,email,job
+      Harbor,B,,,C
+      Harbor,,ann@example.com,counter,,late
+      Park,Main St, the yard,bo@example.com,counter
+      ,,,,north side
+      Mall,,cy@example.com,counter,, ,""
+      ,,,,,
+      """.replace(",", separator)
+    reason = "There's text past the header's last cell. Is a comma missing its quotes?"
+    expect count.problems(roster) == [2, 3, 4, 5].map(row => "{row}: {reason}")
+    preview = count.preview(roster)
+    expect preview.rows_in_place == 0 and preview.lists.zones == [ZoneDetails { name: "Mall" }]
+    expect preview.lists.jobs.map(job => job.name) == ["cy"]
   })
 }
 

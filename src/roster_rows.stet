@@ -23,7 +23,7 @@ pub fn Row.is_for_person(self) -> Bool {
 }
 
 fn Row.is_blank(self) -> Bool {
-  @zone.is_empty() and @route.is_empty() and not @is_for_person()
+  @zone.is_empty() and @route.is_empty() and not @is_for_person() and not @runs_past_header
 }
 
 // Returns the rows that aren't blank.

@@ -57,6 +57,32 @@ test "a roster that has a problem isn't imported" with scenarios {
   })
 }
 
+test "a spot that an unquoted comma would cut short isn't imported" with scenarios {
+  blank_cells = each("", ",,")
+  play(() => {
+    (count, since) = (fresh(), checkpoint())
+    start = "zone,email,job,spot\nHarbor,di@example.com,decoy"
+    unquoted = "{start},Bench, north side{blank_cells}"
+    expect count.preview(unquoted).lists.problems.map(problem => problem.row) == [2]
+    expect count.import_now(unquoted) fails e
+      and e.message == "A roster that has a problem can't be imported."
+    expect count.contents() == ["Harbor ()"] and mailed(since).is_empty()
+
+    count.import_now("{start},\"Bench, north side\"{blank_cells}")
+    expect count.contents() == ["Harbor ()", "Harbor: di at Bench, north side"]
+  })
+}
+
+test "someone whose invitation was withdrawn is invited again" with scenarios {
+  play(() => {
+    count = fresh()
+    count.cora.send(Server.people.withdraw(people.invitee(count.cora, "ed")))
+    since = once_mail_is_sent()
+    count.import_now("zone,name,email,job\nHarbor,Ed,ed@example.com,counter")
+    expect count.invitees() == ["Ed ed@example.com volunteer"] and mailed(since) == ["ed", "ed"]
+  })
+}
+
 test "a roster can't move anyone, or give a job that would be refused by hand" with scenarios {
   play(() => {
     count = fresh()

@@ -110,6 +110,7 @@ view Guide() {
       <li>"Each row names a zone. Any columns but these six are ignored."</li>
       <li>"A person needs an email and a job, counter or decoy. A decoy also needs a spot."</li>
       <li>"Someone with no account needs a name, and is invited."</li>
+      <li>"In CSV, put quotes around a cell that has a comma in it."</li>
       <li>"Teams read their route, so say nothing there about decoys."</li>
     </ul>
   </aside>
