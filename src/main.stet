@@ -24,7 +24,9 @@ claim never uses members.set_role except [people.give_role]
 // Whoever has a job and isn't a counter is a decoy, so no reply may depend on this.
 claim never uses state.State.has_job except [job_mail.send]
 
-fn main() {
+fn main() { serve(left_out: none) }
+
+pub fn serve(left_out: routes.TextRoutes?) {
   system.private_file_modes()  // so that this machine's other users can't read what it saves
   host = settings.host("HOST") else "127.0.0.1"
   port = settings.port("PORT") else 8080
@@ -46,7 +48,7 @@ fn main() {
         backend.error_response,
         store: database.upkeep(),
         router => {
-          routes.add(edit router)
+          routes.add(edit router, left_out)
 
           router.public_page("GET /*", page)
           router.health("/healthz", () => true)

@@ -32,8 +32,11 @@ pub fn config() -> http.Config {
 // JSON may take six bytes to send each of a roster's.
 const roster_options = http.Options { max_body: 6 * roster_size.max_bytes + 1_000 }
 
+// The files whose queries take free text. Only partial_server.tests leaves one out.
+pub type TextRoutes = rosters | volunteers
+
 // A file's add_routes serves its queries and mutations.
-pub fn add(edit router: backend.Router) {
+pub fn add(edit router: backend.Router, left_out: TextRoutes?) {
   account.add_routes(edit router)
   check_ins.add_routes(edit router)
   counts.add_routes(edit router)
@@ -43,10 +46,13 @@ pub fn add(edit router: backend.Router) {
   replies.add_routes(edit router)
   reset.add_routes(edit router)
   results.add_routes(edit router)
-  router.with(roster_options, group => rosters.add_routes(edit group))
+  if left_out != :rosters {
+    router.with(roster_options, group => rosters.add_routes(edit group))
+  }
+
   teams.add_routes(edit router)
   totals.add_routes(edit router)
-  volunteers.add_routes(edit router)
+  if left_out != :volunteers { volunteers.add_routes(edit router) }
   zones.add_routes(edit router)
   backend.add_sign_out(edit router, database)
   router.background(() => account_mail.send_codes(database))

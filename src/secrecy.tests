@@ -1,10 +1,12 @@
 // Each test plays a scene twice, changing only a secret, and fails if any query or mutation then
-// sends an outsider something different.
+// sends an outsider something different. If Stet says that a scene has too many combinations to try
+// them all, play it with `run_in_parts`.
 import server/scenarios
 import server/two_worlds
 import ./account { joined }
 import ./decoys { Position }
 import ./main { play }
+import ./partial_server { run_in_parts }
 import ./people { invited, invitee }
 import ./rosters
 import ./scenes {
@@ -29,7 +31,7 @@ test "counters and other decoys can't tell that a decoy is in place" with scenar
 test "nobody else can tell what a decoy answered, even a counter who has been promoted"
     with scenarios {
   set_time_limit(10m)
-  two_worlds.run(play, worlds => {
+  run_in_parts(worlds => {
     count = next_morning()
     send_totals(count, 6, 4)
     count.cora.send(Server.people.set_role(count.ann_id, :coordinator))
@@ -43,7 +45,7 @@ test "nobody else can tell what a decoy answered, even a counter who has been pr
 
 test "a closed count shows nothing of what its decoys do in an open one" with scenarios {
   set_time_limit(10m)
-  two_worlds.run(play, worlds => {
+  run_in_parts(worlds => {
     count = next_morning()
     send_totals(count, 6, 4)
     _ = count.cy.send(first_answer(count.id, :counted))
@@ -77,7 +79,7 @@ fn pry_from_another_count(count: Scene, person_id: Str) {
 
 test "nobody can tell who is a decoy during planning, even from another count" with scenarios {
   set_time_limit(10m)
-  two_worlds.run(play, worlds => {
+  run_in_parts(worlds => {
     count = planned()
     (ed_id, flo_id) = (invitee(count.cora, "ed"), invitee(count.cora, "flo"))
     _ = worlds.secretly_either(
@@ -112,7 +114,7 @@ test "neither zone's team, nor another decoy, can tell that a decoy was moved" w
 
 test "nobody else can tell that a zone's only decoy was removed" with scenarios {
   set_time_limit(10m)
-  two_worlds.run(play, worlds => {
+  run_in_parts(worlds => {
     count = under_way()
     count.cy.send(arrival(count.id, on_pier(count)))
     still_out = count.cora.send(Server.decoys.list(count.id))[0].still_out
@@ -130,7 +132,7 @@ test "nobody else can tell that a zone's only decoy was removed" with scenarios 
 
 test "a counter who is an admin can't tell who was once a decoy" with scenarios {
   set_time_limit(10m)
-  two_worlds.run(play, worlds => {
+  run_in_parts(worlds => {
     count = under_way()
     (ed_id, steps) = (invitee(count.cora, "ed"), on_steps(count.harbor))
     count.cora.send(Server.people.set_role(count.ann_id, :admin))
@@ -141,7 +143,13 @@ test "a counter who is an admin can't tell who was once a decoy" with scenarios 
 
     count.cora.send(Server.teams.remove(count.id, count.harbor, count.ann_id))
     _ = count.ann.post_call(Server.teams.add(count.id, count.harbor, ed_id))
+
+    // Either of these tells Cora that Ed was a decoy.
     _ = count.cora.post_call(Server.volunteers.available_for_team(count.id, ""))
+    _ = count.cora.post_call(
+      Server.rosters.preview(count.id, "zone,email,job\nHarbor,ed@example.com,counter")
+    )
+
     for role in Role.all.reversed() { _ = count.ann.post_call(Server.people.set_role(ed_id, role)) }
     pry_from_another_count(count, ed_id)
   })

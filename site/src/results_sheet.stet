@@ -14,7 +14,16 @@ pub fn download_results(count: Summary, report: Results) {
   sheet.write_row([count.details.name, "{count.details.night}", status])
 
   sheet.write_row([""])
-  sheet.write_row(["Case", "Total", "Decoys", "Decoys found", "People seen", "Estimate", "Allowance for chance", "Estimate allowing for chance"])
+  sheet.write_row([
+    "Case",
+    "Total",
+    "Decoys",
+    "Decoys found",
+    "People seen",
+    "Estimate",
+    "Allowance for chance",
+    "Estimate allowing for chance",
+  ])
   write_case(edit sheet, "Low (uncertain decoys found)", report.estimate.low)
   write_case(edit sheet, "High (uncertain decoys missed)", report.estimate.high)
 
