@@ -98,4 +98,54 @@ pub proof fn never_misleads(zones: [ZoneTally]) {
   claim if low.people is some(least) { least >= low.seen >= 0 }
   claim if high.people is some(most) { most >= high.seen >= 0 }
   claim if high.people is some(most) { low.people is some(least) and least <= most }
+
+  follows_the_brief(zones)
+  if high.found > 0 {
+    fewer_found_means_more(low.seen, low.found, high.seen, high.found, low.decoys)
+  }
+}
+
+proof fn fewer_found_means_more(
+  seen: Int,
+  found: Int,
+  more_seen: Int,
+  fewer_found: Int,
+  decoys: Int,
+) {
+  require 0 <= seen <= more_seen and 0 < fewer_found <= found <= decoys
+  require scale(seen, found, decoys) returns _ and scale(more_seen, fewer_found, decoys) returns _
+  claim scale(seen, found, decoys) is some(least)
+    and scale(more_seen, fewer_found, decoys) is some(most)
+    and least <= most
+}
+
+// The same for the allowance for chance. It's the least whole number whose square is enough.
+pub proof fn allows_for_chance(zones: [ZoneTally]) {
+  spec low = Estimate(zones).low
+  spec high = Estimate(zones).high
+  spec allowance = low.likely.allowance
+
+  claim high.likely.allowance == allowance >= 0 and allowance * allowance >= low.decoys
+  claim allowance == 0 or (allowance - 1) * (allowance - 1) < low.decoys
+  claim low.likely.found == min(low.found + allowance, low.decoys)
+  claim high.likely.found == max(high.found - allowance, 0)
+  claim (low.likely.people is none) == (low.found == 0)
+  claim (high.likely.people is none) == (high.found <= allowance)
+  claim low.found == 0 or low.likely.people == scale(low.seen, low.likely.found, low.decoys)
+  claim high.likely.people == scale(high.seen, high.likely.found, high.decoys)
+}
+
+// Chance only ever widens the range, never estimates away anyone who was seen, and gives no figure
+// to a case that has none.
+pub proof fn chance_never_misleads(zones: [ZoneTally]) {
+  spec low = Estimate(zones).low
+  spec high = Estimate(zones).high
+
+  claim if low.likely.people is some(lowest) {
+    low.people is some(least) and low.seen <= lowest <= least
+  }
+
+  claim if high.likely.people is some(highest) {
+    high.people is some(most) and high.seen <= most <= highest
+  }
 }
