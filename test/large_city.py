@@ -72,6 +72,9 @@ def run_count():
     estimate = call("results/of", count_id=count_id)["estimate"]
     assert estimate["low"]["people"] == ZONES * TOTAL - DECOYS, estimate
     assert estimate["high"].get("people") is None, estimate
+    lowest, highest = estimate["low"]["likely"], estimate["high"]["likely"]
+    assert lowest == {"allowance": 15, "found": DECOYS, "people": ZONES * TOTAL - DECOYS}, estimate
+    assert highest["allowance"] == 15 and highest.get("people") is None, estimate
     assert len(call("zones/list", count_id=count_id)) == ZONES
 
 

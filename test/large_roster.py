@@ -93,6 +93,11 @@ def import_the_largest():
         problems = timed("rosters/preview", count_id=count_id, roster=roster)["lists"]["problems"]
         assert [problem["text"] for problem in problems] == ["Enter a name of up to 100 characters."] * 5_000
 
+        roster = ("zone" + f"\n{',' * 190}text" * 5_000).ljust(MAX_BYTES, ",")
+        problems = timed("rosters/preview", count_id=count_id, roster=roster)["lists"]["problems"]
+        assert [problem["row"] for problem in problems] == list(range(2, 5_002))
+        check_refused(count_id, "zone" + "\n,text" * 5_001, "5,000 rows")
+
 
 def kill_during_import(delay):
     with running() as server:
