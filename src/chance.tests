@@ -87,7 +87,7 @@ test "the wider range is shown under the estimates, with its working, and is in 
   play(() => {
     count = played([Plan { total: 315, counted: 15, unsure: 2, missed: 8 }])
     tab = count.open_results()
-    expect figures(tab) == ["339", "438", "500", "750"]
+    expect figures(tab) == ["339", "438", "500", "750"] and tab.count(css(".why-none")) == 0
     expect working(tab) == [
       "Allowance for chance 5 decoys",
       "As if 5 more had been found 298 ÷ 22/25",
@@ -168,6 +168,8 @@ test "the working says when the allowance runs out of decoys" {
   play(() => {
     tab = played([Plan { total: 12, counted: 2, missed: 1 }]).open_results()
     expect figures(tab) == ["10", "15", "15", "No figure"]
+    expect tab.texts(css(".why-none"))
+      == ["Too few decoys were counted to give a highest likely figure."]
     expect working(tab) == [
       "Allowance for chance 2 decoys",
       "As if all had been found 10 ÷ 3/3",

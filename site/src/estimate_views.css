@@ -15,6 +15,7 @@
 
 .likely { display: grid; gap: 0.5rem 2rem; align-items: baseline; padding-top: 1rem; border-top: 1px solid #ffffff33 }
 @media (min-width: 40rem) { .likely { grid-template-columns: 12rem minmax(0, 1fr) } }
+.likely .why-none { grid-column: -2 }
 .likely dl { display: flex; flex-wrap: wrap; gap: 0.5rem 2rem; margin: 0 }
 .likely :is(dt, dd) { margin: 0; color: inherit; font: inherit }
 .likely dd { font-size: 1.5rem; font-weight: 600; overflow-wrap: anywhere }

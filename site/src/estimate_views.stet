@@ -22,6 +22,9 @@ pub view Headline(estimate: Estimate, is_final: Bool) {
         <Line label="Lowest likely">{figure_text(estimate.low.likely.people)}</Line>
         <Line label="Highest likely">{figure_text(estimate.high.likely.people)}</Line>
       </dl>
+      if estimate.high.people is not none and estimate.high.likely.people is none {
+        <p class="why-none">"Too few decoys were counted to give a highest likely figure."</p>
+      }
     </div>
   </section>
 }
