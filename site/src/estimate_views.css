@@ -13,7 +13,7 @@
 .bar-caption { display: flex; flex-wrap: wrap; gap: 0 1rem; margin-top: 0.4rem }
 .lamp { color: var(--lamp); font-weight: 600 }
 
-.likely { display: grid; gap: 0.5rem 2rem; align-items: baseline; padding-top: 1rem; border-top: 1px solid #ffffff33 }
+.likely { display: grid; grid-template-columns: minmax(0, 1fr); gap: 0.5rem 2rem; align-items: baseline; padding-top: 1rem; border-top: 1px solid #ffffff33 }
 @media (min-width: 40rem) { .likely { grid-template-columns: 12rem minmax(0, 1fr) } }
 .likely .why-none { grid-column: -2 }
 .likely dl { display: flex; flex-wrap: wrap; gap: 0.5rem 2rem; margin: 0 }
