@@ -36,3 +36,28 @@ Each of these follows from something that NOTES.md allows, and each could hurt a
 3. **A counter who is made a coordinator can disable any volunteer.** That includes their own count's decoys, who then can't check in or answer. People also shows them who has just been invited by a roster. Should they have those powers while their count is open?
 4. **A decoy who is disabled when the follow-up opens isn't emailed the form,** even if they're enabled a moment later. Should enabling them send it?
 5. **A volunteer who sent a total, and was then taken off the team, never sees the results.** They're told that the count doesn't exist or that they have no job in it. Does "everyone who took part" include them?
+
+## 2027-01-08, at ee2f035
+
+This looked where the review above didn't. The code is the same, so that review's bugs and questions still stand.
+
+### What was tried
+- **The built server:** counts at each stage that the first release (ea88a81) saved; a data file that's cut short, damaged, behind a link or in use; 200 races between two admins who demote each other; mail that's off and then back on, and its links and dates under other settings; rosters with old Mac line ends and addresses that only look alike; and totals and answers in a count of 1,500 zones, while a script followed live changes as 400 pages would.
+- **The page, in Chromium:** a tally in two tabs, across a sign-out, a restart and a change of team; a total sent from a stale screen or an abandoned dialog; check-ins and an answer sent offline; second taps; picking from over 50 volunteers; closing with 30 decoys still out; far-off dates and time zones; odd names in the download; and the screens at a full-size roster.
+- **In a scene:** an invitation that has expired.
+- **Not tried:** restoring a backup, since `stet deploy docker` doesn't run in this copy of Stet.
+
+No lost data, panic, slow step or leak turned up. There's one small bug, which needs an upgrade in the middle of a night.
+
+### Bug
+**1. A decoy who checked in before an upgrade from the first release, and is moved after it, is said to have reached the new spot.**
+- Input: on ea88a81, place Cy at a spot, start the night, and have Cy check in. Start today's server on that data, and move Cy to `Bridge`.
+- Right: Cy is at an earlier spot, and the warnings name that one. NOTES.md says "A decoy whose zone or spot changes after they've checked in is shown as at their earlier spot", and README.md says "Data from an earlier release opens as it is."
+- Seen: the server gives Cy as at the spot, with no earlier one, and as still out at `Bridge` since the first check-in. The confirmations for removing and closing take their words from that, so someone would look for Cy in the wrong place.
+
+### For the owner to decide
+None of these breaks a rule in NOTES.md, but each could hurt a user.
+1. **Someone whose invitation has expired can't sign in, and the count doesn't show it.** Import a new decoy, and wait eight days. Their link is refused, "Forgot your password?" mails nothing, and "Create an account" tells them to ask to be invited again. Importing the roster again mails nobody. They have no "Can't sign in" mark, the overview has no warning, and People says "Invited", as on the first day. They're still mailed the follow-up, which they can't answer, so they're uncertain. A roster that's imported over a week ahead does this to everyone who put off accepting, and each needs inviting again by hand. Should they be marked, or sent a new link?
+2. **A second tap on "I'm at my spot" can say "I'm home safe".** That button takes the first one's place, and doesn't ask. Taps 0.3 seconds apart were safe, but 0.6 seconds apart, or a second apart on a slow link, saved "Home safe". The decoy's screen shows it, and they can check in again during the night. If they don't notice, no warning names them. Should it ask first, or stay in its own place?
+3. **A decoy who is moved or removed after a team has counted them stays in that team's total.** Harbor's total is 5, including two decoys, so the estimate is 3. If one goes home and is removed during the night, it's 4, with no warning. It's also 4 if they're moved to a zone whose total is 0, never check in there, and answer "counted". Should removing or moving someone who has checked in say so?
+4. **Opening the follow-up succeeds while the site can't send email,** and its confirmation says that each decoy is emailed. An import that gives jobs to saved accounts does too. Only the server's log shows the failure, though the mail did go once the setting was back. Should the coordinator be told?
