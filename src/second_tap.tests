@@ -1,6 +1,7 @@
 // A decoy who taps the same point of their phone again never says the opposite. These need a
 // layout, so they run in Chromium.
-import test_tabs { BrowserTab, css }
+import calls { Edit }
+import test_tabs { BoundingBox, BrowserTab, css }
 import server/scenarios { wait }
 import ./decoys
 import ./harbor { Actor, Harbor, at_night }
@@ -69,5 +70,57 @@ test "a second tap on getting home doesn't check the decoy in, though they still
     expect statuses(office) == ["Home safe", "Home safe"]
     phone.click(at_spot)
     expect statuses(office) == ["At the spot", "Home safe"]
+  })
+}
+
+// Wherever each button has been drawn. A page scrolls, and the text above the buttons can be of any
+// length, so a tap could land at any height. Only how far across they are can keep them apart.
+data Places { of_at_spot: List<BoundingBox> = [], of_home: List<BoundingBox> = [] }
+
+fn Places.look(edit self, phone: BrowserTab) {
+  wait(1s)
+  @of_at_spot.append(phone.bounding_boxes(at_spot))
+  @of_home.append(phone.bounding_boxes(home))
+  for one in @of_at_spot {
+    for other in @of_home {
+      expect one.x + one.width < other.x or other.x + other.width < one.x
+    }
+  }
+}
+
+// This looks while the press is on its way, and once it has been answered.
+fn Places.press(edit self, phone: BrowserTab, button: Str) {
+  phone.set_network(:late_reply(3s), optional: true)
+  phone.click(button)
+  @look(phone)
+  wait(3s)
+  @look(phone)
+}
+
+test "whatever happens, neither button is ever drawn where a tap on the other could land" {
+  set_time_limit(3m)
+  width = each(320, 390, 1_280)
+  play(() => {
+    count = at_night()
+    phone = open_phone(count, count.cy, width)
+    var places = Places {}
+    places.look(phone)
+    for button in [home, at_spot, home, at_spot] { places.press(phone, button) }
+
+    far_off = Edit.of(count.at("Steps"), count.at("Under the bridge. ".repeat(16)))
+    _ = count.cora.send(Server.decoys.move(count.id, count.cy.id, far_off))
+    wait(5s)
+    places.look(phone)
+    places.press(phone, at_spot)
+    expect phone.has_text(css("body"), "changed") and phone.is_visible("At an earlier spot")
+    places.press(phone, at_spot)
+    expect phone.is_visible("At the spot") and not phone.overflows_horizontally(css("html"))
+
+    // The follow-up may open between two taps.
+    count.move_on()
+    wait(5s)
+    places.look(phone)
+    places.press(phone, home)
+    expect phone.is_visible("Home safe")
   })
 }
