@@ -36,6 +36,7 @@ An account is a volunteer's, a coordinator's or an admin's. In each count, a vol
 17. A roster tells someone who doesn't run the count nothing about its decoys.
 18. The allowance for chance is the square root of the number of decoys that the estimates use, rounded up. Lowest likely is the low estimate as if that many more had been found, and highest likely is the high one as if that many fewer had. Only the share found changes, and the low and high estimates don't.
 19. The screen and the download give the same figures, to the same people.
+20. A repeated tap or a move never hides that a decoy is still out, or where they checked in.
 
 ## Other rules
 - A decoy who never answers is uncertain, so silence widens the range. The results say how many there were.
@@ -64,6 +65,7 @@ An account is a volunteer's, a coordinator's or an admin's. In each count, a vol
 - A count needs at least one zone before it can move on. One whose date has passed can still be run, with a warning, so that a paper count can be entered later.
 - A coordinator sees a provisional estimate during the follow-up, once every zone has a total.
 - Checking in is optional, has no effect on the estimates, and is only ever shown to that decoy and to the coordinators who run the count. During the follow-up, coordinators are warned of each decoy who reached their spot and hasn't said that they're home.
+- "I'm at my spot" and "I'm home safe" are side by side, and neither ever takes the other's place or asks first. The one that's already true is dimmed, and does nothing.
 - A decoy is still out if they've checked in and haven't since said that they're home. The confirmations for removing one and for closing the count name each such decoy, with the spot that they reached and when, and say that someone should contact them. The coordinator can still go ahead.
 - If a decoy arrives after the confirmation for removing them has opened, and is still out, going ahead removes nobody, and the coordinator is told why.
 - A decoy whose zone or spot changes after they've checked in is shown as at their earlier spot, and still out, until they check in again. If it changes before their press arrives, or while their screen is open, they're told and have to press again.

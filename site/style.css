@@ -79,6 +79,8 @@ dialog[role=alertdialog] p { white-space: pre-line; overflow-wrap: anywhere }
 
 /* These are pressed outdoors, in the dark, with cold hands. */
 .large { width: 100%; min-height: 3rem; font-size: 1.05rem }
+.check-in { display: grid; gap: 1.25rem; grid-template-columns: repeat(2, minmax(0, 1fr)) }
+.check-in .large { min-height: 4rem; white-space: normal }
 .tally { position: relative }
 .tally > button { position: absolute; z-index: 1; top: 0; width: 4.5rem; height: 4.5rem; touch-action: manipulation }
 .tally > button + button { inset-inline-end: 0 }

@@ -42,7 +42,7 @@ test "a decoy who is moved isn't said to be at the new spot" with scenarios, tes
     office = count.cora.open_tab("/counts/{count.id}/decoys")
     expect office.texts(css("tbody tr"))[0]
       == "cy Harbor Steps At an earlier spot Pier bench, 5 minutes ago"
-    expect phone.is_visible("I'm at my spot")
+    expect phone.is_enabled("I'm at my spot")
   })
 }
 

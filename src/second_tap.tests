@@ -1,5 +1,5 @@
-// A decoy who taps the same point of their phone again never says the opposite. These need a
-// layout, so they run in Chromium.
+// A decoy who taps the same point of their phone again never says the opposite. The tests that need
+// a layout run in Chromium.
 import calls { Edit }
 import test_tabs { BoundingBox, BrowserTab, css }
 import server/scenarios { wait }
@@ -73,14 +73,28 @@ test "a second tap on getting home doesn't check the decoy in, though they still
   })
 }
 
+test "nor does a second press of a key, since the focus doesn't pass to the other button" {
+  (button, status) = each((at_spot, "At the spot"), (home, "Home safe"))
+  play(() => {
+    count = at_night()
+    phone = open_phone(count, count.cy)
+    phone.press_in(button, "enter")
+    for _ in 0..2 {
+      wait(1s)
+      phone.press("enter")
+      expect phone.is_visible(status)
+    }
+  })
+}
+
 // Wherever each button has been drawn. A page scrolls, and the text above the buttons can be of any
 // length, so a tap could land at any height. Only how far across they are can keep them apart.
 data Places { of_at_spot: List<BoundingBox> = [], of_home: List<BoundingBox> = [] }
 
 fn Places.look(edit self, phone: BrowserTab) {
   wait(1s)
-  @of_at_spot.append(phone.bounding_boxes(at_spot))
-  @of_home.append(phone.bounding_boxes(home))
+  if phone.is_visible(at_spot) { @of_at_spot.push(phone.bounding_box(at_spot)) }
+  if phone.is_visible(home) { @of_home.push(phone.bounding_box(home)) }
   for one in @of_at_spot {
     for other in @of_home {
       expect one.x + one.width < other.x or other.x + other.width < one.x

@@ -33,25 +33,35 @@ pub view CheckInStatus(heard: LastHeard?) {
 pub view CheckInCard(count_id: Str, stage: Stage, position: Position, heard: LastHeard?) {
   live decision = calls.deciding_on(position)
   live has_arrived = heard?.whereabouts == :at_spot and heard?.earlier_spot is none
+  live is_home = heard?.whereabouts == :home
 
   <section class="card stack">
     <hgroup>
       <h2>"Tell us where you are"</h2>
       <p role="status" class="row"><CheckInStatus heard={heard}/></p>
     </hgroup>
-    if stage.allows(:arrive) and not @has_arrived {
-      <button
-        class="large"
-        class.primary={heard?.whereabouts != :home}
-        on.click={await Server.check_ins.arrive(count_id, @decision.seen)}
-      >
-        "I'm at my spot"
-      </button>
-    }
-    if stage.allows(:go_home) and heard?.whereabouts != :home {
-      <button class="large" on.click={await Server.check_ins.go_home(count_id)}>
-        "I'm home safe"
-      </button>
-    }
+    // Each button keeps its own column, so a second tap can't land on the other, however the page
+    // has moved since the first.
+    <div class="check-in">
+      <div>
+        if stage.allows(:arrive) {
+          <button
+            class="large"
+            class.primary={not @has_arrived and not @is_home}
+            disabled={@has_arrived}
+            on.click={await Server.check_ins.arrive(count_id, @decision.seen)}
+          >
+            "I'm at my spot"
+          </button>
+        }
+      </div>
+      <div>
+        if stage.allows(:go_home) {
+          <button class="large" disabled={@is_home} on.click={await Server.check_ins.go_home(count_id)}>
+            "I'm home safe"
+          </button>
+        }
+      </div>
+    </div>
   </section>
 }
