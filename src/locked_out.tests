@@ -1,12 +1,16 @@
 // Those who run a count are shown each counter and decoy who can't sign in.
 import test_tabs { BrowserTab, css }
-import server/scenarios { wait }
+import server/scenarios { anonymous, checkpoint, day, wait }
+import ./account { mailed_code, signed_in }
 import ./harbor { Harbor, actor, at_night, in_planning }
 import ./main { play }
 import ./people { invitee }
+import ./reset
+import ./roster_scene { Fresh, fresh, mailed }
 import ./scenes { first_answer, new_count, new_zone }
 import ./teams
 import ./volunteers
+import ./decoys
 
 fn cora_opens(count: Harbor, section: Str) -> BrowserTab {
   count.cora.open_tab("/counts/{count.id}{section}")
@@ -100,5 +104,58 @@ test "only those who run a count are told who can't sign in, and only until it c
 
     phone = count.cy.client.open_tab("/counts/{count.id}/decoys")
     expect phone.texts(css("tbody tr > :first-child")) == ["cy", "di"]
+  })
+}
+
+// The overview's warning, and then the team and the decoys as they're listed.
+fn marks(count: Fresh) -> List<Text> {
+  office = signed_in("kim").open_tab("/counts/{count.id}")
+  warning = office.texts(css(".alert.warning")).filter(text => text.contains("sign in"))
+  office.click("Zones")
+  team = office.texts(css("td.team"))
+  office.click("Decoys")
+  decoys = office.texts(css("tbody tr > :first-child"))
+  office.close()
+  warning + team + decoys
+}
+
+test "someone whose invitation has run out is pointed out, until they're invited again"
+    with scenarios, test_tabs {
+  set_time_limit(2m)
+  play(() => {
+    count = fresh()
+    roster = """
+      zone,name,email,job,spot
+      Harbor,Flo,flo@example.com,decoy,Steps
+      Harbor,Ed,ed@example.com,counter
+      Harbor,,bo@example.com,counter
+      """
+    count.import_now(roster)
+    wait(day * 6)
+    expect marks(count) == ["Ed, bo", "Flo"]
+    wait(day * 2)
+    both: List<Text> = ["Can't sign in: Ed and Flo.", "Ed Can't sign in, bo", "Flo Can't sign in"]
+    expect marks(count) == both
+    phone = signed_in("bo").open_tab("/counts/{count.id}")
+    expect phone.screen().contains("Ed") and not phone.screen().contains("Can't sign in")
+    phone.close()
+
+    since = checkpoint()
+    count.import_now(roster)
+    expect mailed(since).is_empty() and marks(count) == both
+
+    office = signed_in("kim").open_tab("/people")
+    office.click("Invite someone")
+    office.type("Their name", "Flo")
+    office.type("Their email", "flo@example.com")
+    office.click("Invite")
+    office.close()
+    just_ed: List<Text> = ["Can't sign in: Ed.", "Ed Can't sign in, bo", "Flo"]
+    expect marks(count) == just_ed
+
+    anonymous().send(Server.reset.set_password(mailed_code("flo", since), "a-password"))
+    expect signed_in("flo").send(Server.decoys.own(count.id))?.position.spot == "Steps"
+    wait(day * 8)
+    expect marks(count) == just_ed
   })
 }
