@@ -37,13 +37,14 @@ An account is a volunteer's, a coordinator's or an admin's. In each count, a vol
 18. The allowance for chance is the square root of the number of decoys that the estimates use, rounded up. Lowest likely is the low estimate as if that many more had been found, and highest likely is the high one as if that many fewer had. Only the share found changes, and the low and high estimates don't.
 19. The screen and the download give the same figures, to the same people.
 20. A repeated tap or a move never hides that a decoy is still out, or where they checked in.
+21. Until the close, those who run a count are shown each of its people who can't sign in, and nobody else is shown that.
 
 ## Other rules
 - A decoy who never answers is uncertain, so silence widens the range. The results say how many there were.
 - A decoy who never got to their spot can say so, as a fourth answer, and is left out of both estimates.
 - A zone whose total is smaller than the number of decoys found in it has zero people, and never fewer. Its decoys still count as found, and the results point it out.
 - A coordinator can enter a missing total for a team, or 0 if nobody walked the zone.
-- "Next morning" is when a coordinator opens the follow-up. A count's date is only a label, and nothing happens by the clock.
+- "Next morning" is when a coordinator opens the follow-up. A count's date is only a label, and no count moves on by the clock.
 - After the close, everyone who took part in a count sees its decoys, with names, spots, answers and notes. The follow-up form says so. Nothing is public.
 - Someone whom a closed count shows keeps that name, even if it's misspelled, and in later counts too.
 - Estimates are rounded to the nearest person, and a half rounds up.
@@ -57,8 +58,9 @@ An account is a volunteer's, a coordinator's or an admin's. In each count, a vol
 - Someone who could know a spot isn't offered for that count's teams, but is still offered as a decoy. That goes by their role, even if their account was disabled or they hadn't accepted their invitation. Inviting an address again after withdrawing it makes a new account with no past, since the old one never signed in.
 - Rules 3 and 13 go count by count, and never keep a role from being changed. In counts that were saved before the app had them, the jobs and roles held at the upgrade count as held, and earlier ones are unknown.
 - Disabling an account, or withdrawing an invitation, leaves that person's jobs and name in place, and changes no estimate. Any coordinator can do either to a volunteer, at any stage.
-- Until the close, those who run a count see "Can't sign in" beside each counter and decoy whose account is disabled or whose invitation was withdrawn, and a warning on the overview names them all. Enabling the account clears both. Nobody else is shown these. Someone who just hasn't accepted an invitation isn't marked.
-- Inviting someone again before they've accepted sends a new link, and saves the name that was typed. If a closed count shows them, any other name is refused.
+- Until the close, those who run a count see "Can't sign in" beside each counter and decoy whose account is disabled, whose invitation was withdrawn, or who hasn't accepted a week after they were last invited. A warning on the overview names them all. A screen that's open when the week ends may need reloading.
+- Enabling an account clears its mark, unless that person hasn't accepted. Disabling ended their link, so they stay marked until they're invited again.
+- Inviting someone again before they've accepted sends a new link, starts a new week, keeps their jobs, and saves the name that was typed. If a closed count shows them, any other name is refused.
 - Removing a zone frees its team. A zone that has decoys or a total can't be removed.
 - A total is from 0 to 99,999. Sending another replaces it, and only a coordinator can clear one.
 - A tally's buttons work while a total is being sent, and those presses need sending again. They do nothing while the field holds something that isn't a total.
@@ -73,7 +75,7 @@ An account is a volunteer's, a coordinator's or an admin's. In each count, a vol
 - A roster's header is its first row that isn't blank, and is row 1. A row is blank if it has nothing in the six columns that are read, or past the header's last cell, and blank rows don't count toward the 5,000. A header that names one of the six twice can't be read.
 - A quote in the middle of a roster's cell is kept as it's typed. A file has to be UTF-8, or UTF-16 with a byte-order mark.
 - A row with text past the header's last cell is a problem, even if it would otherwise be blank or already in place. That reason comes before any other. Blank cells there are fine.
-- A roster invites someone again if their invitation was withdrawn, and the preview lists them. Their old job stays, marked "Can't sign in", until someone removes it.
+- A roster invites someone again if their invitation was withdrawn, and the preview lists them. Their old job stays, marked "Can't sign in", until someone removes it. A roster doesn't renew an invitation that has run out.
 - A row with several problems is listed once, with the first. Rows that agree about one person count as one row that's already in place.
 - A roster's spot, route or name is compared exactly with the saved one, apart from the spaces around it. A blank route or name never differs.
 - While the site can't send email, a row with an unknown address is a problem, as inviting by hand is refused.

@@ -1,7 +1,8 @@
 // Those who run a count are shown each counter and decoy who can't sign in.
 import test_tabs { BrowserTab, css }
-import server/scenarios { anonymous, checkpoint, day, wait }
+import server/scenarios { anonymous, checkpoint, day, kill, start, wait }
 import ./account { mailed_code, signed_in }
+import ./first_release { play_upgraded, winter }
 import ./harbor { Harbor, actor, at_night, in_planning }
 import ./main { play }
 import ./people { invitee }
@@ -157,5 +158,28 @@ test "someone whose invitation has run out is pointed out, until they're invited
     expect signed_in("flo").send(Server.decoys.own(count.id))?.position.spot == "Steps"
     wait(day * 8)
     expect marks(count) == just_ed
+  })
+}
+
+test "the mark comes a week after the last invitation, even across a restart" with scenarios {
+  play(() => {
+    count = in_planning()
+    count.cora.send(Server.teams.add(count.id, count.zone_id, invitee(count.cora, "ed")))
+    wait(day * 3)
+    _ = invitee(count.cora, "ed")
+    kill()
+    start([])
+    wait(day * 7 - 1m)
+    expect count.cora.send(Server.volunteers.locked_out(count.id)).is_empty()
+    wait(1m)
+    expect count.cora.send(Server.volunteers.locked_out(count.id)).map(it => it.name) == ["ed"]
+  })
+}
+
+test "an invitation from a release that saved no times is taken to have run out" with scenarios {
+  play_upgraded(:planning, cora => {
+    expect cora.send(Server.volunteers.locked_out(winter)).map(it => it.name) == ["ed"]
+    _ = invitee(cora, "ed")
+    expect cora.send(Server.volunteers.locked_out(winter)).is_empty()
   })
 }

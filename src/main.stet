@@ -11,7 +11,9 @@ import server/config
 import server/earlier_pages
 import server/http
 import server/members
+import server/password_reset
 import server/saved_state
+import ./invitations
 import ./job_mail
 import ./people
 import ./routes
@@ -20,6 +22,9 @@ import ./state { database }
 
 // No role changes without the counts hearing of it.
 claim never uses members.set_role except [people.give_role]
+
+// No invitation is sent without its time being saved.
+claim never uses password_reset.invite except [invitations.send]
 
 // Whoever has a job and isn't a counter is a decoy, so no reply may depend on this.
 claim never uses state.State.has_job except [job_mail.send]

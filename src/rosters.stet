@@ -3,9 +3,9 @@ import calls { Seen }
 import unicode
 import server/backend { After, Tx, User }
 import server/members
-import server/password_reset
 import ./account_mail
 import ./decoys { Position }
+import ./invitations
 import ./job_mail
 import ./roster_preview { NewJob, Preview, Site }
 import ./rows { Zone }
@@ -62,7 +62,7 @@ pub Import is backend.Change {
       invariant db.only_adds_to(old db, @count_id)
 
       // This permission covers nobody else's account, so it can only add a new one.
-      member = password_reset.invite(edit tx, invitee.email, members.as_self(), database)
+      member = invitations.send(edit db, edit tx, invitee.email, members.as_self())
       db.names.insert(member.id, invitee.name)
     }
 

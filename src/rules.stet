@@ -15,6 +15,7 @@ pub State is saved_state.Stored {
       zones,
       counters,
       totals,
+      invited_at,
       former_counters,
       placements,
       check_ins,
@@ -34,6 +35,13 @@ pub State is saved_state.Stored {
       }),
     )
     proved require kept_names
+
+    tx.guard_rule(
+      "only a coordinator ends an invitation, or records one as it's sent",
+      invited_at.all_changes(before.invited_at, (_, _, sent) => {
+        by_coordinator and (sent is none or sent == tx.now)
+      }),
+    )
 
     kept_counts = tx.keeps_rule(
       "only a coordinator changes a count",

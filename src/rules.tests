@@ -17,6 +17,7 @@ fn count_at(stage: Stage) -> Count {
 fn sample_at(stage: Stage) -> State {
   var sample = State {}
   for id in ["ann", "promoted", "cy", "cora", "mal"] { sample.names.insert(id, "A name") }
+  sample.invited_at.insert("mal", Moment.epoch())
   sample.counts.insert("winter", count_at(stage))
   for id in ["harbor", "station"] {
     sample.zones.insert(("winter", id), some_zone)
@@ -57,6 +58,13 @@ test "a name is never removed, and doesn't change once a closed count shows it" 
   expect is_allowed("cora", stage, db => db.names.put(whose, "Another"))
     == (whose == "mal" or stage != :closed)
   expect not is_allowed("cora", stage, db => db.names.remove(whose))
+}
+
+test "only a coordinator ends an invitation, or records one as it's sent" {
+  (person, now) = (each("cora", "ann"), Moment.epoch())
+  expect is_allowed(person, :night, db => db.invited_at.put("ed", now)) == (person == "cora")
+  expect is_allowed(person, :night, db => db.invited_at.remove("mal")) == (person == "cora")
+  expect not is_allowed(person, :night, db => db.invited_at.put("ed", now + 1h))
 }
 
 test "only a coordinator changes a count" {

@@ -82,17 +82,20 @@ spec fn State.is_safe_to_demote(self, count_id: Str, person_id: Str) -> Bool {
     or @former_insiders.row((count_id, person_id)) is not none
 }
 
-// Whether all that's different is new names, and new zones, counters and decoys in this count.
+// Whether all that's different is new people, and new zones, counters and decoys in this count.
 pub spec fn State.only_adds_to(self, before: State, count_id: Str) -> Bool {
   identical(self, State {
     ..before,
     names: @names,
+    invited_at: @invited_at,
     zones: @zones,
     counters: @counters,
     placements: @placements,
   })
     and (every id: Text {
-      before.names.row(id) is none or @names.row(id) == before.names.row(id)
+      before.names.row(id) is none
+        or (@names.row(id) == before.names.row(id)
+          and @invited_at.row(id) == before.invited_at.row(id))
     })
     and every key: InCount {
       is_here = key.0 == count_id

@@ -45,7 +45,7 @@ pub type Query =
   | own_zone
   | zones
   | volunteers(accounts: Members, job: Job, search: Text)
-  | locked_out(accounts: Members)
+  | locked_out(accounts: Members, now: Moment)
   | roster(accounts: Members, can_send_mail: Bool, roster: Text)
 
 type Told =
@@ -71,8 +71,8 @@ fn ask(db: State, user: User, count_id: Text, query: Query) -> Told {
     :zones => :zones(outcome(() => zones.list(user, db, count_id)))
     :volunteers(accounts, job, search) =>
       :volunteers(outcome(() => volunteers.candidates(user, db, accounts, count_id, job, search)))
-    :locked_out(accounts) =>
-      :locked_out(outcome(() => volunteers.find_locked_out(user, db, accounts, count_id)))
+    :locked_out(accounts, now) =>
+      :locked_out(outcome(() => volunteers.find_locked_out(user, db, accounts, now, count_id)))
     :roster(accounts, can_send_mail, roster) => {
       site = roster_preview.Site { accounts, can_send_mail }
       :roster(outcome(() => roster_preview.of(user, db, site, count_id, roster)))

@@ -1,9 +1,10 @@
 // The volunteers whom a coordinator can give a job in a count, and those who can't do theirs.
 import calls
 import text_search
-import server/backend { User }
+import server/backend { Now, User }
 import server/members { Member, Members }
 import ./account
+import ./invitations
 import ./roles { Role }
 import ./state { database, Job, State }
 
@@ -50,18 +51,20 @@ pub fn candidates(
   found
 }
 
-// An open count's counters and decoys whose account is disabled, or whose invitation was withdrawn.
-export query locked_out(user: User, count_id: Text) -> List<Volunteer> {
-  find_locked_out(user, database.state(), database.members(), count_id)
+// An open count's counters and decoys who can't sign in.
+export query locked_out(user: User, now: Now, count_id: Text) -> List<Volunteer> {
+  find_locked_out(user, database.state(), database.members(), now, count_id)
 }
 
 // This is for secrecy.stet too.
-pub fn find_locked_out(user: User, db: State, accounts: Members, count_id: Str) -> List<Volunteer> {
+pub fn find_locked_out(user: User, db: State, accounts: Members, now: Moment, count_id: Str) -> List<Volunteer> {
   if db.count_to_run(user, count_id).stage is :closed { return [] }
 
   var found = List<Volunteer>()
   for id in db.people_with_jobs(user, count_id) {
-    can_sign_in = accounts.get(id) is some(member) and not member.disabled
+    can_sign_in = accounts.get(id) is some(member)
+      and not member.disabled
+      and (not member.invited or invitations.has_live_link(db, id, now))
     if not can_sign_in { found.push(Volunteer(db, id)) }
   }
 
