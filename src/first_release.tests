@@ -42,6 +42,7 @@ fn FirstState.add_person(edit self, edit tx: Tx, name: Name, password: PasswordH
 }
 
 // Ann and Ed count North Park, though Ed hasn't accepted his invitation. Cy is a decoy at "Steps".
+// That zone has a twin, where Bo is the counter and Di the decoy.
 fn FirstState.add_count(edit self, edit tx: Tx, stage: Stage, password: PasswordHash) {
   @counts.insert(winter, Count { name: "Winter", night: time.date(tx.now), briefing: "", stage })
   @zones.insert((winter, "park"), Zone { name: "North Park", route: "" })
@@ -50,6 +51,11 @@ fn FirstState.add_count(edit self, edit tx: Tx, stage: Stage, password: Password
   for key in [ann, ed] { @counters.insert(key, Counter { zone_id: "park" }) }
   cy = @add_person(edit tx, "cy", password)
   @placements.insert(cy, Placement { zone_id: "park", spot: "Steps" })
+
+  @zones.insert((winter, "twin"), Zone { name: "North  Park", route: "" })
+  (bo, di) = (@add_person(edit tx, "bo", password), @add_person(edit tx, "di", password))
+  @counters.insert(bo, Counter { zone_id: "twin" })
+  @placements.insert(di, Placement { zone_id: "twin", spot: "Pier" })
 }
 
 // Starts today's server on that count, and gives the scene its admin.
