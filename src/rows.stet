@@ -1,5 +1,6 @@
 // The rows that the server saves. A form shows the message that follows each `where`.
 import time
+import unicode
 import server/store
 import ../share/stages { Stage }
 
@@ -20,6 +21,16 @@ pub type Headcount = Int where 0 <= it <= 99_999, "Enter a whole number from 0 t
 pub data Count { name: Name, night: time.Date, briefing: Note, stage: Stage }
 
 pub data Zone { name: Name, route: Note }
+
+// Zones' names are compared by this, so case doesn't count, and any run of white space is one space.
+pub fn zone_name_key(name: Str) -> Text { unicode.name_key(unicode.words(name).join(" ")) }
+
+// This isn't unique, since earlier releases saved some zones whose names differ only in spacing.
+pub data ZoneIndexes { name: store.Index<(Text, Text)> }
+
+pub ZoneIndexes is store.Indexes<InCount, Zone> {
+  fn add_keys(edit self, key: InCount, zone: Zone) { @name.add((key.0, zone_name_key(zone.name))) }
+}
 
 pub data Counter { zone_id: Text }
 

@@ -71,6 +71,14 @@ pub State is saved_state.Stored {
     )
     proved require kept_zones
 
+    tx.guard_rule(
+      "a zone that's added or renamed has no other's name",
+      zones.all_changes(before.zones, (key, was, zone) => {
+        name = zone?.name else return true
+        was?.name == name or zones.count_by(it => it.name, (key.0, zone_name_key(name))) == 1
+      }),
+    )
+
     kept_teams = tx.keeps_rule(
       "only a coordinator changes teams, until the close",
       counters.all_changes(before.counters, (key, _, _) => before.may_set_up(tx, key.0)),

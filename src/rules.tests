@@ -3,6 +3,7 @@
 import time
 
 const some_zone = Zone { name: "A zone", route: "" }
+const new_zone = Zone { name: "Park", route: "" }
 const some_total = Total { people: 7, sender_id: "ann", sent_at: Moment.epoch() }
 const at_harbor = Counter { zone_id: "harbor" }
 const on_bench = Placement { zone_id: "harbor", spot: "A bench" }
@@ -87,9 +88,16 @@ test "a count goes through its stages in order" {
 test "only a coordinator changes zones or teams, until the close" {
   (person, stage) = (each("cora", "ann", "promoted"), each(Stage.all))
   expected = person == "cora" and stage != :closed
-  expect is_allowed(person, stage, db => db.zones.put(("winter", "park"), some_zone)) == expected
+  expect is_allowed(person, stage, db => db.zones.put(("winter", "park"), new_zone)) == expected
   expect is_allowed(person, stage, db => db.remove_counter("winter", "promoted")) == expected
-  expect not is_allowed(person, stage, db => db.zones.put(("no count", "park"), some_zone))
+  expect not is_allowed(person, stage, db => db.zones.put(("no count", "park"), new_zone))
+}
+
+test "a zone that's added or renamed has no other's name, though saved twins can be edited" {
+  (id, name) = (each("station", "park"), each("A zone", "a  zone", "A\u{a0}zone", "Azone"))
+  is_free = name == "Azone" or (id == "station" and name == "A zone")
+  expect is_allowed("cora", :night, db => db.zones.put(("winter", id), Zone { name, route: "New" }))
+    == is_free
 }
 
 test "no row is left in a zone that doesn't exist" {
@@ -124,7 +132,7 @@ test "no role lets someone run a count in which they have a job, or have counted
   (role, person) = (each(Role.coordinator, Role.admin), each("ann", "cy", "gus", "mal"))
   allowed = [
     is_allowed_as(role, person, :night, db => db.counts.put("winter", count_at(:follow_up))),
-    is_allowed_as(role, person, :night, db => db.zones.put(("winter", "park"), some_zone)),
+    is_allowed_as(role, person, :night, db => db.zones.put(("winter", "park"), new_zone)),
     is_allowed_as(role, person, :night, db => db.counters.put(("winter", "ed"), at_harbor)),
     is_allowed_as(role, person, :night, db => db.totals.put(("winter", "station"), some_total)),
     is_allowed_as(role, person, :night, db => db.remove_decoy("winter", "cy")),

@@ -13,13 +13,13 @@ import ../share/stages { Action, Stage }
 import ./roles { Role }
 import ./rows {
   Answer, CheckIn, Count, Counter, CounterIndexes, InCount, Name, Placement, PlacementIndexes,
-  Reply, Spot, Total, Zone,
+  Reply, Spot, Total, Zone, ZoneIndexes, zone_name_key,
 }
 
 pub type State {
   pub names: store.Table<Text, Name> = store.Table(),  // by person
   pub counts: store.Table<Text, Count> = store.Table(),
-  pub zones: store.Table<InCount, Zone> = store.Table(),
+  pub zones: store.Table<InCount, Zone, store.InMemory, ZoneIndexes> = store.Table(),
   pub counters: store.Table<InCount, Counter, store.InMemory, CounterIndexes> = store.Table(),
   pub totals: store.Table<InCount, Total> = store.Table(),  // by zone
 
