@@ -38,6 +38,7 @@ An account is a volunteer's, a coordinator's or an admin's. In each count, a vol
 19. The screen and the download give the same figures, to the same people.
 20. A repeated tap or a move never hides that a decoy is still out, or where they checked in.
 21. Until the close, those who run a count are shown each of its people who can't sign in, and nobody else is shown that.
+22. No zone is added, copied, imported or renamed with the name of another in its count. Case doesn't count, and any run of white space compares as one space.
 
 ## Other rules
 - A decoy who never answers is uncertain, so silence widens the range. The results say how many there were.
@@ -50,7 +51,7 @@ An account is a volunteer's, a coordinator's or an admin's. In each count, a vol
 - Estimates are rounded to the nearest person, and a half rounds up.
 - Highest likely has no figure if the high case found no more decoys than the allowance. The working and the download give the whole allowance, even where there weren't that many decoys to add or take away.
 - Lowest and highest likely are under the low and high estimates wherever those are shown, including a coordinator's overview.
-- No two zones of a count have the same name, whatever their case or spacing.
+- Two zones that an earlier release saved with the same name both stay. Either can be edited if its name is left exactly as it is, or renamed apart. Copying takes the older one, and a roster's row that fits both is a problem, even if it spells one exactly or is already in place.
 - A count can only be deleted while it's being planned.
 - Anyone can create a volunteer's account. Only a volunteer whose account isn't disabled can be given a job, and they can be given one before they accept an invitation.
 - A decoy who is promoted stays just a decoy in that count, and can still check in and answer. They run it if someone else removes them.

@@ -10,7 +10,7 @@ import server/members { Member, Members }
 import ./account
 import ./account_mail
 import ./roster_rows { Row, tidy }
-import ./rows { Name, Note, Spot }
+import ./rows { Name, Note, Spot, zone_name_key }
 import ./state { Job, State }
 import ./volunteers
 import ./zones { ZoneDetails }
@@ -52,7 +52,7 @@ pub fn of(user: User, db: State, site: Site, count_id: Str, roster: Str) -> Prev
   (named_zones, named_people) = (zones_in(rows, db, count_id), people_in(rows, db, site.accounts))
   var findings = Findings {}
   for row in rows {
-    zone = named_zones[unicode.name_key(row.zone)]
+    zone = named_zones[zone_name_key(row.zone)]
     person = named_people[address_key(row.email)]
     findings.point_out_differences(row, zone, person)
     {
@@ -110,18 +110,25 @@ fn as_spot(cell: Str) -> Spot {
 // ## Zones
 
 // A saved zone has its own name and route. A new one has the first of each that a row gives.
-data NamedZone { saved_id: Text?, name: Text, route: Text, has_two_routes: Bool = false }
+data NamedZone {
+  saved_id: Text?,
+  name: Text,
+  route: Text,
+  has_two_routes: Bool = false,
+  is_ambiguous: Bool = false,
+}
+
+fn NamedZone.new(name: Str, db: State, count_id: Str) -> NamedZone {
+  ids = db.zone_ids_named(count_id, name)
+  [id] = ids else return NamedZone { saved_id: none, name, route: "", is_ambiguous: ids.size > 1 }
+  saved = db.zone(count_id, id)
+  NamedZone { saved_id: id, name: saved.name, route: saved.route }
+}
 
 fn zones_in(rows: [Row], db: State, count_id: Str) -> Map<Text, NamedZone> {
   var found = Map<Text, NamedZone>()
-  for key, id in zones.ids_by_name(db, count_id) {
-    saved = db.zone(count_id, id)
-    found[key] = NamedZone { saved_id: id, name: saved.name, route: saved.route }
-  }
-
   for row in rows {
-    first = NamedZone { saved_id: none, name: row.zone, route: "" }
-    edit zone = found.get_or_insert(unicode.name_key(row.zone), first)
+    edit zone = found.get_or_insert(zone_name_key(row.zone), NamedZone(row.zone, db, count_id))
     if zone.saved_id is not none or row.route.is_empty() { continue }
     if zone.route.is_empty() { zone.route = row.route }
     if zone.route != row.route { zone.has_two_routes = true }
@@ -133,6 +140,10 @@ fn zones_in(rows: [Row], db: State, count_id: Str) -> Map<Text, NamedZone> {
 // The zone as this row gives it, or none if it's saved already.
 fn NamedZone.to_add(self, row: Row) -> ZoneDetails? {
   if @saved_id is not none { return none }
+  if @is_ambiguous {
+    fail calls.invalid("More than one saved zone has that name. Rename one under Zones first.")
+  }
+
   if @has_two_routes and not row.route.is_empty() {
     fail calls.invalid("The rows for this zone give different routes.")
   }
@@ -160,7 +171,7 @@ fn people_in(rows: [Row], db: State, accounts: Members) -> Map<Text, NamedPerson
       person.name = row.name.first_bytes(most_name_bytes)
     }
 
-    post = (job_of(row), unicode.name_key(row.zone), row.spot)
+    post = (job_of(row), zone_name_key(row.zone), row.spot)
     if first_posts.get_or_insert(key, post) != post { person.rows_agree = false }
   }
 

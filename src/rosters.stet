@@ -1,6 +1,5 @@
 // Setting up a count from a roster.
 import calls { Seen }
-import unicode
 import server/backend { After, Tx, User }
 import server/members
 import ./account_mail
@@ -11,7 +10,6 @@ import ./roster_preview { NewJob, Preview, Site }
 import ./rows { Zone }
 import ./state { database, State }
 import ./teams
-import ./zones
 
 // secrecy.stet can't call a query that uses a port, so keep all the logic in roster_preview.stet.
 export query preview(user: User, count_id: Text, roster: Text) -> Preview {
@@ -66,17 +64,18 @@ pub Import is backend.Change {
       db.names.insert(member.id, invitee.name)
     }
 
-    zone_ids = zones.ids_by_name(db, @count_id)
     for job in lists.jobs {
       invariant db.only_adds_to(old db, @count_id)
 
-      give(job, user, edit db, edit tx, @count_id, zone_ids[unicode.name_key(job.zone)])
+      give(job, user, edit db, edit tx, @count_id)
     }
   }
 }
 
 // This calls the mutations that give a job by hand, so it can't do what they'd refuse.
-fn give(job: NewJob, user: User, edit db: State, edit tx: Tx, count_id: Text, zone_id: Text) {
+fn give(job: NewJob, user: User, edit db: State, edit tx: Tx, count_id: Text) {
+  [zone_id] =
+    db.zone_ids_named(count_id, job.zone) else panic("the preview found or listed one zone")
   person = tx.members.by_name(job.email) else panic("they had an account, or were just invited")
   match job.spot {
     none => teams.add(user, edit db, edit tx, count_id, zone_id, person.id)

@@ -91,6 +91,11 @@ pub fn State.zone(self, count_id: Str, zone_id: Str) -> Zone {
   @zones.get((count_id, zone_id)) else fail calls.not_found("That zone has been removed.")
 }
 
+// There can be several, if an earlier release saved them.
+pub fn State.zone_ids_named(self, count_id: Str, name: Str) -> List<Text> {
+  @zones.all_with_key(it => it.name, (count_id, zone_name_key(name))).keys().map(key => key.1)
+}
+
 pub fn State.team_ids(self, count_id: Str, zone_id: Str) -> List<Text> {
   @counters.all_with_key(it => it.zone, (count_id, zone_id)).keys().map(key => key.1)
 }

@@ -55,6 +55,16 @@ test "a roster's decoy goes in the saved zone, and is taken out of its total" {
   })
 }
 
+test "a roster's rows that differ only in a zone's spacing agree, and add one zone" {
+  play(() => {
+    count = fresh()
+    count.import_now(
+      "zone,email,job\nNorth Park,bo@example.com,counter\nNorth\u{a0}Park,bo@example.com,counter"
+    )
+    expect count.contents() == ["Harbor ()", "North Park ()", "North Park: bo"]
+  })
+}
+
 test "twins that were saved stay, and can be edited, but not given a name that's taken" {
   play_upgraded(:planning, cora => {
     office = cora.open_tab("/counts/{winter}/zones")

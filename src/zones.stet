@@ -1,7 +1,6 @@
 // The zones that a coordinator splits a count into.
 import calls { Edit, Seen }
 import json { Json }
-import unicode
 import server/backend { Tx, User }
 import ./rows { Name, Note, Zone }
 import ./state { State }
@@ -89,24 +88,23 @@ export mutation copy_from(
 ) -> Int {
   _ = db.count_to_change(user, count_id, :set_up)
   _ = db.count_to_run(user, source_id)
-  taken = ids_by_name(db, count_id)
-  new_zones = db.zones.all()
-    .under(source_id)
-    .values()
-    .filter(zone => not taken.has(unicode.name_key(zone.name)))
-  for zone in new_zones { db.zones.insert((count_id, tx.new_id()), zone) }
-  new_zones.size
+  var added = 0
+  for zone in db.zones.all().under(source_id).values() {
+    if db.zone_ids_named(count_id, zone.name).is_empty() {
+      db.zones.insert((count_id, tx.new_id()), zone)
+      added += 1
+    }
+  }
+
+  added
 }
 
+// A zone that keeps its name can be edited, even if an earlier release gave it a twin.
 fn save(edit db: State, count_id: Str, zone_id: Str, details: ZoneDetails) {
-  namesake = ids_by_name(db, count_id).get(unicode.name_key(details.name))
-  if namesake is some(other_id) and other_id != zone_id {
+  is_new_name = db.zones.get((count_id, zone_id))?.name != details.name
+  if is_new_name and db.zone_ids_named(count_id, details.name).any(id => id != zone_id) {
     fail calls.invalid("Another zone has that name.", field: "name")
   }
 
   db.zones.put((count_id, zone_id), Zone { name: details.name, route: details.route })
-}
-
-pub fn ids_by_name(db: State, count_id: Str) -> Map<Text, Text> {
-  Map.of(db.zone_ids(count_id), id => (unicode.name_key(db.zone(count_id, id).name), id))
 }
