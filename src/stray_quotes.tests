@@ -1,0 +1,59 @@
+// Stray quotes can make one cell of several rows, so the preview points out each cell like that.
+import test_tabs { css }
+import server/scenarios
+import ./main { play }
+import ./roster_scene { Fresh, fresh }
+
+with scenarios, test_tabs
+
+const warning =
+  "A cell has more than one line. Stray quotes may have swallowed the rows after this one."
+
+fn pointed_out(count: Fresh, roster: Str) -> List<Int> {
+  count.preview(roster).differences.filter(it => it.text == warning).map(it => it.row)
+}
+
+test "a row whose ditto mark swallows the next is pointed out" {
+  (separator, phone) = (each("\t", ","), each("\"", "555"))
+  play(() => {
+    count = fresh()
+    roster = """
+      zone,name,email,job,spot,phone
+      Harbor,bo,bo@example.com,counter,,{phone}
+      Harbor,cy,cy@example.com,decoy,Gate,{phone}
+      Harbor,di,di@example.com,counter,,556
+      """
+    tab = count.cora.open_tab("/counts/{count.id}/roster")
+    tab.type("Paste a roster", roster.replace(",", separator))
+    tab.click("Preview")
+    people = tab.texts(css("[data-list='Jobs'] tbody tr > :first-child"))
+    if phone == "555" {
+      expect people == ["bo", "cy", "di"] and not tab.is_visible("Worth a look")
+    } else {
+      expect people == ["bo", "di"] and tab.is_visible("Import")
+      expect tab.texts(css("[data-list='Worth a look'] tbody tr")) == ["2 {warning}"]
+    }
+  })
+}
+
+test "a route of two lines is pointed out, and imported whole" {
+  play(() => {
+    count = fresh()
+    roster = "zone,route\nPark,\"Up the hill\nthen down\"\nMall,Round the back"
+    expect count.preview(roster).differences.map(it => (it.row, it.text)) == [(2, warning)]
+    count.import_now(roster)
+    expect count.contents()
+      == ["Harbor ()", "Mall (Round the back)", "Park (Up the hill\nthen down)"]
+  })
+}
+
+test "so are the header, a blank row and a row with a problem, once each and in order" {
+  play(() => {
+    count = fresh()
+    expect pointed_out(count, "\nzone,\"\nPark,\"\nMall") == [1]
+    expect pointed_out(count, "zone,phone\n,\"\nPark,\"\n\n\"\n\"\nMall") == [2, 4]
+    expect pointed_out(count, "zone,job\n\"A\na\",\"B\nb\"\nPark,,\"\nMall,,\"") == [2, 3]
+    mixed = count.preview("zone,route,phone\nHarbor,East\n,,\"\n\"\nHarbor,West")
+    expect mixed.differences.map(it => it.row) == [2, 3, 4] and mixed.rows_in_place == 2
+  })
+}
