@@ -3,6 +3,7 @@ import test_tabs { css }
 import server/scenarios
 import ./main { play }
 import ./roster_scene { Fresh, fresh }
+import ./rosters
 
 with scenarios, test_tabs
 
@@ -55,5 +56,70 @@ test "so are the header, a blank row and a row with a problem, once each and in 
     expect pointed_out(count, "zone,job\n\"A\na\",\"B\nb\"\nPark,,\"\nMall,,\"") == [2, 3]
     mixed = count.preview("zone,route,phone\nHarbor,East\n,,\"\n\"\nHarbor,West")
     expect mixed.differences.map(it => it.row) == [2, 3, 4] and mixed.rows_in_place == 2
+  })
+}
+
+// ## Whatever is in the ignored columns
+
+table Mark | text: Str {
+  blank    | ""
+  word     | "555"
+  ditto    | `"`
+  padded   | ` " `
+  opening  | `"Big`
+  closing  | `5"`
+  both     | `"Big" Al`
+}
+
+// A word after an opening quote, on a line that also closes it, is just an ordinary quoted cell.
+type FirstMark = Mark where it is not :opening
+
+data Line { before: FirstMark, after: Mark }
+data Sheet { lines: [Line; 6], has_tabs: Bool, line_end: LineEnd }
+
+table LineEnd | text: Str {
+  unix        | "\n"
+  windows     | "\r\n"
+  old_mac     | "\r"
+}
+
+fn Line.has_quote(self) -> Bool { @before.text.has('"') or @after.text.has('"') }
+
+fn Sheet.text(self) -> Text {
+  var text = ""
+  for i, line in @lines {
+    zone: Text = if i == 0 { "zone" } else { "Z{i}" }
+    text.add("{line.before.text},{zone},{line.after.text}{@line_end.text}")
+  }
+
+  if @has_tabs { text.replace(",", "\t") } else { text }
+}
+
+// As a coordinator would, this takes the quotes out of each row that's pointed out, and tries
+// again.
+fn zones_once_nothing_is_said(count: Fresh, sheet: Sheet) -> List<Text> {
+  var mended = copy sheet
+  loop {
+    preview = count.cora.send(Server.rosters.preview(count.id, mended.text())) catch refusal {
+      expect refusal.kind is :invalid
+      first = mended.lines.find_where(line => line.has_quote()) else panic("it has no quotes")
+      mended.lines[first] = Line { before: :word, after: :word }
+      continue
+    }
+
+    remark =
+      preview.differences.first() else return preview.lists.zones.map(zone => Text(zone.name))
+    expect mended.lines[remark.row - 1].has_quote()
+    mended.lines[remark.row - 1] = Line { before: :word, after: :word }
+  }
+}
+
+test "no row is lost without a word" (sheets: [Sheet; 20]) {
+  set_time_limit(2m)
+  play(() => {
+    count = fresh()
+    for sheet in sheets {
+      expect zones_once_nothing_is_said(count, sheet) == ["Z1", "Z2", "Z3", "Z4", "Z5"]
+    }
   })
 }
