@@ -39,6 +39,7 @@ An account is a volunteer's, a coordinator's or an admin's. In each count, a vol
 20. A repeated tap or a move never hides that a decoy is still out, or where they checked in.
 21. Until the close, those who run a count are shown each of its people who can't sign in, and nobody else is shown that.
 22. No zone is added, copied, imported or renamed with the name of another in its count. Case doesn't count, and any run of white space compares as one space.
+23. No row of a roster is lost without a word.
 
 ## Other rules
 - A decoy who never answers is uncertain, so silence widens the range. The results say how many there were.
@@ -75,6 +76,7 @@ An account is a volunteer's, a coordinator's or an admin's. In each count, a vol
 - Opening the follow-up emails each decoy a link to the form. The mail doesn't name their zone or spot.
 - A roster's header is its first row that isn't blank, and is row 1. A row is blank if it has nothing in the six columns that are read, or past the header's last cell, and blank rows don't count toward the 5,000. A header that names one of the six twice can't be read.
 - A quote in the middle of a roster's cell is kept as it's typed. A file has to be UTF-8, or UTF-16 with a byte-order mark.
+- A preview points out each row, from the header on, that has a cell of more than one line, or one that starts with the roster's separator, as two ditto marks in one row make. It does so once for a row, even if that's blank or has a problem, and the import can go ahead.
 - A row with text past the header's last cell is a problem, even if it would otherwise be blank or already in place. That reason comes before any other. Blank cells there are fine.
 - A roster invites someone again if their invitation was withdrawn, and the preview lists them. Their old job stays, marked "Can't sign in", until someone removes it. A roster doesn't renew an invitation that has run out.
 - A row with several problems is listed once, with the first. Rows that agree about one person count as one row that's already in place.

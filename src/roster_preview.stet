@@ -9,7 +9,7 @@ import server/backend { User }
 import server/members { Member, Members }
 import ./account
 import ./account_mail
-import ./roster_rows { Row, tidy }
+import ./roster_rows { Roster, Row, Swallowed, tidy }
 import ./rows { Name, Note, Spot, zone_name_key }
 import ./state { Job, State }
 import ./volunteers
@@ -48,9 +48,12 @@ pub fn of(user: User, db: State, site: Site, count_id: Str, roster: Str) -> Prev
   claim if succeeds { db.may_run(user, count_id) and db.is_open(count_id) }
 
   _ = db.count_to_change(user, count_id, :set_up)
-  rows = roster_rows.read(roster)
+  Roster { rows, suspects } = roster_rows.read(roster)
   (named_zones, named_people) = (zones_in(rows, db, count_id), people_in(rows, db, site.accounts))
-  var findings = Findings {}
+  var findings = Findings {
+    differences: suspects.map(((row, what)) => Remark { row, text: warning(what) }),
+  }
+
   for row in rows {
     zone = named_zones[zone_name_key(row.zone)]
     person = named_people[address_key(row.email)]
@@ -74,6 +77,12 @@ pub fn of(user: User, db: State, site: Site, count_id: Str, roster: Str) -> Prev
 }
 
 // ## One row by itself
+
+// The same text could be a cell that was quoted on purpose, so these aren't problems.
+table warning(what: Swallowed) -> Str {
+  :later_rows  => "A cell has more than one line. Stray quotes may have swallowed the rows after this one."
+  :later_cells => "A cell starts with a comma or a tab. Stray quotes may have swallowed the cells after it."
+}
 
 fn job_of(row: Row) -> Job? { Job.from_name(row.job.lower_ascii()) }
 
@@ -285,6 +294,6 @@ fn Findings.into_preview(self) -> Preview {
     fingerprint: lists.fingerprint(),
     lists,
     rows_in_place: @people_in_place.size + @zone_rows_in_place,
-    differences: @differences,
+    differences: @differences.sorted_by(remark => remark.row),
   }
 }

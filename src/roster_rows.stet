@@ -26,9 +26,14 @@ fn Row.is_blank(self) -> Bool {
   @zone.is_empty() and @route.is_empty() and not @is_for_person() and not @runs_past_header
 }
 
-// Returns the rows that aren't blank.
-pub fn read(roster: Str) -> List<Row> {
-  claim if succeeds { roster.size <= 1_000_000 and result.size <= 5_000 }
+// What a pair of stray quotes, such as ditto marks, may have made into one cell.
+pub type Swallowed = later_rows | later_cells
+
+// `rows` are those that aren't blank. `suspects` go by number, and may be blank or the header.
+pub data Roster { rows: List<Row> = [], suspects: List<(Int, Swallowed)> = [] }
+
+pub fn read(roster: Str) -> Roster {
+  claim if succeeds { roster.size <= 1_000_000 and result.rows.size <= 5_000 }
 
   roster_size.check_bytes(roster.size)
   separator: csv.Separator = if has_tab_in_header(roster) { '\t' } else { ',' }
@@ -44,7 +49,7 @@ fn has_tab_in_header(roster: Str) -> Bool {
   text = strict(roster, '\t')
   var reader = csv.reader(text, '\t')
   _ = go_to_header(edit reader) catch _ { return false }
-  reader.row.size > 1
+  reader.row.size > 1 or swallowed_by(reader.row, '\t') == :later_cells
 }
 
 // Cells that are copied from a spreadsheet are separated by tabs, and their quotes aren't escaped.
@@ -63,19 +68,32 @@ fn go_to_header(edit reader: csv.Reader) {
 
 fn has_text(cells: [Text]) -> Bool { cells.any(cell => not unicode.trim(cell).is_empty()) }
 
-fn read_with(roster: Str, separator: csv.Separator) -> List<Row> {
+fn read_with(roster: Str, separator: csv.Separator) -> Roster {
   text = strict(roster, separator)
-  var reader = csv.reader(text, separator), rows = List<Row>()
+  var reader = csv.reader(text, separator), found = Roster {}
   go_to_header(edit reader)
   header = Header(reader.row, reader.row_number)
+  if swallowed_by(reader.row, separator) is some(what) { found.suspects.push((1, what)) }
   while reader.next() {
     row = header.read_row(reader.row, reader.row_number)
+    if swallowed_by(reader.row, separator) is some(what) { found.suspects.push((row.number, what)) }
     if row.is_blank() { continue }
-    roster_size.check_rows(rows.size + 1)
-    rows.push(row)
+    roster_size.check_rows(found.rows.size + 1)
+    found.rows.push(row)
   }
 
-  rows
+  found
+}
+
+// A quote that's alone in its cell opens one that starts with the separator or the line break after
+// it. So this needs all of a row's cells, before they're trimmed.
+fn swallowed_by(cells: [Text], separator: csv.Separator) -> Swallowed? {
+  if cells.any(cell => cell.has('\n') or cell.has('\r')) { return :later_rows }
+  if cells.any(cell => cell.bytes.first_where(byte => byte != ' ') == separator) {
+    return :later_cells
+  }
+
+  none
 }
 
 data Header { positions: Map<Column, Size>, width: Size, row_number: Size }

@@ -25,11 +25,13 @@ fn refusal(roster: Str) -> Text {
   "none"
 }
 
-fn numbered_zones(roster: Str) -> List<Text> { read(roster).map(row => "{row.number} {row.zone}") }
+fn numbered_zones(roster: Str) -> List<Text> {
+  read(roster).rows.map(row => "{row.number} {row.zone}")
+}
 
 test "the usual roster reads the same with commas, with tabs, and as a spreadsheet copies it" {
   roster = each(Text(usual), usual_with_tabs(), usual_with_tabs(`The "blue" bench`))
-  expect read(roster) == [
+  expect read(roster).rows == [
     Row { number: 2, zone: "harbor", name: "Annie", email: "ANN@example.com", job: "Counter" },
     Row {
       number: 3,
@@ -53,7 +55,7 @@ test "the usual roster reads the same with commas, with tabs, and as a spreadshe
 }
 
 test "columns come in any order and case, and cells are trimmed" {
-  expect read("\u{feff}\"SPOT\",x, zone ,x\n Gate\u{a0},1, \"Park, east\" ,2")
+  expect read("\u{feff}\"SPOT\",x, zone ,x\n Gate\u{a0},1, \"Park, east\" ,2").rows
     == [Row { number: 2, zone: "Park, east", spot: "Gate" }]
 }
 
@@ -62,7 +64,7 @@ test "rows are numbered as in a spreadsheet, and blank ones are skipped" {
     == ["3 A", "6 B\nb", "7 C"]
   expect numbered_zones("\n \nzone\tname\nA") == ["2 A"]
   expect numbered_zones("zone\rA\rB\r") == ["2 A", "3 B"]
-  expect read("zone").is_empty()
+  expect read("zone").rows.is_empty()
 }
 
 test "only the header says whether cells are separated by tabs" {
@@ -71,8 +73,12 @@ test "only the header says whether cells are separated by tabs" {
   expect numbered_zones("zone\t\n\"Chef\" alley") == [`2 "Chef" alley`]
 }
 
+test "a header is pointed out if ditto marks have swallowed all of its tabs" {
+  expect read("\"\tzone\t\"\n\tPark\t555").suspects == [(1, Swallowed.later_cells)]
+}
+
 test "a row is marked if it has text past the header's end" {
-  expect read("zone,route\nA,Main St, the yard\nB,,,\nC").map(row => row.runs_past_header)
+  expect read("zone,route\nA,Main St, the yard\nB,,,\nC").rows.map(row => row.runs_past_header)
     == [true, false, false]
 }
 
@@ -87,11 +93,11 @@ test "a roster that can't be read is refused, with the reason" {
 
 test "a roster may have 5,000 rows, and 1,000,000 bytes" {
   full = "zone\n" + "Park\n\n".repeat(5_000)
-  expect read(full).size == 5_000
+  expect read(full).rows.size == 5_000
   expect refusal(full + "Park") == "A roster can have up to 5,000 rows after its header."
 
   heavy = "zone,x\nPark," + "é".repeat(499_994)
-  expect heavy.size == 1_000_000 and read(heavy).size == 1
+  expect heavy.size == 1_000_000 and read(heavy).rows.size == 1
   expect refusal(heavy + " ") == "A roster can have up to 1,000,000 bytes."
 }
 
@@ -105,5 +111,5 @@ test "whatever a spreadsheet writes is read back" (cells: List<(Text, Text)>, ha
     if row.zone != "" or row.spot != "" { expected.push(row) }
   }
 
-  expect read(sheet.take_text()) == expected
+  expect read(sheet.take_text()).rows == expected
 }

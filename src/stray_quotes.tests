@@ -59,6 +59,22 @@ test "so are the header, a blank row and a row with a problem, once each and in 
   })
 }
 
+test "two ditto marks in one row are pointed out too, but a quoted comma isn't" {
+  separator = each("\t", ",")
+  play(() => {
+    roster = """
+      date,zone,email,job,phone
+      "Monday, late",Harbor,bo@example.com,counter,555
+      ",Harbor,cy@example.com,counter,"
+      """
+    preview = fresh().preview(roster.replace(",", separator))
+    expect preview.lists.jobs.map(job => job.name) == ["bo"] and preview.lists.problems.is_empty()
+    expect preview.differences.map(it => "{it.row}: {it.text}") == [
+      "3: A cell starts with a comma or a tab. Stray quotes may have swallowed the cells after it.",
+    ]
+  })
+}
+
 // ## Whatever is in the ignored columns
 
 table Mark | text: Str {

@@ -88,6 +88,14 @@ def import_the_largest():
         preview_and_import(count_id, "zone,x\nPark,".ljust(MAX_BYTES, "\x01"))
         preview_and_import(count_id, "zone\nPark".ljust(MAX_BYTES, ","))
 
+        # Blank rows don't count toward the 5,000, so this has the most to point out.
+        remarks = preview_and_import(count_id, "zone" + '\n"\n"' * 249_999)["differences"]
+        assert [remark["row"] for remark in remarks] == list(range(2, 250_001))
+
+        # A name is looked up before it's found to be too long, and this has the most words.
+        roster = "zone\n" + "a " * 499_997
+        assert len(timed("rosters/preview", count_id=count_id, roster=roster)["lists"]["problems"]) == 1
+
         twins = "Park,Ed,ed@example.com,counter\n" * 4_999
         roster = f"zone,name,email,job\nPark,{'🌙' * 200_000},ed@example.com,counter\n{twins}"
         problems = timed("rosters/preview", count_id=count_id, roster=roster)["lists"]["problems"]
