@@ -8,8 +8,10 @@ import server/store
 import ../share/stages { Stage }
 import ./account { signed_in }
 import ./main as program
-import ./rows { Count, Counter, InCount, Name, Placement, Zone }
+import ./rows { Count, Counter, InCount, Name, Placement, Whereabouts, Zone }
 import ./state
+
+data FirstCheckIn { whereabouts: Whereabouts, sent_at: Moment }
 
 data FirstState {
   names: store.Table<Text, Name> = store.Table(),
@@ -17,6 +19,7 @@ data FirstState {
   zones: store.Table<InCount, Zone> = store.Table(),
   counters: store.Table<InCount, Counter> = store.Table(),
   placements: store.Table<InCount, Placement> = store.Table(),
+  check_ins: store.Table<InCount, FirstCheckIn> = store.Table(),
 }
 
 FirstState is store.Tables
@@ -42,7 +45,8 @@ fn FirstState.add_person(edit self, edit tx: Tx, name: Name, password: PasswordH
 }
 
 // Ann and Ed count North Park, though Ed hasn't accepted his invitation. Cy is a decoy at "Steps".
-// That zone has a twin, where Bo is the counter and Di the decoy.
+// That zone has a twin, where Bo is the counter and Di the decoy. If the night has started,
+// Cy checked in an hour ago, and Di is home.
 fn FirstState.add_count(edit self, edit tx: Tx, stage: Stage, password: PasswordHash) {
   @counts.insert(winter, Count { name: "Winter", night: time.date(tx.now), briefing: "", stage })
   @zones.insert((winter, "park"), Zone { name: "North Park", route: "" })
@@ -56,6 +60,10 @@ fn FirstState.add_count(edit self, edit tx: Tx, stage: Stage, password: Password
   (bo, di) = (@add_person(edit tx, "bo", password), @add_person(edit tx, "di", password))
   @counters.insert(bo, Counter { zone_id: "twin" })
   @placements.insert(di, Placement { zone_id: "twin", spot: "Pier" })
+
+  if stage is :planning { return }
+  @check_ins.insert(cy, FirstCheckIn { whereabouts: :at_spot, sent_at: tx.now - 1h })
+  @check_ins.insert(di, FirstCheckIn { whereabouts: :home, sent_at: tx.now })
 }
 
 // Starts today's server on that count, and gives the scene its admin.

@@ -3,8 +3,10 @@ import calls { Edit, Seen }
 import tasks
 import test_tabs { BrowserTab, css }
 import server/scenarios { becomes_true, wait }
+import ./account { signed_in }
 import ./check_ins
-import ./decoys
+import ./decoys { Position }
+import ./first_release { play_upgraded, winter }
 import ./harbor { at_night }
 import ./main { play }
 import ./scenes { arrival, standing }
@@ -79,6 +81,39 @@ test "a decoy who arrives while their removal is being confirmed isn't removed"
     expect detail(office) == "{out_at("di", "Pier", "9:00 AM")} {contact_them}"
     office.click("Remove")
     expect office.texts(css("tbody tr > :first-child")) == ["cy"]
+  })
+}
+
+fn warning_for_cy(office: BrowserTab) -> Text {
+  office.click("More for cy")
+  office.click("Remove decoy")
+  shown = detail(office)
+  office.click("Cancel")
+  shown
+}
+
+test "a check-in from the first release stays at the spot that the decoy had then"
+    with scenarios, test_tabs {
+  play_upgraded(:night, cora => {
+    office = cora.open_tab("/counts/{winter}/decoys")
+    expect office.texts(css("tbody .status")).sorted() == ["At the spot", "Home safe"]
+    for spot in ["Bridge", "Gate"] {
+      for decoy in cora.send(Server.decoys.list(winter)) {
+        change = Edit.of(decoy.position, Position { zone_id: "park", spot })
+        _ = cora.send(Server.decoys.move(winter, decoy.person_id, change))
+      }
+    }
+
+    wait(5s)
+    expect office.texts(css("tbody tr")) == [
+      "cy North Park Gate At an earlier spot Steps, 1 hour ago",
+      "di North Park Gate Home safe now",
+    ]
+    expect warning_for_cy(office) == "{out_at("cy", "Steps", "8:00 AM")} {contact_them}"
+
+    signed_in("cy").open_tab("/counts/{winter}").click("I'm at my spot")
+    wait(5s)
+    expect warning_for_cy(office) == "{out_at("cy", "Gate", "9:00 AM")} {contact_them}"
   })
 }
 
