@@ -22,7 +22,8 @@ pub data Count { name: Name, night: time.Date, briefing: Note, stage: Stage }
 
 pub data Zone { name: Name, route: Note }
 
-// Zones' names are compared by this, so case doesn't count, and any run of white space is one space.
+// Zones' names are compared by this, so case doesn't count, and any run of white space is one
+// space.
 pub fn zone_name_key(name: Str) -> Text { unicode.name_key(unicode.words(name).join(" ")) }
 
 // This isn't unique, since earlier releases saved some zones whose names differ only in spacing.

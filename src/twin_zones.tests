@@ -5,7 +5,6 @@ import server/scenarios { TestClient }
 import ./decoys
 import ./first_release { play_upgraded, winter }
 import ./main { play }
-import ./results
 import ./roster_scene { fresh }
 import ./rosters
 import ./scenes { advance, first_answer, first_total, new_count, new_zone }

@@ -57,7 +57,13 @@ export query locked_out(user: User, now: Now, count_id: Text) -> List<Volunteer>
 }
 
 // This is for secrecy.stet too.
-pub fn find_locked_out(user: User, db: State, accounts: Members, now: Moment, count_id: Str) -> List<Volunteer> {
+pub fn find_locked_out(
+  user: User,
+  db: State,
+  accounts: Members,
+  now: Moment,
+  count_id: Str,
+) -> List<Volunteer> {
   if db.count_to_run(user, count_id).stage is :closed { return [] }
 
   var found = List<Volunteer>()

@@ -57,7 +57,11 @@ pub view CheckInCard(count_id: Str, stage: Stage, position: Position, heard: Las
       </div>
       <div>
         if stage.allows(:go_home) {
-          <button class="large" disabled={@is_home} on.click={await Server.check_ins.go_home(count_id)}>
+          <button
+            class="large"
+            disabled={@is_home}
+            on.click={await Server.check_ins.go_home(count_id)}
+          >
             "I'm home safe"
           </button>
         }
