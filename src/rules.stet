@@ -123,6 +123,14 @@ pub State is saved_state.Stored {
     )
     proved require kept_placements
 
+    kept_moves = tx.keeps_rule(
+      "a move doesn't change where a decoy last said that they were",
+      placements.all_changes(before.placements, (key, was, placement) => {
+        was is none or placement is none or after.last_said(key) == before.last_said(key)
+      }),
+    )
+    proved require kept_moves
+
     kept_removed_decoys = tx.keeps_rule(
       "a decoy who is removed is remembered",
       placements.all_changes(before.placements, (key, _, placement) => {
@@ -254,6 +262,13 @@ fn State.may_place(self, tx: Tx, count_id: Str) -> Bool {
 
 fn State.is_own_decoy(self, tx: Tx, key: InCount) -> Bool {
   key.1 == tx.user_id and @placements.has(key)
+}
+
+// An arrival that names no spot was at the one that the decoy has.
+fn State.last_said(self, key: InCount) -> CheckIn? {
+  check_in = try @check_ins.get(key)
+  if check_in.whereabouts is :home or check_in.reached is not none { return check_in }
+  CheckIn { ..check_in, reached: @placements.get(key) }
 }
 
 // A count shows the names of its counters, its decoys and whoever sent each of its totals.

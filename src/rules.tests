@@ -200,6 +200,11 @@ test "only a decoy says where they are, from the night until the close" {
   expect not is_allowed(person, stage, db => db.check_ins.remove(("winter", "cy")))
 }
 
+test "a move can't take an arrival that names no spot along with it" {
+  at_gate = Placement { ..on_bench, spot: "Gate" }
+  expect not is_allowed("cora", :night, db => db.placements.put(("winter", "cy"), at_gate))
+}
+
 test "a count that's deleted takes its rows along, and no other count's" {
   var db = State {}
   for id in ["winter", "winter 2"] {
