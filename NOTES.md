@@ -72,7 +72,7 @@ An account is a volunteer's, a coordinator's or an admin's. In each count, a vol
 - "I'm at my spot" and "I'm home safe" are side by side, and neither ever takes the other's place or asks first. The one that's already true is dimmed, and does nothing.
 - A decoy is still out if they've checked in and haven't since said that they're home. The confirmations for removing one and for closing the count name each such decoy, with the spot that they reached and when, and say that someone should contact them. The coordinator can still go ahead.
 - If a decoy arrives after the confirmation for removing them has opened, and is still out, going ahead removes nobody, and the coordinator is told why.
-- A decoy whose zone or spot changes after they've checked in is shown as at their earlier spot, and still out, until they check in again. If it changes before their press arrives, or while their screen is open, they're told and have to press again.
+- A decoy whose zone or spot changes after they've checked in is shown as at their earlier spot, and still out, until they check in again. A check-in that doesn't say which spot it was for, as the first release's don't, is for the one that they had until the move. If their spot changes before their press arrives, or while their screen is open, they're told and have to press again.
 - Opening the follow-up emails each decoy a link to the form. The mail doesn't name their zone or spot.
 - A roster's header is its first row that isn't blank, and is row 1. A row is blank if it has nothing in the six columns that are read, or past the header's last cell, and blank rows don't count toward the 5,000. A header that names one of the six twice can't be read.
 - A quote in the middle of a roster's cell is kept as it's typed. A file has to be UTF-8, or UTF-16 with a byte-order mark.

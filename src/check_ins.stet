@@ -28,7 +28,7 @@ pub fn still_out(db: State, decoy: Decoy) -> StillOut? {
   check_in = try decoy.check_in
   if check_in.whereabouts is :home { return none }
 
-  // The app's first release didn't save which spot a check-in was for.
+  // An arrival from the first release names no spot until the decoy is moved.
   spot = check_in.reached?.spot else decoy.placement.spot
   StillOut { name: account.name_of(db, decoy.person_id), spot, since: check_in.sent_at }
 }

@@ -71,7 +71,7 @@ export mutation move(
   change: Edit<Position>,
 ) -> Position {
   position = change.over(Position(db.decoy_to_change(user, count_id, person_id).placement))
-  db.place_decoy(count_id, person_id, position.zone_id, position.spot)
+  db.move_decoy(count_id, person_id, position.zone_id, position.spot)
   position
 }
 

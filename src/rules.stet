@@ -148,7 +148,7 @@ pub State is saved_state.Stored {
     )
     proved require kept_former_insiders
 
-    // A check-in goes when its decoy is removed.
+    // A check-in goes when its decoy is removed, and a move may spell out the spot that it was for.
     kept_check_ins = tx.keeps_rule(
       "only a decoy says where they are, from the night until the close",
       check_ins.all_changes(before.check_ins, (key, _, check_in) => {
@@ -156,6 +156,7 @@ pub State is saved_state.Stored {
           return not placements.has(key) and before.may_place(tx, key.0)
         }
 
+        if before.may_place(tx, key.0) and check_in == before.last_said(key) { return true }
         before.is_own_decoy(tx, key) and before.stage_of(key.0) is some(:night | :follow_up)
       }),
     )

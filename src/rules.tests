@@ -203,6 +203,20 @@ test "only a decoy says where they are, from the night until the close" {
 test "a move can't take an arrival that names no spot along with it" {
   at_gate = Placement { ..on_bench, spot: "Gate" }
   expect not is_allowed("cora", :night, db => db.placements.put(("winter", "cy"), at_gate))
+  expect is_allowed("cora", :night, db => db.move_decoy("winter", "cy", "harbor", "Gate"))
+}
+
+test "a coordinator can spell out the spot that an arrival was for, and change nothing else in it" {
+  (person, stage) = (each("cora", "promoted"), each(Stage.night, Stage.follow_up, Stage.closed))
+  spelled_out = CheckIn { whereabouts: :at_spot, sent_at: Moment.epoch(), reached: on_bench }
+  check_in = each(
+    copy spelled_out,
+    CheckIn { ..spelled_out, reached: Placement { ..on_bench, spot: "Gate" } },
+    CheckIn { ..spelled_out, whereabouts: :home },
+    CheckIn { ..spelled_out, sent_at: Moment.epoch() + 1h },
+  )
+  expect is_allowed(person, stage, db => db.put_check_in("winter", "cy", check_in))
+    == (person == "cora" and stage is :night and check_in == spelled_out)
 }
 
 test "a count that's deleted takes its rows along, and no other count's" {

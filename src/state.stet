@@ -110,6 +110,16 @@ pub fn State.place_decoy(edit self, count_id: Str, person_id: Str, zone_id: Str,
   @placements.put((count_id, person_id), Placement { zone_id, spot })
 }
 
+// The first release didn't save which spot an arrival was for, so this does before that's lost.
+pub fn State.move_decoy(edit self, count_id: Str, person_id: Str, zone_id: Str, spot: Spot) {
+  key: InCount = (count_id, person_id)
+  if @check_ins.get(key) is some(last) and last.whereabouts is :at_spot and last.reached is none {
+    @check_ins.put(key, CheckIn { ..last, reached: @placements.get(key) })
+  }
+
+  @place_decoy(count_id, person_id, zone_id, spot)
+}
+
 pub fn State.remove_decoy(edit self, count_id: Str, person_id: Str) {
   @placements.remove((count_id, person_id))
   @check_ins.remove((count_id, person_id))
