@@ -1,9 +1,7 @@
 # Notes
 
 ## Open questions
-1. What is lowest likely when the allowance is more than the decoys who were missed? It stops at all of them found, so it's the people seen. Going on would give a share over 100%, and an estimate below the people seen, against rule 12.
-2. Should there be a lowest likely when the low case found no decoy at all? There's none, by rule 11, though adding the allowance would give a share to divide by.
-3. Should a roster also catch an unquoted comma whose text lands under a later header cell, such as `phone` or a blank one? It doesn't, since that can't be told from a column that's meant to be ignored. The preview shows the spot as it would be saved.
+None.
 
 ## Rules that always hold
 An account is a volunteer's, a coordinator's or an admin's. In each count, a volunteer can have one job, as a counter or as a decoy.
@@ -50,6 +48,7 @@ An account is a volunteer's, a coordinator's or an admin's. In each count, a vol
 - After the close, everyone who took part in a count sees its decoys, with names, spots, answers and notes. The follow-up form says so. Nothing is public.
 - Someone whom a closed count shows keeps that name, even if it's misspelled, and in later counts too.
 - Estimates are rounded to the nearest person, and a half rounds up.
+- Lowest likely stops at all the decoys found, where it's the people seen.
 - Highest likely has no figure if the high case found no more decoys than the allowance. The working and the download give the whole allowance, even where there weren't that many decoys to add or take away.
 - Lowest and highest likely are under the low and high estimates wherever those are shown, including a coordinator's overview.
 - Two zones that an earlier release saved with the same name both stay. Either can be edited if its name is left exactly as it is, or renamed apart. Copying takes the older one, and a roster's row that fits both is a problem, even if it spells one exactly or is already in place.
@@ -77,7 +76,7 @@ An account is a volunteer's, a coordinator's or an admin's. In each count, a vol
 - A roster's header is its first row that isn't blank, and is row 1. A row is blank if it has nothing in the six columns that are read, or past the header's last cell, and blank rows don't count toward the 5,000. A header that names one of the six twice can't be read.
 - A quote in the middle of a roster's cell is kept as it's typed. A file has to be UTF-8, or UTF-16 with a byte-order mark.
 - A preview points out each row, from the header on, that has a cell of more than one line, or one that starts with the roster's separator, as two ditto marks in one row make. It does so once for a row, even if that's blank or has a problem, and the import can go ahead.
-- A row with text past the header's last cell is a problem, even if it would otherwise be blank or already in place. That reason comes before any other. Blank cells there are fine.
+- A row with text past the header's last cell is a problem, even if it would otherwise be blank or already in place. That reason comes before any other. Blank cells there are fine. An unquoted comma whose text lands under a later header cell isn't caught.
 - A roster invites someone again if their invitation was withdrawn, and the preview lists them. Their old job stays, marked "Can't sign in", until someone removes it. A roster doesn't renew an invitation that has run out.
 - A row with several problems is listed once, with the first. Rows that agree about one person count as one row that's already in place.
 - A roster's spot, route or name is compared exactly with the saved one, apart from the spaces around it. A blank route or name never differs.
