@@ -5,9 +5,8 @@ import test_tabs { BrowserTab, css }
 import server/scenarios { TestClient, kill, start, wait }
 import ./account { signed_in }
 import ./decoys { Position }
-import ./harbor { actor }
 import ./main { play }
-import ./people { invitee }
+import ./people { invited, invitee }
 import ./replies { Response }
 import ./results
 import ./rows { Answer }
@@ -38,10 +37,10 @@ data Played { id: Text, cora: TestClient, counter: TestClient, last_decoy: TestC
 
 // A count in its follow-up, with every total and answer sent.
 fn played(plans: [Plan]) -> Played {
-  (cora, ann) = (signed_in("admin"), actor("ann"))
+  (cora, (ann, ann_id)) = (signed_in("admin"), invited("ann"))
   id = new_count(cora)
   zone_ids = plans.map(plan => new_zone(cora, id, plan.name))
-  cora.send(Server.teams.add(id, zone_ids[0], ann.id))
+  cora.send(Server.teams.add(id, zone_ids[0], ann_id))
   var replies = List<(TestClient, Answer)>()
   for i, plan in plans {
     position = Position { zone_id: zone_ids[i], spot: "Steps" }
@@ -50,16 +49,16 @@ fn played(plans: [Plan]) -> Played {
     }
 
     for answer in plan.answers() {
-      decoy = actor("decoy{replies.size}")
-      cora.send(Server.decoys.place(id, decoy.id, position))
-      replies.push((decoy.client, answer))
+      (decoy, decoy_id) = invited("decoy{replies.size}")
+      cora.send(Server.decoys.place(id, decoy_id, position))
+      replies.push((decoy, answer))
     }
   }
 
   for _ in 0..2 { advance(cora, id) }
   for i, plan in plans { _ = cora.send(first_total(id, zone_ids[i], plan.total)) }
   for (decoy, answer) in replies { _ = decoy.send(first_answer(id, answer)) }
-  Played { id, cora, counter: ann.client, last_decoy: replies[replies.size - 1].0 }
+  Played { id, cora, counter: ann, last_decoy: replies[replies.size - 1].0 }
 }
 
 fn Played.open_results(self) -> BrowserTab { @cora.open_tab("/counts/{@id}/results") }

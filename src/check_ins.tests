@@ -2,7 +2,7 @@ import calls { Edit }
 import test_tabs { css }
 import server/scenarios { wait }
 import ./main { play }
-import ./scenes { Scene, advance, arrival, next_morning, on_pier, planned, send_totals, under_way }
+import ./scenes { Scene, advance, arrival, next_morning, planned, under_way }
 import ./decoys { Position }
 
 test "a coordinator is warned in the morning of a decoy who isn't home" with scenarios, test_tabs {
@@ -27,7 +27,7 @@ test "a coordinator is warned in the morning of a decoy who isn't home" with sce
 }
 
 fn move_to_steps(count: Scene) {
-  change = Edit.of(on_pier(count), Position { zone_id: count.harbor, spot: "Steps" })
+  change = Edit.of(count.at("Pier bench"), Position { zone_id: count.harbor, spot: "Steps" })
   _ = count.cora.send(Server.decoys.move(count.id, count.cy_id, change))
 }
 
@@ -64,7 +64,7 @@ test "a decoy who may not have noticed a move is asked to look before they check
 test "only a decoy checks in, and only during the night" with scenarios {
   play(() => {
     count = planned()
-    arriving = arrival(count.id, on_pier(count))
+    arriving = arrival(count.id, count.at("Pier bench"))
     expect count.cy.send(arriving) fails e
       and e.message == "You can only check in at your spot during the night."
     advance(count.cora, count.id)
@@ -78,7 +78,7 @@ test "when a decoy got home stays hidden from counters after the close" with sce
   play(() => {
     count = next_morning()
     count.cy.send(Server.check_ins.go_home(count.id))
-    send_totals(count, 6, 4)
+    count.send_totals(6, 4)
     advance(count.cora, count.id)
     expect count.cora.send(Server.decoys.list(count.id))[0].last_heard?.whereabouts == :home
     expect count.ann.send(Server.decoys.list(count.id))[0].last_heard is none

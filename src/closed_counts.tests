@@ -4,7 +4,7 @@ import server/scenarios
 import ./decoys { Position }
 import ./main { play }
 import ./people { invited, invitee }
-import ./scenes { Scene, advance, send_totals, under_way }
+import ./scenes { Scene, advance, under_way }
 import ./teams
 import ./zones
 
@@ -15,7 +15,7 @@ fn with_invitees() -> Scene {
   cora.send(Server.decoys.place(count.id, invitee(cora, "ed"), on_steps))
   cora.send(Server.teams.add(count.id, count.harbor, invitee(cora, "flo")))
   advance(cora, count.id)
-  send_totals(count, 6, 4)
+  count.send_totals(6, 4)
   count
 }
 

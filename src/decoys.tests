@@ -44,7 +44,7 @@ test "someone who is made a counter and a decoy at once gets one job" with scena
     (count, (_, ed)) = (planned(), invited("ed"))
     both = [
       Server.teams.add(count.id, count.harbor, ed),
-      Server.decoys.place(count.id, ed, Position { zone_id: count.station, spot: "Steps" }),
+      Server.decoys.place(count.id, ed, Position { zone_id: count.station(), spot: "Steps" }),
     ]
     first = each(0, 1)
     replies = tasks.map_index(2, i => count.cora.post_call(both[(first + i) % 2]))

@@ -3,39 +3,38 @@ import test_tabs { BrowserTab, css }
 import server/scenarios { anonymous, checkpoint, day, kill, start, wait }
 import ./account { mailed_code, signed_in }
 import ./first_release { play_upgraded, winter }
-import ./harbor { Harbor, actor, at_night, in_planning }
 import ./main { play }
-import ./people { invitee }
+import ./people { invited, invitee }
 import ./reset
 import ./roster_scene { Fresh, fresh, mailed }
-import ./scenes { first_answer, new_count, new_zone }
+import ./scenes { Scene, advance, first_answer, new_count, new_zone, planned, under_way }
 import ./teams
 import ./volunteers
 import ./decoys
 
-fn cora_opens(count: Harbor, section: Str) -> BrowserTab {
+fn cora_opens(count: Scene, section: Str) -> BrowserTab {
   count.cora.open_tab("/counts/{count.id}{section}")
 }
 
 test "a disabled decoy is pointed out until they're enabled, and nothing else changes"
     with scenarios, test_tabs {
   play(() => {
-    count = at_night()
-    count.send_total(41)
-    count.move_on()
-    _ = count.cy.client.send(first_answer(count.id, :counted))
+    (count, (kim, _)) = (under_way(:one_zone), invited("kim", :coordinator))
+    count.send_totals(41)
+    advance(count.cora, count.id)
+    _ = count.cy.send(first_answer(count.id, :counted))
     (overview, decoys) = (cora_opens(count, ""), cora_opens(count, "/decoys"))
-    phones = [count.ann, count.cy].map(person => person.client.open_tab("/counts/{count.id}"))
+    phones = [count.ann, count.cy].map(person => person.open_tab("/counts/{count.id}"))
     screens = phones.map(phone => phone.screen())
 
-    count.kim.client.send(Server.people.set_disabled(count.di.id, true))
+    kim.send(Server.people.set_disabled(count.di_id, true))
     wait(5s)
     expect decoys.texts(css("tbody tr > :first-child")) == ["cy", "di Can't sign in"]
     expect overview.texts(css(".alert.warning")) == ["Can't sign in: di."]
     expect overview.texts(css(".figure strong")) == ["39", "80"]
     expect phones.map(phone => phone.screen()) == screens
 
-    count.kim.client.send(Server.people.set_disabled(count.di.id, false))
+    kim.send(Server.people.set_disabled(count.di_id, false))
     wait(5s)
     expect decoys.texts(css("tbody tr > :first-child")) == ["cy", "di"]
     expect overview.count(css(".alert.warning")) == 0
@@ -44,13 +43,13 @@ test "a disabled decoy is pointed out until they're enabled, and nothing else ch
 
 test "a counter whose invitation is withdrawn is pointed out too" with scenarios, test_tabs {
   play(() => {
-    count = at_night()
+    (count, (kim, _)) = (under_way(:one_zone), invited("kim", :coordinator))
     (ed_id, flo_id) = (invitee(count.cora, "ed"), invitee(count.cora, "flo"))
     for id in [ed_id, flo_id] {
-      count.cora.send(Server.teams.add(count.id, count.zone_id, id))
+      count.cora.send(Server.teams.add(count.id, count.harbor, id))
     }
 
-    count.kim.client.send(Server.people.withdraw(ed_id))
+    kim.send(Server.people.withdraw(ed_id))
 
     office = cora_opens(count, "")
     expect office.texts(css(".alert.warning")) == ["Can't sign in: ed."]
@@ -68,14 +67,14 @@ test "a counter whose invitation is withdrawn is pointed out too" with scenarios
 test "the warning names all of a count's people who can't sign in, and nobody else"
     with scenarios, test_tabs {
   play(() => {
-    (count, bo) = (in_planning(), actor("bo"))
+    (count, (_, kim_id)) = (planned(:one_zone), invited("kim", :coordinator))
     spring = new_count(count.cora, "Spring count")
-    count.cora.send(Server.teams.add(spring, new_zone(count.cora, spring, "Park"), bo.id))
-    count.remove_decoy(count.cy, "Steps")
-    var ids: List<Text> = [bo.id, count.kim.id, count.cy.id, count.di.id]
+    count.cora.send(Server.teams.add(spring, new_zone(count.cora, spring, "Park"), count.bo_id))
+    count.remove_decoy(count.cy_id, "Pier bench")
+    var ids: List<Text> = [count.bo_id, kim_id, count.cy_id, count.di_id]
     for n in 1..=9 {
       id = invitee(count.cora, "e{n}")
-      count.cora.send(Server.teams.add(count.id, count.zone_id, id))
+      count.cora.send(Server.teams.add(count.id, count.harbor, id))
       ids.push(id)
     }
 
@@ -88,22 +87,21 @@ test "the warning names all of a count's people who can't sign in, and nobody el
 test "only those who run a count are told who can't sign in, and only until it closes"
     with scenarios, test_tabs {
   play(() => {
-    count = at_night()
-    count.cora.send(Server.people.set_disabled(count.di.id, true))
-    for person in [count.ann, count.cy] {
-      count.give_role(person, :coordinator)
-      expect person.client.send(Server.volunteers.locked_out(count.id)) fails e
-        and e.kind is :forbidden
+    count = under_way(:one_zone)
+    count.cora.send(Server.people.set_disabled(count.di_id, true))
+    for (person, id) in [(count.ann, count.ann_id), (count.cy, count.cy_id)] {
+      count.give_role(id, :coordinator)
+      expect person.send(Server.volunteers.locked_out(count.id)) fails e and e.kind is :forbidden
     }
 
-    count.send_total(41)
-    count.cora.send(Server.people.set_disabled(count.ann.id, true))
-    for _ in 0..2 { count.move_on() }
+    count.send_totals(41)
+    count.cora.send(Server.people.set_disabled(count.ann_id, true))
+    for _ in 0..2 { advance(count.cora, count.id) }
     for section in ["", "/zones", "/decoys"] {
       expect not cora_opens(count, section).screen().contains("Can't sign in")
     }
 
-    phone = count.cy.client.open_tab("/counts/{count.id}/decoys")
+    phone = count.cy.open_tab("/counts/{count.id}/decoys")
     expect phone.texts(css("tbody tr > :first-child")) == ["cy", "di"]
   })
 }
@@ -163,8 +161,8 @@ test "someone whose invitation has run out is pointed out, until they're invited
 
 test "the mark comes a week after the last invitation, even across a restart" with scenarios {
   play(() => {
-    count = in_planning()
-    count.cora.send(Server.teams.add(count.id, count.zone_id, invitee(count.cora, "ed")))
+    count = planned(:one_zone)
+    count.cora.send(Server.teams.add(count.id, count.harbor, invitee(count.cora, "ed")))
     wait(day * 3)
     _ = invitee(count.cora, "ed")
     kill()

@@ -5,8 +5,7 @@ import ./account { joined, signed_in }
 import ./main { play }
 import ./people { invited }
 import ./scenes {
-  advance, details, first_answer, first_total, new_count, new_zone, next_morning, planned,
-  send_totals, standing,
+  advance, details, first_answer, first_total, new_count, new_zone, next_morning, planned, standing,
 }
 import ./counts
 
@@ -49,7 +48,10 @@ test "a coordinator takes a count through its stages" with scenarios, test_tabs 
       "No total yet for Park and Station.",
     ]
 
-    for zone_id in [count.station, park] { _ = count.cora.send(first_total(count.id, zone_id, 3)) }
+    for zone_id in [count.station(), park] {
+      _ = count.cora.send(first_total(count.id, zone_id, 3))
+    }
+
     _ = count.cy.send(first_answer(count.id, :counted))
     tab.reload()
     confirm(tab, "Close the count")
@@ -101,7 +103,7 @@ test "agreeing to start a night that someone else has just started doesn't end i
 test "a count isn't closed on an estimate that a late answer has changed" with scenarios {
   play(() => {
     count = next_morning()
-    send_totals(count, 6, 4)
+    count.send_totals(6, 4)
     closing = Server.progress.advance(count.id, Seen.of(standing(count.cora, count.id)))
     _ = count.cy.send(first_answer(count.id, :counted))
     expect count.cora.send(closing) fails e and e.code == "changed_elsewhere"
@@ -111,7 +113,7 @@ test "a count isn't closed on an estimate that a late answer has changed" with s
 test "nothing changes a closed count, even after a restart" with scenarios {
   play(() => {
     count = next_morning()
-    send_totals(count, 6, 4)
+    count.send_totals(6, 4)
     advance(count.cora, count.id)
     final = standing(count.cora, count.id)
     kill()

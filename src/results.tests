@@ -5,13 +5,13 @@ import ./account { joined }
 import ./decoys { Position }
 import ./main { play }
 import ./people { invited }
-import ./scenes { Scene, advance, first_answer, first_total, next_morning, send_totals, under_way }
+import ./scenes { Scene, advance, first_answer, first_total, next_morning, under_way }
 
 // The harbor's total is 60. Of its decoys, two were counted, one is unsure and one wasn't there.
 // The station's is 25. One was counted, two were missed and one never answers.
 fn answered() -> Scene {
   count = under_way()
-  (harbor, station) = (count.harbor, count.station)
+  (harbor, station) = (count.harbor, count.station())
   more = [
     ("ed", harbor),
     ("flo", harbor),
@@ -27,7 +27,7 @@ fn answered() -> Scene {
   })
 
   advance(count.cora, count.id)
-  send_totals(count, 60, 25)
+  count.send_totals(60, 25)
   answers: List<Answer> = [:counted, :unsure, :absent, :counted, :missed, :missed]
   for i, person in people { _ = person.send(first_answer(count.id, answers[i])) }
   _ = count.cy.send(first_answer(count.id, :counted))
@@ -92,7 +92,7 @@ test "the results can be downloaded" with scenarios, test_tabs {
 test "a total that's too small for its decoys is pointed out" with scenarios, test_tabs {
   play(() => {
     count = next_morning()
-    send_totals(count, 0, 1)
+    count.send_totals(0, 1)
     for decoy in [copy count.cy, copy count.di] { _ = decoy.send(first_answer(count.id, :counted)) }
     tab = count.cora.open_tab("/counts/{count.id}/results")
     expect tab.has_text(css(".alert"), "In Harbor, the total is smaller")
@@ -104,7 +104,7 @@ test "a case in which no decoy was found shows no figure" with scenarios, test_t
   play(() => {
     count = next_morning()
     (answer, low) = each((Answer.unsure, "18"), (Answer.missed, "No figure"))
-    send_totals(count, 6, 4)
+    count.send_totals(6, 4)
     _ = count.cy.send(first_answer(count.id, answer))
     _ = count.di.send(first_answer(count.id, :missed))
     tab = count.cora.open_tab("/counts/{count.id}/results")

@@ -3,12 +3,19 @@ import calls { ExportCall, Seen }
 import server/scenarios { Checkpoint, TestClient, checkpoint, wait }
 import ./account { signed_in }
 import ./decoys
-import ./harbor { Actor, actor }
-import ./people
+import ./people { invited }
+import ./roles { Role }
 import ./roster_preview { Preview }
 import ./rosters
 import ./scenes { new_count, new_zone }
 import ./zones
+
+pub data Actor { id: Text, client: TestClient }
+
+fn actor(name: Str, role: Role = :volunteer) -> Actor {
+  (client, id) = invited(name, role)
+  Actor { id, client }
+}
 
 // Cora is an admin, Kim a coordinator, and the rest are volunteers. The count is being planned. Its
 // one zone is Harbor, and nobody has a job.

@@ -1,18 +1,106 @@
-// Helpers that set the scene for the other tests.
+// The one cast that the tests play with, and the helpers that set their scene. Start from
+// `planned`, `under_way` or `next_morning`, and bring in anyone else with `invited`, from
+// people.tests.
 import calls { Edit, ExportCall, Seen }
 import time
 import server/scenarios { TestClient }
 import ./account { signed_in }
 import ./check_ins
 import ./counts { Details }
+import ./decoys { Position }
 import ./people { invited }
 import ./progress { Standing }
 import ./replies { Response }
+import ./roles { Role }
 import ./rows { Answer }
 import ./teams
 import ./totals { Tally }
 import ./zones { ZoneDetails }
-import ./decoys { Position }
+
+// Cora is an admin, and runs the count. The rest are volunteers who have accepted.
+pub data Scene {
+  id: Text,
+  harbor: Text,
+  station_id: Text?,
+  cora: TestClient,
+  ann: TestClient,
+  ann_id: Text,
+  bo: TestClient,
+  bo_id: Text,
+  cy: TestClient,
+  cy_id: Text,
+  di: TestClient,
+  di_id: Text,
+}
+
+// Wherever they're decoys, Cy is at "Pier bench" and Di at "Ticket hall".
+pub type Layout =
+  | two_zones  // Ann counts Harbor, where Cy is a decoy, and Bo counts Station, where Di is.
+  | one_zone   // Ann counts Harbor, where both are decoys. Bo has no job.
+
+pub fn planned(layout: Layout = :two_zones) -> Scene {
+  cora = signed_in("admin")
+  id = new_count(cora)
+  harbor = new_zone(cora, id, "Harbor")
+  station_id: Text? = if layout is :two_zones { new_zone(cora, id, "Station") } else { none }
+  ((ann, ann_id), (bo, bo_id)) = (invited("ann"), invited("bo"))
+  ((cy, cy_id), (di, di_id)) = (invited("cy"), invited("di"))
+  count = Scene { id, harbor, station_id, cora, ann, ann_id, bo, bo_id, cy, cy_id, di, di_id }
+
+  count.put_on_team(count.ann_id)
+  if count.station_id is some(station) { count.put_on_team(count.bo_id, zone_id: station) }
+  count.place(count.cy_id, "Pier bench")
+  count.place(count.di_id, "Ticket hall", zone_id: count.station_id)
+  count
+}
+
+pub fn under_way(layout: Layout = :two_zones) -> Scene {
+  count = planned(layout)
+  advance(count.cora, count.id)
+  count
+}
+
+pub fn next_morning(layout: Layout = :two_zones) -> Scene {
+  count = under_way(layout)
+  advance(count.cora, count.id)
+  count
+}
+
+// ## In the scene's own count. These are about Harbor, unless they're given another zone.
+
+pub fn Scene.station(self) -> Text { @station_id else panic("this layout has no Station") }
+
+pub fn Scene.at(self, spot: Str, zone_id: Text? = none) -> Position {
+  Position { zone_id: zone_id else @harbor, spot }
+}
+
+pub fn Scene.give_role(self, person_id: Str, role: Role) {
+  @cora.send(Server.people.set_role(person_id, role))
+}
+
+pub fn Scene.put_on_team(self, person_id: Str, zone_id: Text? = none) {
+  @cora.send(Server.teams.add(@id, zone_id else @harbor, person_id))
+}
+
+pub fn Scene.take_off_team(self, person_id: Str) {
+  @cora.send(Server.teams.remove(@id, @harbor, person_id))
+}
+
+pub fn Scene.place(self, person_id: Str, spot: Str, zone_id: Text? = none) {
+  @cora.send(Server.decoys.place(@id, person_id, @at(spot, zone_id)))
+}
+
+pub fn Scene.remove_decoy(self, person_id: Str, spot: Str) {
+  @cora.send(Server.decoys.remove(@id, person_id, Seen.of(@at(spot))))
+}
+
+// Each zone's counter sends its total.
+pub fn Scene.send_totals(self, harbor: Int, station: Int? = none) {
+  _ = @ann.send(first_total(@id, @harbor, harbor))
+  if station is some(people) { _ = @bo.send(first_total(@id, @station(), people)) }
+}
+
+// ## In any count
 
 pub fn details(name: Str, night: Str = "2027-03-01") -> Details {
   Details { name, night: time.Date.parse(night) else panic("that isn't a date") }
@@ -22,6 +110,10 @@ pub fn new_count(coordinator: TestClient, name: Str = "Winter count") -> Text {
   coordinator.send(Server.counts.add(details(name)))
 }
 
+pub fn new_zone(coordinator: TestClient, count_id: Str, name: Str) -> Text {
+  coordinator.send(Server.zones.add(count_id, ZoneDetails { name }))
+}
+
 pub fn standing(coordinator: TestClient, count_id: Str) -> Standing {
   coordinator.send(Server.progress.of(count_id))?.standing else panic("they don't run it")
 }
@@ -29,53 +121,6 @@ pub fn standing(coordinator: TestClient, count_id: Str) -> Standing {
 pub fn advance(coordinator: TestClient, count_id: Str) {
   coordinator.send(Server.progress.advance(count_id, Seen.of(standing(coordinator, count_id))))
 }
-
-pub fn new_zone(coordinator: TestClient, count_id: Str, name: Str) -> Text {
-  coordinator.send(Server.zones.add(count_id, ZoneDetails { name }))
-}
-
-// Cora runs this count. Ann counts the harbor, and Bo the station. Cy is a decoy at the harbor, and
-// Di at the station.
-pub data Scene {
-  id: Text,
-  harbor: Text,
-  station: Text,
-  cora: TestClient,
-  ann: TestClient,
-  ann_id: Text,
-  bo: TestClient,
-  cy: TestClient,
-  cy_id: Text,
-  di: TestClient,
-}
-
-pub fn planned() -> Scene {
-  cora = signed_in("admin")
-  id = new_count(cora)
-  (harbor, station) = (new_zone(cora, id, "Harbor"), new_zone(cora, id, "Station"))
-  ((ann, ann_id), (bo, bo_id)) = (invited("ann"), invited("bo"))
-  cora.send(Server.teams.add(id, harbor, ann_id))
-  cora.send(Server.teams.add(id, station, bo_id))
-  ((cy, cy_id), (di, di_id)) = (invited("cy"), invited("di"))
-  cora.send(Server.decoys.place(id, cy_id, Position { zone_id: harbor, spot: "Pier bench" }))
-  cora.send(Server.decoys.place(id, di_id, Position { zone_id: station, spot: "Ticket hall" }))
-  Scene { id, harbor, station, cora, ann, ann_id, bo, cy, cy_id, di }
-}
-
-pub fn under_way() -> Scene {
-  count = planned()
-  advance(count.cora, count.id)
-  count
-}
-
-pub fn next_morning() -> Scene {
-  count = under_way()
-  advance(count.cora, count.id)
-  count
-}
-
-// Where Cy was first placed.
-pub fn on_pier(count: Scene) -> Position { Position { zone_id: count.harbor, spot: "Pier bench" } }
 
 pub fn arrival(count_id: Str, position: Position) -> ExportCall<()> {
   Server.check_ins.arrive(count_id, Seen.of(position))
@@ -87,9 +132,4 @@ pub fn first_total(count_id: Str, zone_id: Str, people: Int) -> ExportCall<Tally
 
 pub fn first_answer(count_id: Str, answer: Answer, note: Str = "") -> ExportCall<Response> {
   Server.replies.send(count_id, Edit.of(Response { answer: none }, Response { answer, note }))
-}
-
-pub fn send_totals(count: Scene, harbor: Int, station: Int) {
-  _ = count.ann.send(first_total(count.id, count.harbor, harbor))
-  _ = count.bo.send(first_total(count.id, count.station, station))
 }

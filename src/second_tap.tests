@@ -2,18 +2,18 @@
 // a layout run in Chromium.
 import calls { Edit }
 import test_tabs { BoundingBox, BrowserTab, css }
-import server/scenarios { wait }
+import server/scenarios { TestClient, wait }
 import ./decoys
-import ./harbor { Actor, Harbor, at_night }
 import ./main { play }
+import ./scenes { Scene, advance, under_way }
 
 with scenarios, test_tabs
 
 const at_spot = "I'm at my spot"
 const home = "I'm home safe"
 
-fn open_phone(count: Harbor, decoy: Actor, width: Int = 390) -> BrowserTab {
-  phone = decoy.client.open_tab("/counts/{count.id}")
+fn open_phone(count: Scene, decoy: TestClient, width: Int = 390) -> BrowserTab {
+  phone = decoy.open_tab("/counts/{count.id}")
   phone.resize(width, 800)
   phone
 }
@@ -38,7 +38,7 @@ fn statuses(office: BrowserTab) -> List<Text> {
 test "a second tap on checking in doesn't say that the decoy is home" {
   set_time_limit(2m)
   play(() => {
-    count = at_night()
+    count = under_way(:one_zone)
     phone = open_phone(count, count.cy)
     phone.set_network(each(:ok, :late_request(3s), :late_reply(3s)))
     tap_middle(phone, at_spot)
@@ -52,14 +52,14 @@ test "a second tap on checking in doesn't say that the decoy is home" {
     expect statuses(office) == ["At the spot", "Not checked in"]
     office.click("More for cy")
     office.click("Remove decoy")
-    expect office.has_text(css("dialog"), "cy reached \"Steps\"")
+    expect office.has_text(css("dialog"), "cy reached \"Pier bench\"")
   })
 }
 
 test "a second tap on getting home doesn't check the decoy in, though they still can" {
   set_time_limit(2m)
   play(() => {
-    count = at_night()
+    count = under_way(:one_zone)
     (phone, office) =
       (open_phone(count, count.cy), count.cora.open_tab("/counts/{count.id}/decoys"))
     phone.click(at_spot)
@@ -76,7 +76,7 @@ test "a second tap on getting home doesn't check the decoy in, though they still
 test "nor does a second press of a key, since the focus doesn't pass to the other button" {
   (button, status) = each((at_spot, "At the spot"), (home, "Home safe"))
   play(() => {
-    count = at_night()
+    count = under_way(:one_zone)
     phone = open_phone(count, count.cy)
     phone.press_in(button, "enter")
     for _ in 0..2 {
@@ -115,14 +115,14 @@ test "whatever happens, neither button is ever drawn where a tap on the other co
   set_time_limit(3m)
   width = each(320, 390, 1_280)
   play(() => {
-    count = at_night()
+    count = under_way(:one_zone)
     phone = open_phone(count, count.cy, width)
     var places = Places {}
     places.look(phone)
     for button in [home, at_spot, home, at_spot] { places.press(phone, button) }
 
-    far_off = Edit.of(count.at("Steps"), count.at("Under the bridge. ".repeat(16)))
-    _ = count.cora.send(Server.decoys.move(count.id, count.cy.id, far_off))
+    far_off = Edit.of(count.at("Pier bench"), count.at("Under the bridge. ".repeat(16)))
+    _ = count.cora.send(Server.decoys.move(count.id, count.cy_id, far_off))
     wait(5s)
     places.look(phone)
     places.press(phone, at_spot)
@@ -131,7 +131,7 @@ test "whatever happens, neither button is ever drawn where a tap on the other co
     expect phone.is_visible("At the spot") and not phone.overflows_horizontally(css("html"))
 
     // The follow-up may open between two taps.
-    count.move_on()
+    advance(count.cora, count.id)
     wait(5s)
     places.look(phone)
     places.press(phone, home)

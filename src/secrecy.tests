@@ -10,8 +10,7 @@ import ./partial_server { run_in_parts }
 import ./people { invited, invitee }
 import ./rosters
 import ./scenes {
-  Scene, advance, arrival, first_answer, new_count, new_zone, next_morning, on_pier, planned,
-  send_totals, under_way,
+  Scene, advance, arrival, first_answer, new_count, new_zone, next_morning, planned, under_way,
 }
 import ./teams
 
@@ -33,7 +32,7 @@ test "nobody else can tell what a decoy answered, even a counter who has been pr
   set_time_limit(10m)
   run_in_parts(worlds => {
     count = next_morning()
-    send_totals(count, 6, 4)
+    count.send_totals(6, 4)
     count.cora.send(Server.people.set_role(count.ann_id, :coordinator))
     _ = worlds.secretly(
       owner: count.cora,
@@ -47,7 +46,7 @@ test "a closed count shows nothing of what its decoys do in an open one" with sc
   set_time_limit(10m)
   run_in_parts(worlds => {
     count = next_morning()
-    send_totals(count, 6, 4)
+    count.send_totals(6, 4)
     _ = count.cy.send(first_answer(count.id, :counted))
     advance(count.cora, count.id)
 
@@ -86,7 +85,7 @@ test "nobody can tell who is a decoy during planning, even from another count" w
       owner: count.cora,
       outsiders: [count.ann, count.cy],
       () => count.cora.post_call(Server.decoys.place(count.id, ed_id, on_steps(count.harbor))),
-      () => count.cora.post_call(Server.decoys.place(count.id, flo_id, on_steps(count.station))),
+      () => count.cora.post_call(Server.decoys.place(count.id, flo_id, on_steps(count.station()))),
     )
 
     pry_from_another_count(count, ed_id)
@@ -103,7 +102,7 @@ test "neither zone's team, nor another decoy, can tell that a decoy was moved" w
   is_night = each(false, true)
   two_worlds.run(play, worlds => {
     count = if is_night { under_way() } else { planned() }
-    change = Edit.of(on_pier(count), on_steps(count.station))
+    change = Edit.of(count.at("Pier bench"), on_steps(count.station()))
     _ = worlds.secretly(
       owner: count.cora,
       outsiders: [count.ann, count.bo, count.di],
@@ -116,9 +115,10 @@ test "nobody else can tell that a zone's only decoy was removed" with scenarios 
   set_time_limit(10m)
   run_in_parts(worlds => {
     count = under_way()
-    count.cy.send(arrival(count.id, on_pier(count)))
+    count.cy.send(arrival(count.id, count.at("Pier bench")))
     still_out = count.cora.send(Server.decoys.list(count.id))[0].still_out
-    removing = Server.decoys.remove(count.id, count.cy_id, Seen.of(on_pier(count)), still_out)
+    removing =
+      Server.decoys.remove(count.id, count.cy_id, Seen.of(count.at("Pier bench")), still_out)
     _ = worlds.secretly(
       owner: count.cora,
       outsiders: [count.ann, count.di, joined("mal")],
@@ -179,10 +179,10 @@ test "after the close, nobody else can tell that a decoy checked in" with scenar
     _ = worlds.secretly(
       owner: count.cora,
       outsiders: [count.ann, count.di],
-      () => count.cy.post_call(arrival(count.id, on_pier(count))),
+      () => count.cy.post_call(arrival(count.id, count.at("Pier bench"))),
     )
 
-    send_totals(count, 6, 4)
+    count.send_totals(6, 4)
     for _ in 0..2 { advance(count.cora, count.id) }
     count.cora.send(Server.people.set_role(count.ann_id, :coordinator))
   })

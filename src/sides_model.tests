@@ -5,12 +5,11 @@ import server/scenarios { TestClient, kill, start }
 import ../share/stages { Stage }
 import ./account { signed_in }
 import ./decoys { Position }
-import ./harbor { Actor, actor }
 import ./main { play }
+import ./people { invited }
 import ./roles { Role }
 import ./scenes { advance, first_total, new_count, new_zone }
 import ./zones { ZoneDetails }
-import ./people
 import ./teams
 import ./counts
 import ./volunteers
@@ -21,6 +20,13 @@ type Who = ann | bo
 // `role`, `team` and `decoy` each give the person that role or job, or take it away.
 type Change = role | team | decoy | remove_zone | move_on
 data Step { season: Season, who: Who, change: Change }
+
+data Actor { id: Text, client: TestClient }
+
+fn Actor.new(who: Who) -> Actor {
+  (client, id) = invited(who.name)
+  Actor { id, client }
+}
 
 // What one person is in one count, at one moment.
 data Part { stage: Stage, role: Role, is_counter: Bool = false, is_decoy: Bool = false }
@@ -178,7 +184,7 @@ test "everyone stays on their own side of each count" (steps: [Step; 30]) with s
   play(() => {
     var model = Model {
       cora: signed_in("admin"),
-      people: Who.all.map(who => actor(who.name)),
+      people: Who.all.map(who => Actor(who)),
       roles: Who.all.map(_ => Role.volunteer),
       counts: Map(),
     }

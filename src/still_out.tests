@@ -7,9 +7,8 @@ import ./account { signed_in }
 import ./check_ins
 import ./decoys { Position }
 import ./first_release { play_upgraded, winter }
-import ./harbor { at_night }
 import ./main { play }
-import ./scenes { arrival, standing }
+import ./scenes { advance, arrival, standing, under_way }
 
 const on_closing = "Nothing can change afterward. Counters and decoys will see the results."
 const contact_them = "The app will stop showing them as out, so someone should contact them."
@@ -24,14 +23,14 @@ test "the confirmation for closing names each decoy who is out, and the spot tha
     with scenarios, test_tabs {
   is_di_home = each(true, false)
   play(() => {
-    count = at_night()
-    count.cy.client.send(arrival(count.id, count.at("Steps")))
+    count = under_way(:one_zone)
+    count.cy.send(arrival(count.id, count.at("Pier bench")))
     wait(20m)
-    to_bridge = Edit.of(count.at("Steps"), count.at("Bridge"))
-    _ = count.cora.send(Server.decoys.move(count.id, count.cy.id, to_bridge))
-    count.di.client.send(arrival(count.id, count.at("Pier")))
-    if is_di_home { count.di.client.send(Server.check_ins.go_home(count.id)) }
-    count.send_total(41)
+    to_bridge = Edit.of(count.at("Pier bench"), count.at("Bridge"))
+    _ = count.cora.send(Server.decoys.move(count.id, count.cy_id, to_bridge))
+    count.di.send(arrival(count.id, count.at("Ticket hall")))
+    if is_di_home { count.di.send(Server.check_ins.go_home(count.id)) }
+    count.send_totals(41)
     wait(20m)
 
     office = count.cora.open_tab("/counts/{count.id}")
@@ -39,8 +38,9 @@ test "the confirmation for closing names each decoy who is out, and the spot tha
     expect not detail(office).contains(contact_them)
     office.click("Yes, go ahead")
     office.click("Close the count")
-    di = if is_di_home { "" } else { " {out_at("di", "Pier", "9:20 AM")}" }
-    expect detail(office) == "{on_closing} {out_at("cy", "Steps", "9:00 AM")}{di} {contact_them}"
+    di = if is_di_home { "" } else { " {out_at("di", "Ticket hall", "9:20 AM")}" }
+    expect detail(office)
+      == "{on_closing} {out_at("cy", "Pier bench", "9:00 AM")}{di} {contact_them}"
     office.click("Yes, go ahead")
     expect standing(count.cora, count.id).stage is :closed
   })
@@ -48,8 +48,8 @@ test "the confirmation for closing names each decoy who is out, and the spot tha
 
 test "the confirmation for closing has no warning if nobody is out" with scenarios, test_tabs {
   play(() => {
-    count = at_night()
-    count.move_on()
+    count = under_way(:one_zone)
+    advance(count.cora, count.id)
     office = count.cora.open_tab("/counts/{count.id}")
     office.click("Close the count")
     expect detail(office) == on_closing
@@ -65,12 +65,12 @@ test "a decoy who arrives while their removal is being confirmed isn't removed"
     with scenarios, test_tabs {
   has_page_heard = each(true, false)
   play(() => {
-    count = at_night()
+    count = under_way(:one_zone)
     office = count.cora.open_tab("/counts/{count.id}/decoys")
     ask_to_remove_di(office)
     expect detail(office) == ""
     if not has_page_heard { office.set_network(:offline) }
-    count.di.client.send(arrival(count.id, count.at("Pier")))
+    count.di.send(arrival(count.id, count.at("Ticket hall")))
     wait(5s)
     office.click("Remove")
     office.set_network(:ok)
@@ -78,7 +78,7 @@ test "a decoy who arrives while their removal is being confirmed isn't removed"
     expect count.cora.send(Server.decoys.list(count.id)).size == 2
 
     ask_to_remove_di(office)
-    expect detail(office) == "{out_at("di", "Pier", "9:00 AM")} {contact_them}"
+    expect detail(office) == "{out_at("di", "Ticket hall", "9:00 AM")} {contact_them}"
     office.click("Remove")
     expect office.texts(css("tbody tr > :first-child")) == ["cy"]
   })
@@ -123,14 +123,14 @@ test "a coordinator who has been warned can remove a decoy, unless they've arriv
     with scenarios, test_tabs {
   meanwhile = each(Meanwhile.all)
   play(() => {
-    count = at_night()
-    (di, office) = (count.di.client, count.cora.open_tab("/counts/{count.id}/decoys"))
-    di.send(arrival(count.id, count.at("Pier")))
+    count = under_way(:one_zone)
+    (di, office) = (count.di, count.cora.open_tab("/counts/{count.id}/decoys"))
+    di.send(arrival(count.id, count.at("Ticket hall")))
     wait(5s)
     ask_to_remove_di(office)
-    expect detail(office) == "{out_at("di", "Pier", "9:00 AM")} {contact_them}"
+    expect detail(office) == "{out_at("di", "Ticket hall", "9:00 AM")} {contact_them}"
     if meanwhile is not :nothing { di.send(Server.check_ins.go_home(count.id)) }
-    if meanwhile is :comes_back { di.send(arrival(count.id, count.at("Pier"))) }
+    if meanwhile is :comes_back { di.send(arrival(count.id, count.at("Ticket hall"))) }
     wait(5s)
     office.click("Remove")
     expect office.is_visible("di") == (meanwhile is :comes_back)
@@ -140,10 +140,10 @@ test "a coordinator who has been warned can remove a decoy, unless they've arriv
 test "of a check-in and a removal that are sent at once, just one is saved" with scenarios {
   first = each(0, 1)
   play(() => {
-    count = at_night()
+    count = under_way(:one_zone)
     both = [
-      (count.di.client, arrival(count.id, count.at("Pier"))),
-      (count.cora, Server.decoys.remove(count.id, count.di.id, Seen.of(count.at("Pier")))),
+      (count.di, arrival(count.id, count.at("Ticket hall"))),
+      (count.cora, Server.decoys.remove(count.id, count.di_id, Seen.of(count.at("Ticket hall")))),
     ]
     replies = tasks.map_index(2, i => {
       (sender, call) = both[(first + i) % 2]

@@ -34,7 +34,7 @@ test "a coordinator picks a team, whose counters then see their zone" with scena
 test "a volunteer who is put on two teams at once ends up on one" with scenarios {
   play(() => {
     (count, (_, ed)) = (planned(), invited("ed"))
-    zone_ids = [count.harbor, count.station]
+    zone_ids = [count.harbor, count.station()]
     replies =
       tasks.map_index(2, i => count.cora.post_call(Server.teams.add(count.id, zone_ids[i], ed)))
     expect replies.count(reply => reply.status() == 200) == 1
@@ -69,7 +69,7 @@ test "a counter who is made a coordinator can't run that count, or leave its tea
 test "a stale screen can't take a counter off a team that they've moved to" with scenarios {
   play(() => {
     count = planned()
-    expect count.cora.send(Server.teams.remove(count.id, count.station, count.ann_id)) fails e
+    expect count.cora.send(Server.teams.remove(count.id, count.station(), count.ann_id)) fails e
       and e.message == "That person has already left this team."
   })
 }

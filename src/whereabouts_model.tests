@@ -12,7 +12,7 @@ type Place = pier | harbor_steps | station_steps
 
 fn Place.position(self, count: Scene) -> Position {
   Position {
-    zone_id: if self is :station_steps { count.station } else { count.harbor },
+    zone_id: if self is :station_steps { count.station() } else { count.harbor },
     spot: if self is :pier { "Pier bench" } else { "Steps" },
   }
 }
