@@ -7,8 +7,9 @@ import ./account { joined, signed_in }
 import ./decoys { Position }
 import ./main { play }
 import ./people { id_of, invited, invitee }
-import ./rosters
-import ./scenes { advance, arrival, details, first_answer, first_total, new_count, new_zone }
+import ./scenes {
+  advance, arrival, details, first_answer, first_total, importing, new_count, new_zone,
+}
 import ./teams
 import ./zones { ZoneDetails }
 import ./counts
@@ -86,10 +87,8 @@ fn set_up_users(name: Str) -> Customer {
   spare_id = new_zone(admin, tonight, spare.name)
   _ = admin.send(Server.zones.update(tonight, spare_id, Edit.of(spare, renamed)))
   admin.send(Server.zones.remove(tonight, spare_id, Seen.of(renamed)))
-  import_roster(
-    tonight,
-    "zone,name,email,job\nYard of {name},New {name},new-{name}@example.com,counter",
-  )
+  roster = "zone,name,email,job\nYard of {name},New {name},new-{name}@example.com,counter"
+  admin.send(importing(admin, tonight, roster))
   advance(admin, closing)
 
   Customer {
@@ -99,12 +98,6 @@ fn set_up_users(name: Str) -> Customer {
     refused: [(signed_out, "/_calls/account/my_name"), (clerk, only_for_admins)],
     leavers: [(leaver, admin.new_call(Server.people.set_disabled(leaver_id, true)))],
   }
-}
-
-fn import_roster(count_id: Str, roster: Str) {
-  admin = signed_in("admin")
-  seen = Seen.of(admin.send(Server.rosters.preview(count_id, roster)).fingerprint)
-  admin.send(Server.rosters.add(count_id, roster, seen))
 }
 
 fn run_until_night(name: Str, counter: Str, decoy: Str) -> (Text, Position) {

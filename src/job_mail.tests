@@ -4,13 +4,12 @@ import ./decoys { Position }
 import ./main { play }
 import ./people { id_of }
 import ./roster_rows { usual }
-import ./roster_scene { fresh, mailed }
-import ./scenes { advance, first_total }
+import ./scenes { advance, first_total, mailed, planned }
 import ./teams
 
 test "everyone who gets a job from an import is sent the same mail" with scenarios {
   play(() => {
-    (count, since) = (fresh(), checkpoint())
+    (count, since) = (planned(:no_jobs), checkpoint())
     count.import_now(usual)
     wait(1m)
     (invitations, notices) = (
@@ -32,9 +31,9 @@ test "everyone who gets a job from an import is sent the same mail" with scenari
 
 test "a job that's given by hand sends no mail" with scenarios {
   play(() => {
-    (count, since) = (fresh(), checkpoint())
-    count.cora.send(Server.teams.add(count.id, count.harbor, count.ann.id))
-    count.cora.send(Server.decoys.place(count.id, count.cy.id, Position {
+    (count, since) = (planned(:no_jobs), checkpoint())
+    count.cora.send(Server.teams.add(count.id, count.harbor, count.ann_id))
+    count.cora.send(Server.decoys.place(count.id, count.cy_id, Position {
       zone_id: count.harbor,
       spot: "Steps",
     }))
@@ -46,7 +45,7 @@ test "a job that's given by hand sends no mail" with scenarios {
 test "mail waits through an outage and a restart, unless its news is stale by then" with scenarios {
   is_closed = each(false, true)
   play(() => {
-    count = fresh()
+    count = planned(:no_jobs)
     set_peer("smtp", :down)
     count.import_now("""
       zone,email,job,spot
@@ -55,9 +54,9 @@ test "mail waits through an outage and a restart, unless its news is stale by th
       Harbor,cy@example.com,decoy,Steps
       Harbor,di@example.com,decoy,Pier
       """)
-    count.cora.send(Server.people.set_disabled(count.bo.id, true))
+    count.cora.send(Server.people.set_disabled(count.bo_id, true))
     on_steps = Seen.of(Position { zone_id: count.harbor, spot: "Steps" })
-    count.cora.send(Server.decoys.remove(count.id, count.cy.id, on_steps))
+    count.cora.send(Server.decoys.remove(count.id, count.cy_id, on_steps))
     if is_closed {
       for _ in 0..2 { advance(count.cora, count.id) }
       _ = count.cora.send(first_total(count.id, count.harbor, 0))

@@ -6,8 +6,7 @@ import ./first_release { play_upgraded, winter }
 import ./main { play }
 import ./people { invited, invitee }
 import ./reset
-import ./roster_scene { Fresh, fresh, mailed }
-import ./scenes { Scene, advance, first_answer, new_count, new_zone, planned, under_way }
+import ./scenes { Scene, advance, first_answer, mailed, new_count, new_zone, planned, under_way }
 import ./teams
 import ./volunteers
 import ./decoys
@@ -107,7 +106,7 @@ test "only those who run a count are told who can't sign in, and only until it c
 }
 
 // The overview's warning, and then the team and the decoys as they're listed.
-fn marks(count: Fresh) -> List<Text> {
+fn marks(count: Scene) -> List<Text> {
   office = signed_in("kim").open_tab("/counts/{count.id}")
   warning = office.texts(css(".alert.warning")).filter(text => text.contains("sign in"))
   office.click("Zones")
@@ -122,7 +121,7 @@ test "someone whose invitation has run out is pointed out, until they're invited
     with scenarios, test_tabs {
   set_time_limit(2m)
   play(() => {
-    count = fresh()
+    (count, _) = (planned(:no_jobs), invited("kim", :coordinator))
     roster = """
       zone,name,email,job,spot
       Harbor,Flo,flo@example.com,decoy,Steps

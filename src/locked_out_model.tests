@@ -6,7 +6,7 @@ import ./decoys { Position }
 import ./main { play }
 import ./people { id_of, invitee }
 import ./reset
-import ./roster_scene { Fresh, fresh }
+import ./scenes { Scene, importing, planned }
 import ./volunteers
 
 type Event =
@@ -28,7 +28,7 @@ fn roster_for(name: Str) -> Text {
   "zone,name,email,job\nHarbor,{name},{name}@example.com,counter"
 }
 
-fn recruit(count: Fresh, name: Str, is_from_roster: Bool) -> Recruit {
+fn recruit(count: Scene, name: Str, is_from_roster: Bool) -> Recruit {
   if is_from_roster {
     count.import_now(roster_for(name))
   } else {
@@ -47,13 +47,13 @@ fn Recruit.open_newest_link(self, since: Checkpoint) {
 }
 
 // Some of these are refused, such as withdrawing an invitation that has been accepted.
-fn Recruit.undergo(self, event: Event, count: Fresh, since: Checkpoint) {
+fn Recruit.undergo(self, event: Event, count: Scene, since: Checkpoint) {
   cora = count.cora
   match event {
     :nothing => {}
     :invited_again =>
       _ = cora.post_call(Server.people.invite(@name, "{@name}@example.com", :volunteer))
-    :listed_again => _ = cora.post_call(count.importing(roster_for(@name)))
+    :listed_again => _ = cora.post_call(importing(count.cora, count.id, roster_for(@name)))
     :accepts => @open_newest_link(since)
     :disabled => _ = cora.post_call(Server.people.set_disabled(@id, true))
     :enabled => _ = cora.post_call(Server.people.set_disabled(@id, false))
@@ -63,7 +63,7 @@ fn Recruit.undergo(self, event: Event, count: Fresh, since: Checkpoint) {
 }
 
 // An address that's invited after a withdrawal has a new account, and not the one with this job.
-fn Recruit.gets_in(self, count: Fresh, since: Checkpoint) -> Bool {
+fn Recruit.gets_in(self, count: Scene, since: Checkpoint) -> Bool {
   @open_newest_link(since)
   signing_in = Server.account.sign_in("{@name}@example.com", "a-password")
   anonymous().post_call(signing_in).status() == 200 and id_of(count.cora, @name) == @id
@@ -71,7 +71,7 @@ fn Recruit.gets_in(self, count: Fresh, since: Checkpoint) -> Bool {
 
 fn check_marks(histories: [History], gaps: [Days; 3]) {
   play(() => {
-    (count, since) = (fresh(), checkpoint())
+    (count, since) = (planned(:no_jobs), checkpoint())
     var recruits = List<Recruit>()
     for i, history in histories {
       recruits.push(recruit(count, "p{i}", history.is_from_roster))

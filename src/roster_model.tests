@@ -1,16 +1,15 @@
 // Generated rosters are previewed and imported as a count goes on, and compared with a plain model
-// that's written from the ticket's words. It compares every row with every other.
+// that's written from the rules in NOTES.md and README.md. It compares every row with every other.
 import calls { Seen }
 import server/scenarios { checkpoint }
 import ../share/stages { Stage }
 import ./decoys
 import ./main { play }
-import ./people
+import ./people { invited }
 import ./roster_preview
-import ./roster_scene { Fresh, fresh, mailed }
-import ./scenes { advance }
+import ./scenes { Scene, advance, mailed, planned }
 
-// Only Harbor is saved at first, and Ed and Flo have no accounts.
+// Only Harbor is saved at first. Kim is a coordinator, and Ed and Flo have no accounts.
 type Place = harbor | park | mall
 type Who = ann | bo | cy | kim | ed | flo
 type Way = east | west
@@ -105,7 +104,7 @@ fn Model.add(edit self, lines: [Line]) -> List<Text> {
   mail.sorted()
 }
 
-// As `Fresh.contents` has them.
+// As `Scene.contents` has them.
 fn Model.contents(self) -> List<Text> {
   zones = @zones.map((_, zone) => "{zone.0} ({zone.1?.name else ""})")
   jobs = @jobs.map((who, post) => {
@@ -122,7 +121,7 @@ fn listed_contents(lists: roster_preview.Lists) -> List<Text> {
 }
 
 // Tries to import the lines, and returns those that have a problem.
-fn Model.try_import(edit self, count: Fresh, lines: [Line]) -> List<Int> {
+fn Model.try_import(edit self, count: Scene, lines: [Line]) -> List<Int> {
   (roster, before, since) = (roster_of(lines), @contents(), checkpoint())
   preview = count.preview(roster)
   var bad = List<Int>()
@@ -150,7 +149,7 @@ fn Model.try_import(edit self, count: Fresh, lines: [Line]) -> List<Int> {
   []
 }
 
-fn Model.change(edit self, count: Fresh, change: Change) {
+fn Model.change(edit self, count: Scene, change: Change) {
   match change {
     :move_on if @stage is :planning | :night => {
       advance(count.cora, count.id)
@@ -169,7 +168,7 @@ fn Model.change(edit self, count: Fresh, change: Change) {
     }
     :disable_bo => {
       @is_bo_disabled = not @is_bo_disabled
-      count.cora.send(Server.people.set_disabled(count.bo.id, @is_bo_disabled))
+      count.cora.send(Server.people.set_disabled(count.bo_id, @is_bo_disabled))
     }
     else => {}
   }
@@ -177,11 +176,11 @@ fn Model.change(edit self, count: Fresh, change: Change) {
   _ = mailed(checkpoint())  // The follow-up's mail is no part of the next import's.
 }
 
-test "an import does what the ticket says, and what its preview listed" (steps: [Step; 4])
+test "an import does what the rules say, and what its preview listed" (steps: [Step; 4])
     with scenarios {
   set_time_limit(5m)
   play(() => {
-    count = fresh()
+    (count, _) = (planned(:no_jobs), invited("kim", :coordinator))
     var model = Model {}
     for step in steps {
       // As a coordinator might, this drops the rows that have a problem and tries again.

@@ -2,11 +2,10 @@ import server/scenarios { checkpoint, stored_rows }
 import ./account { signed_in }
 import ./decoys { Position }
 import ./main { play }
-import ./people { invitee }
+import ./people { invited, invitee }
 import ./roster_rows { usual, usual_with_tabs }
-import ./roster_scene { fresh, mailed }
 import ./rosters
-import ./scenes { advance, new_count }
+import ./scenes { advance, mailed, new_count, planned }
 import ./teams
 
 pub const faulty = """
@@ -29,7 +28,8 @@ const could_know = "That person could know where a decoy is, so can't be on a te
 test "a preview lists what's new, and saves and mails nothing" with scenarios {
   roster = each(Text(usual), usual_with_tabs())
   play(() => {
-    (count, since, before) = (fresh(), checkpoint(), stored_rows("zones") + stored_rows("names"))
+    (count, since, before) =
+      (planned(:no_jobs), checkpoint(), stored_rows("zones") + stored_rows("names"))
     preview = count.preview(roster)
     expect preview.lists == Lists {
       zones: [
@@ -58,7 +58,7 @@ test "a preview lists what's new, and saves and mails nothing" with scenarios {
 
 test "each row that has a problem is given, with its number and reason" with scenarios {
   play(() => {
-    count = fresh()
+    (count, _) = (planned(:no_jobs), invited("kim", :coordinator))
     expect count.problems(faulty) == [
       "4: {disagree}",
       "5: {disagree}",
@@ -98,7 +98,7 @@ test "each row that has a problem is given, with its number and reason" with sce
 
 test "a new zone has one route, and a saved zone keeps its own" with scenarios {
   play(() => {
-    count = fresh()
+    count = planned(:no_jobs)
     agreed =
       count.preview("zone,route\nCafé\nCAFE\u{301},East\ncafé,East\ncafé\nHARBOR,A\nharbor,B")
     expect agreed.lists.zones == [ZoneDetails { name: "Café", route: "East" }]
@@ -116,8 +116,8 @@ test "a new zone has one route, and a saved zone keeps its own" with scenarios {
 test "text past the header's last cell is a problem, whatever else is in the row" with scenarios {
   separator = each(",", "\t")
   play(() => {
-    count = fresh()
-    count.cora.send(Server.teams.add(count.id, count.harbor, count.ann.id))
+    count = planned(:no_jobs)
+    count.cora.send(Server.teams.add(count.id, count.harbor, count.ann_id))
     roster = """
       zone,route,email,job
       Harbor,B,,,C
@@ -137,7 +137,7 @@ test "text past the header's last cell is a problem, whatever else is in the row
 
 test "rows that agree count once, under the first name given" with scenarios {
   play(() => {
-    preview = fresh().preview("""
+    preview = planned(:no_jobs).preview("""
       zone,name,email,job
       Park,,Émile@example.com,counter
       park,Émile,e\u{301}mile@example.com,COUNTER
@@ -152,16 +152,16 @@ test "rows that agree count once, under the first name given" with scenarios {
 test "someone is in place whatever the stage or their account, and isn't invited again"
     with scenarios {
   play(() => {
-    count = fresh()
+    count = planned(:no_jobs)
     (cora, id, _) = (count.cora, count.id, invitee(count.cora, "ed"))
-    cora.send(Server.teams.add(id, count.harbor, count.ann.id))
-    cora.send(Server.decoys.place(id, count.cy.id, Position {
+    cora.send(Server.teams.add(id, count.harbor, count.ann_id))
+    cora.send(Server.decoys.place(id, count.cy_id, Position {
       zone_id: count.harbor,
       spot: "Pier ",
     }))
 
-    cora.send(Server.people.set_disabled(count.ann.id, true))
-    cora.send(Server.people.set_role(count.cy.id, :admin))
+    cora.send(Server.people.set_disabled(count.ann_id, true))
+    cora.send(Server.people.set_role(count.cy_id, :admin))
     for _ in 0..2 { advance(cora, id) }
 
     preview = count.preview("""
@@ -178,7 +178,7 @@ test "someone is in place whatever the stage or their account, and isn't invited
 
 test "a cell that a form would refuse is a problem, for the same reason" with scenarios {
   play(() => {
-    count = fresh()
+    count = planned(:no_jobs)
     for extra in 0..2 {
       (name, route, spot) =
         ("é".repeat(100 + extra), "é".repeat(1_000 + extra), "é".repeat(300 + extra))
@@ -197,7 +197,7 @@ test "a cell that a form would refuse is a problem, for the same reason" with sc
         continue
       }
 
-      (id, harbor, cy) = (count.id, count.harbor, count.cy.id)
+      (id, harbor, cy) = (count.id, count.harbor, count.cy_id)
       by_hand: List<(Text, Text)> = [
         ("zones/add", "\{'count_id': '{id}', 'details': \{'name': '{name}', 'route': ''\}\}"),
         ("zones/add", "\{'count_id': '{id}', 'details': \{'name': 'Park', 'route': '{route}'\}\}"),

@@ -4,13 +4,12 @@ import server/scenarios { anonymous, checkpoint, wait }
 import ./account { signed_in }
 import ./decoys { Position }
 import ./main { play }
-import ./people
+import ./people { invited }
 import ./reset
 import ./roster_preview { faulty }
 import ./roster_rows { usual, usual_with_tabs }
-import ./roster_scene { Fresh, fresh, mailed }
 import ./rosters { usual_contents, usual_mail }
-import ./scenes { advance, first_answer, first_total, new_zone }
+import ./scenes { Scene, advance, first_answer, first_total, mailed, new_zone, planned }
 import ./teams
 import ./zones
 
@@ -21,7 +20,7 @@ const usual_heading = "Preview: 2 new zones, 2 invitations, and 4 jobs"
 const out_of_date =
   "Something has changed since the preview, so nothing was imported. This is a fresh preview."
 
-fn open_roster(count: Fresh) -> BrowserTab {
+fn open_roster(count: Scene) -> BrowserTab {
   tab = count.cora.open_tab("/counts/{count.id}")
   tab.click("Roster")
   tab
@@ -56,7 +55,7 @@ type Way = pasted | utf8 | utf16_little | utf16_big
 test "a coordinator previews a roster and imports it, pasted or from a file" {
   way = each(Way.all)
   play(() => {
-    (count, since) = (fresh(), checkpoint())
+    (count, since) = (planned(:no_jobs), checkpoint())
     tab = open_roster(count)
     match way {
       :pasted => preview(tab, usual)
@@ -86,7 +85,7 @@ test "a coordinator previews a roster and imports it, pasted or from a file" {
 test "a roster is imported once whatever the network does, and its count runs as any other" {
   set_time_limit(2m)
   play(() => {
-    (count, since) = (fresh(), checkpoint())
+    (count, since) = (planned(:no_jobs), checkpoint())
     (tab, id) = (open_roster(count), count.id)
     preview(tab, usual)
     tab.set_network(each(:lost_request(1), :lost_reply(1), :repeat(5s)))
@@ -104,7 +103,7 @@ test "a roster is imported once whatever the network does, and its count runs as
     }
 
     advance(count.cora, id)
-    for (counter, people) in [(count.ann.client, 41), (signed_in("ed"), 10)] {
+    for (counter, people) in [(count.ann, 41), (signed_in("ed"), 10)] {
       zone = counter.send(Server.teams.own_zone(id)) else panic("they're on a team")
       _ = counter.send(first_total(id, zone.id, people))
     }
@@ -112,7 +111,7 @@ test "a roster is imported once whatever the network does, and its count runs as
     park = count.cora.send(Server.zones.list(id)).filter(zone => zone.team.is_empty())
     _ = count.cora.send(first_total(id, park[0].id, 0))
     advance(count.cora, id)
-    _ = count.cy.client.send(first_answer(id, :counted))
+    _ = count.cy.send(first_answer(id, :counted))
     _ = signed_in("flo").send(first_answer(id, :missed))
     tab.visit("/counts/{id}/results")
     expect tab.texts(css(".figure strong")) == ["100", "100"]
@@ -121,7 +120,8 @@ test "a roster is imported once whatever the network does, and its count runs as
 
 test "problems are listed by row, and only what was last previewed can be imported" {
   play(() => {
-    tab = open_roster(fresh())
+    (count, _) = (planned(:no_jobs), invited("kim", :coordinator))
+    tab = open_roster(count)
     preview(tab, faulty)
     expect tab.is_visible("8 rows have a problem, so this roster can't be imported.")
     expect listed(tab, "Problems").map(line => Text(line.cut(' ').0)).join(" ")
@@ -145,7 +145,7 @@ test "problems are listed by row, and only what was last previewed can be import
 
 test "a roster that can't be read, or is too large, is refused with the reason" {
   play(() => {
-    tab = open_roster(fresh())
+    tab = open_roster(planned(:no_jobs))
     preview(tab, "name,email")
     expect tab.is_visible("The roster's header has no zone column.")
     choose(tab, concat(["zone\nCaf", [u8(0xe9)]]))
@@ -158,11 +158,11 @@ test "a roster that can't be read, or is too large, is refused with the reason" 
 test "an import that's out of date saves nothing, and shows a fresh preview" {
   is_ann_placed = each(true, false)
   play(() => {
-    (count, since) = (fresh(), checkpoint())
-    (tab, kim) = (open_roster(count), count.kim.client)
+    (count, (kim, _), since) = (planned(:no_jobs), invited("kim", :coordinator), checkpoint())
+    tab = open_roster(count)
     preview(tab, usual)
     if is_ann_placed {
-      kim.send(Server.decoys.place(count.id, count.ann.id, Position {
+      kim.send(Server.decoys.place(count.id, count.ann_id, Position {
         zone_id: count.harbor,
         spot: "Steps",
       }))
@@ -187,13 +187,13 @@ test "an import that's out of date saves nothing, and shows a fresh preview" {
 
 test "a roster is only offered to those who run an open count" {
   play(() => {
-    count = fresh()
+    count = planned(:no_jobs)
     count.import_now(usual)
     advance(count.cora, count.id)
-    count.cora.send(Server.people.set_role(count.ann.id, :coordinator))
-    count.cora.send(Server.people.set_role(count.cy.id, :admin))
+    count.cora.send(Server.people.set_role(count.ann_id, :coordinator))
+    count.cora.send(Server.people.set_role(count.cy_id, :admin))
     for outsider in [count.ann, count.cy, count.bo] {
-      tab = outsider.client.open_tab("/counts/{count.id}")
+      tab = outsider.open_tab("/counts/{count.id}")
       expect not tab.is_visible("Roster")
       tab.visit("/counts/{count.id}/roster")
       expect tab.count(css("textarea")) == 0
@@ -213,7 +213,7 @@ test "a roster is only offered to those who run an open count" {
 
 test "a pasted roster isn't kept on the device" {
   play(() => {
-    tab = open_roster(fresh())
+    tab = open_roster(planned(:no_jobs))
     preview(tab, usual)
     wait(5s)
     tab.reload()

@@ -2,11 +2,12 @@ import calls { Edit }
 import tasks
 import server/scenarios { checkpoint, count_files_containing, wait }
 import ./main { play }
-import ./people
+import ./people { invited }
 import ./roster_preview { Lists, faulty }
 import ./roster_rows { usual, usual_with_tabs }
-import ./roster_scene { Fresh, fresh, mailed, once_mail_is_sent }
-import ./scenes { advance, first_total, new_zone }
+import ./scenes {
+  Scene, advance, first_total, importing, mailed, new_zone, once_mail_is_sent, planned,
+}
 import ./zones { ZoneDetails }
 
 pub const usual_contents: List<Text> = [
@@ -24,7 +25,7 @@ pub const usual_mail: List<Text> = ["ann", "cy", "ed", "ed", "flo", "flo"]
 
 const could_know = "That person could know where a decoy is, so can't be on a team in this count."
 
-fn zone_id(count: Fresh, name: Str) -> Text {
+fn zone_id(count: Scene, name: Str) -> Text {
   listed = count.cora.send(Server.zones.list(count.id))
   listed.first_where(zone => zone.details.name == name)?.id else panic("there's no such zone")
 }
@@ -32,7 +33,7 @@ fn zone_id(count: Fresh, name: Str) -> Text {
 test "an import adds what its preview listed, and a second one adds nothing" with scenarios {
   roster = each(Text(usual), usual_with_tabs())
   play(() => {
-    (count, since) = (fresh(), checkpoint())
+    (count, since) = (planned(:no_jobs), checkpoint())
     count.import_now(roster)
     expect count.contents() == usual_contents
     expect count.invitees() == ["Ed ed@example.com volunteer", "Flo flo@example.com volunteer"]
@@ -49,7 +50,7 @@ test "an import adds what its preview listed, and a second one adds nothing" wit
 
 test "a roster that has a problem isn't imported" with scenarios {
   play(() => {
-    (count, since) = (fresh(), checkpoint())
+    (count, _, since) = (planned(:no_jobs), invited("kim", :coordinator), checkpoint())
     expect count.import_now(faulty) fails e
       and e.message == "A roster that has a problem can't be imported."
     expect count.contents() == ["Harbor ()"] and count.invitees().is_empty()
@@ -60,7 +61,7 @@ test "a roster that has a problem isn't imported" with scenarios {
 test "a spot that an unquoted comma would cut short isn't imported" with scenarios {
   blank_cells = each("", ",,")
   play(() => {
-    (count, since) = (fresh(), checkpoint())
+    (count, since) = (planned(:no_jobs), checkpoint())
     start = "zone,email,job,spot\nHarbor,di@example.com,decoy"
     unquoted = "{start},Bench, north side{blank_cells}"
     expect count.preview(unquoted).lists.problems.map(problem => problem.row) == [2]
@@ -75,7 +76,7 @@ test "a spot that an unquoted comma would cut short isn't imported" with scenari
 
 test "someone whose invitation was withdrawn is invited again" with scenarios {
   play(() => {
-    count = fresh()
+    count = planned(:no_jobs)
     count.cora.send(Server.people.withdraw(people.invitee(count.cora, "ed")))
     since = once_mail_is_sent()
     count.import_now("zone,name,email,job\nHarbor,Ed,ed@example.com,counter")
@@ -85,11 +86,11 @@ test "someone whose invitation was withdrawn is invited again" with scenarios {
 
 test "a roster can't move anyone, or give a job that would be refused by hand" with scenarios {
   play(() => {
-    count = fresh()
+    count = planned(:no_jobs)
     count.import_now(usual)
     in_hall = Position { zone_id: zone_id(count, "Station"), spot: "Ticket hall" }
-    count.cora.send(Server.decoys.remove(count.id, count.cy.id, Seen.of(in_hall)))
-    count.cora.send(Server.people.set_disabled(count.bo.id, true))
+    count.cora.send(Server.decoys.remove(count.id, count.cy_id, Seen.of(in_hall)))
+    count.cora.send(Server.people.set_disabled(count.bo_id, true))
     refused = """
       zone,email,job,spot
       Harbor,cy@example.com,counter
@@ -118,7 +119,7 @@ test "a roster can't move anyone, or give a job that would be refused by hand" w
 test "a roster adds counters in the follow-up but no decoys, and nothing after the close"
     with scenarios {
   play(() => {
-    count = fresh()
+    count = planned(:no_jobs)
     count.import_now(usual)
     for _ in 0..2 { advance(count.cora, count.id) }
     expect count.problems("{usual}\nPark,,,di@example.com,decoy,Gate")
@@ -127,7 +128,7 @@ test "a roster adds counters in the follow-up but no decoys, and nothing after t
     count.import_now("{usual}\nPark,,,bo@example.com,counter")
     expect count.contents() == (usual_contents + ["Park: bo"]).sorted() and mailed(since) == ["bo"]
 
-    importing = count.importing(usual)
+    adding = importing(count.cora, count.id, usual)
     for zone in count.cora.send(Server.zones.list(count.id)) {
       _ = count.cora.send(first_total(count.id, zone.id, 0))
     }
@@ -135,7 +136,7 @@ test "a roster adds counters in the follow-up but no decoys, and nothing after t
     advance(count.cora, count.id)
     closed = "This count has closed, so it can't be changed."
     expect count.preview(usual) fails e and e.message == closed
-    expect count.cora.send(importing) fails e and e.message == closed
+    expect count.cora.send(adding) fails e and e.message == closed
   })
 }
 
@@ -144,14 +145,14 @@ type Meanwhile = place_ann | seat_ann | add_park | rename_harbor | invite_ed | d
 test "a change that alters the preview's lists stops the import" with scenarios {
   change = each(Meanwhile.all)
   play(() => {
-    count = fresh()
-    (importing, kim, id) = (count.importing(usual), count.kim.client, count.id)
+    (count, (kim, _)) = (planned(:no_jobs), invited("kim", :coordinator))
+    (adding, id) = (importing(count.cora, count.id, usual), count.id)
     match change {
-      :place_ann => kim.send(Server.decoys.place(id, count.ann.id, Position {
+      :place_ann => kim.send(Server.decoys.place(id, count.ann_id, Position {
         zone_id: count.harbor,
         spot: "Steps",
       }))
-      :seat_ann => kim.send(Server.teams.add(id, count.harbor, count.ann.id))
+      :seat_ann => kim.send(Server.teams.add(id, count.harbor, count.ann_id))
       :add_park => _ = new_zone(kim, id, "Park")
       :rename_harbor => _ = kim.send(
         Server.zones.update(
@@ -160,28 +161,28 @@ test "a change that alters the preview's lists stops the import" with scenarios 
           Edit.of(ZoneDetails { name: "Harbor" }, ZoneDetails { name: "Wharf" }),
         )
       )
-      :invite_ed => _ = people.invited("ed")
-      :disable_cy => kim.send(Server.people.set_disabled(count.cy.id, true))
+      :invite_ed => _ = invited("ed")
+      :disable_cy => kim.send(Server.people.set_disabled(count.cy_id, true))
     }
 
     (before, since) = (count.contents(), checkpoint())
-    expect count.cora.send(importing) fails e and e.message == has_changed
+    expect count.cora.send(adding) fails e and e.message == has_changed
     expect count.contents() == before and count.invitees().is_empty() and mailed(since).is_empty()
   })
 }
 
 test "other changes don't stop an import" with scenarios {
   play(() => {
-    count = fresh()
-    (importing, kim, id) = (count.importing("{usual}\nHarbor,The quay"), count.kim.client, count.id)
+    (count, (kim, _)) = (planned(:no_jobs), invited("kim", :coordinator))
+    (adding, id) = (importing(count.cora, count.id, "{usual}\nHarbor,The quay"), count.id)
     mall = new_zone(kim, id, "Mall")
-    kim.send(Server.decoys.place(id, count.di.id, Position { zone_id: mall, spot: "Steps" }))
+    kim.send(Server.decoys.place(id, count.di_id, Position { zone_id: mall, spot: "Steps" }))
     routed = ZoneDetails { name: "Harbor", route: "The quay" }
     _ = kim.send(
       Server.zones.update(id, count.harbor, Edit.of(ZoneDetails { name: "Harbor" }, routed))
     )
     advance(kim, id)
-    count.cora.send(importing)
+    count.cora.send(adding)
     expect count.contents()
       == (usual_contents[1..] + ["Harbor (The quay)", "Mall ()", "Mall: di at Steps"]).sorted()
   })
@@ -189,19 +190,19 @@ test "other changes don't stop an import" with scenarios {
 
 test "a preview of one roster doesn't let another be imported" with scenarios {
   play(() => {
-    count = fresh()
+    count = planned(:no_jobs)
     seen = Seen.of(count.preview(usual).fingerprint)
-    importing = Server.rosters.add(count.id, usual.replace("Ticket hall", "Platform"), seen)
-    expect count.cora.send(importing) fails e and e.message == has_changed
+    adding = Server.rosters.add(count.id, usual.replace("Ticket hall", "Platform"), seen)
+    expect count.cora.send(adding) fails e and e.message == has_changed
   })
 }
 
 test "of two coordinators who import at once, one succeeds" with scenarios {
   play(() => {
-    (count, since) = (fresh(), checkpoint())
-    importing = count.importing(usual)
+    (count, (kim, _), since) = (planned(:no_jobs), invited("kim", :coordinator), checkpoint())
+    adding = importing(count.cora, count.id, usual)
     statuses = simulate(only: [], () => {
-      tasks.map([count.cora, count.kim.client], client => client.post_call(importing).status())
+      tasks.map([count.cora, kim], client => client.post_call(adding).status())
     })
 
     expect statuses.count(status => status == 200) == 1
@@ -213,10 +214,10 @@ test "through crashes and faults, a count has all of a roster or none, and mail 
     with scenarios {
   set_time_limit(5m)
   play(() => {
-    (count, since) = (fresh(), checkpoint())
-    importing = count.importing(usual)
+    (count, since) = (planned(:no_jobs), checkpoint())
+    adding = importing(count.cora, count.id, usual)
     was_confirmed = simulate(() => {
-      count.cora.send(importing) catch _ { return false }
+      count.cora.send(adding) catch _ { return false }
       true
     })
 
@@ -235,16 +236,16 @@ test "through crashes and faults, a count has all of a roster or none, and mail 
 test "those who don't run the count are refused in the same words, whoever their roster names"
     with scenarios {
   play(() => {
-    count = fresh()
+    count = planned(:no_jobs)
     count.import_now(usual)
     advance(count.cora, count.id)
-    count.cora.send(Server.people.set_role(count.ann.id, :coordinator))
-    count.cora.send(Server.people.set_role(count.cy.id, :admin))
+    count.cora.send(Server.people.set_role(count.ann_id, :coordinator))
+    count.cora.send(Server.people.set_role(count.cy_id, :admin))
     for outsider in [count.ann, count.cy, count.bo] {
       told = ["flo", "di"].map(name => {
         roster = "zone,email,job\nPark,{name}@example.com,counter"
-        previewed = outsider.client.post_call(Server.rosters.preview(count.id, roster))
-        imported = outsider.client.post_call(count.importing(roster))
+        previewed = outsider.post_call(Server.rosters.preview(count.id, roster))
+        imported = outsider.post_call(importing(count.cora, count.id, roster))
         (previewed.status(), imported.status(), previewed.body, imported.body)
       })
 

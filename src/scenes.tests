@@ -3,7 +3,7 @@
 // people.tests.
 import calls { Edit, ExportCall, Seen }
 import time
-import server/scenarios { TestClient }
+import server/scenarios { Checkpoint, TestClient, checkpoint, wait }
 import ./account { signed_in }
 import ./check_ins
 import ./counts { Details }
@@ -12,6 +12,8 @@ import ./people { invited }
 import ./progress { Standing }
 import ./replies { Response }
 import ./roles { Role }
+import ./roster_preview { Preview }
+import ./rosters
 import ./rows { Answer }
 import ./teams
 import ./totals { Tally }
@@ -37,6 +39,7 @@ pub data Scene {
 pub type Layout =
   | two_zones  // Ann counts Harbor, where Cy is a decoy, and Bo counts Station, where Di is.
   | one_zone   // Ann counts Harbor, where both are decoys. Bo has no job.
+  | no_jobs    // Harbor is the one zone, and nobody has a job.
 
 pub fn planned(layout: Layout = :two_zones) -> Scene {
   cora = signed_in("admin")
@@ -46,6 +49,7 @@ pub fn planned(layout: Layout = :two_zones) -> Scene {
   ((ann, ann_id), (bo, bo_id)) = (invited("ann"), invited("bo"))
   ((cy, cy_id), (di, di_id)) = (invited("cy"), invited("di"))
   count = Scene { id, harbor, station_id, cora, ann, ann_id, bo, bo_id, cy, cy_id, di, di_id }
+  if layout is :no_jobs { return count }
 
   count.put_on_team(count.ann_id)
   if count.station_id is some(station) { count.put_on_team(count.bo_id, zone_id: station) }
@@ -100,6 +104,39 @@ pub fn Scene.send_totals(self, harbor: Int, station: Int? = none) {
   if station is some(people) { _ = @bo.send(first_total(@id, @station(), people)) }
 }
 
+pub fn Scene.preview(self, roster: Str) -> Preview {
+  @cora.send(Server.rosters.preview(@id, roster))
+}
+
+pub fn Scene.import_now(self, roster: Str) { @cora.send(importing(@cora, @id, roster)) }
+
+pub fn Scene.problems(self, roster: Str) -> List<Text> {
+  @preview(roster).lists.problems.map(problem => "{problem.row}: {problem.text}")
+}
+
+// A line for each zone and each job.
+pub fn Scene.contents(self) -> List<Text> {
+  var lines = List<Text>()
+  for zone in @cora.send(Server.zones.list(@id)) {
+    lines.push("{zone.details.name} ({zone.details.route})")
+    for person in zone.team { lines.push("{zone.details.name}: {person.name}") }
+  }
+
+  for decoy in @cora.send(Server.decoys.list(@id)) {
+    lines.push("{decoy.zone_name}: {decoy.name} at {decoy.position.spot}")
+  }
+
+  lines.sorted()
+}
+
+// A line for each account that hasn't accepted its invitation.
+pub fn Scene.invitees(self) -> List<Text> {
+  @cora.send(Server.people.list())
+    .filter(person => person.is_invited)
+    .map(person => "{person.name} {person.email} {person.role.name}")
+    .sorted()
+}
+
 // ## In any count
 
 pub fn details(name: Str, night: Str = "2027-03-01") -> Details {
@@ -122,6 +159,12 @@ pub fn advance(coordinator: TestClient, count_id: Str) {
   coordinator.send(Server.progress.advance(count_id, Seen.of(standing(coordinator, count_id))))
 }
 
+// The call that imports a roster as the coordinator's preview shows it now.
+pub fn importing(coordinator: TestClient, count_id: Str, roster: Str) -> ExportCall<()> {
+  preview = coordinator.send(Server.rosters.preview(count_id, roster))
+  Server.rosters.add(count_id, roster, Seen.of(preview.fingerprint))
+}
+
 pub fn arrival(count_id: Str, position: Position) -> ExportCall<()> {
   Server.check_ins.arrive(count_id, Seen.of(position))
 }
@@ -132,4 +175,17 @@ pub fn first_total(count_id: Str, zone_id: Str, people: Int) -> ExportCall<Tally
 
 pub fn first_answer(count_id: Str, answer: Answer, note: Str = "") -> ExportCall<Response> {
   Server.replies.send(count_id, Edit.of(Response { answer: none }, Response { answer, note }))
+}
+
+// ## Mail
+
+// Waits for the queues to empty, and returns the part before the @ for each mail.
+pub fn mailed(since: Checkpoint) -> List<Text> {
+  wait(5s)
+  since.outgoing_calls("MAIL ").map(mail => Text(mail.text["MAIL ".size..].cut('@').0)).sorted()
+}
+
+pub fn once_mail_is_sent() -> Checkpoint {
+  wait(5s)
+  checkpoint()
 }

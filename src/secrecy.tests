@@ -10,7 +10,8 @@ import ./partial_server { run_in_parts }
 import ./people { invited, invitee }
 import ./rosters
 import ./scenes {
-  Scene, advance, arrival, first_answer, new_count, new_zone, next_morning, planned, under_way,
+  Scene, advance, arrival, first_answer, importing, new_count, new_zone, next_morning, planned,
+  under_way,
 }
 import ./teams
 
@@ -188,11 +189,17 @@ test "after the close, nobody else can tell that a decoy checked in" with scenar
   })
 }
 
-fn import_roster(count: Scene, rows: Str) -> scenarios.Reply {
-  roster = "zone,name,email,job,spot\n{rows}"
-  seen = Seen.of(count.cora.send(Server.rosters.preview(count.id, roster)).fingerprint)
-  count.cora.post_call(Server.rosters.add(count.id, roster, seen))
-}
+const flo_is_decoy = """
+  zone,name,email,job,spot
+  Park,Ed,ed@example.com,counter
+  Harbor,Flo,flo@example.com,decoy,Steps
+  """
+
+const ed_is_decoy = """
+  zone,name,email,job,spot
+  Park,Flo,flo@example.com,counter
+  Station,Ed,ed@example.com,decoy,Gate
+  """
 
 test "nobody else can tell who a roster made a decoy, or where, even by a roster of their own"
     with scenarios {
@@ -204,14 +211,8 @@ test "nobody else can tell who a roster made a decoy, or where, even by a roster
     _ = worlds.secretly_either(
       owner: count.cora,
       outsiders: [count.ann, count.bo, count.cy],
-      () => import_roster(
-        count,
-        "Park,Ed,ed@example.com,counter\nHarbor,Flo,flo@example.com,decoy,Steps",
-      ),
-      () => import_roster(
-        count,
-        "Park,Flo,flo@example.com,counter\nStation,Ed,ed@example.com,decoy,Gate",
-      ),
+      () => count.cora.post_call(importing(count.cora, count.id, flo_is_decoy)),
+      () => count.cora.post_call(importing(count.cora, count.id, ed_is_decoy)),
     )
 
     roster = "zone,email,job,spot\nHarbor,flo@example.com,decoy,Steps\nPark,ed@example.com,counter"

@@ -2,22 +2,22 @@
 import test_tabs { css }
 import server/scenarios
 import ./main { play }
-import ./roster_scene { Fresh, fresh }
 import ./rosters
+import ./scenes { Scene, planned }
 
 with scenarios, test_tabs
 
 const warning =
   "A cell has more than one line. Stray quotes may have swallowed the rows after this one."
 
-fn pointed_out(count: Fresh, roster: Str) -> List<Int> {
+fn pointed_out(count: Scene, roster: Str) -> List<Int> {
   count.preview(roster).differences.filter(it => it.text == warning).map(it => it.row)
 }
 
 test "a row whose ditto mark swallows the next is pointed out" {
   (separator, phone) = (each("\t", ","), each("\"", "555"))
   play(() => {
-    count = fresh()
+    count = planned(:no_jobs)
     roster = """
       zone,name,email,job,spot,phone
       Harbor,bo,bo@example.com,counter,,{phone}
@@ -39,7 +39,7 @@ test "a row whose ditto mark swallows the next is pointed out" {
 
 test "a route of two lines is pointed out, and imported whole" {
   play(() => {
-    count = fresh()
+    count = planned(:no_jobs)
     roster = "zone,route\nPark,\"Up the hill\nthen down\"\nMall,Round the back"
     expect count.preview(roster).differences.map(it => (it.row, it.text)) == [(2, warning)]
     count.import_now(roster)
@@ -50,7 +50,7 @@ test "a route of two lines is pointed out, and imported whole" {
 
 test "so are the header, a blank row and a row with a problem, once each and in order" {
   play(() => {
-    count = fresh()
+    count = planned(:no_jobs)
     expect pointed_out(count, "\nzone,\"\nPark,\"\nMall") == [1]
     expect pointed_out(count, "zone,phone\n,\"\nPark,\"\n\n\"\n\"\nMall") == [2, 4]
     expect pointed_out(count, "zone,job\n\"A\na\",\"B\nb\"\nPark,,\"\nMall,,\"") == [2, 3]
@@ -67,7 +67,7 @@ test "two ditto marks in one row are pointed out too, but a quoted comma isn't" 
       "Monday, late",Harbor,bo@example.com,counter,555
       ",Harbor,cy@example.com,counter,"
       """
-    preview = fresh().preview(roster.replace(",", separator))
+    preview = planned(:no_jobs).preview(roster.replace(",", separator))
     expect preview.lists.jobs.map(job => job.name) == ["bo"] and preview.lists.problems.is_empty()
     expect preview.differences.map(it => "{it.row}: {it.text}") == [
       "3: A cell starts with a comma or a tab. Stray quotes may have swallowed the cells after it.",
@@ -113,7 +113,7 @@ fn Sheet.text(self) -> Text {
 
 // As a coordinator would, this takes the quotes out of each row that's pointed out, and tries
 // again.
-fn zones_once_nothing_is_said(count: Fresh, sheet: Sheet) -> List<Text> {
+fn zones_once_nothing_is_said(count: Scene, sheet: Sheet) -> List<Text> {
   var mended = copy sheet
   loop {
     preview = count.cora.send(Server.rosters.preview(count.id, mended.text())) catch refusal {
@@ -133,7 +133,7 @@ fn zones_once_nothing_is_said(count: Fresh, sheet: Sheet) -> List<Text> {
 test "no row is lost without a word" (sheets: [Sheet; 20]) {
   set_time_limit(2m)
   play(() => {
-    count = fresh()
+    count = planned(:no_jobs)
     for sheet in sheets {
       expect zones_once_nothing_is_said(count, sheet) == ["Z1", "Z2", "Z3", "Z4", "Z5"]
     }

@@ -1,13 +1,12 @@
 // Two names that differ only in their white space are the same name.
-import calls { Edit, Seen }
+import calls { Edit }
 import test_tabs { css }
 import server/scenarios { TestClient }
 import ./decoys
 import ./first_release { play_upgraded, winter }
 import ./main { play }
-import ./roster_scene { fresh }
 import ./rosters
-import ./scenes { advance, first_answer, first_total, new_count, new_zone }
+import ./scenes { advance, first_answer, first_total, importing, new_count, new_zone, planned }
 import ./zones { ZoneDetails }
 
 with scenarios, test_tabs
@@ -26,7 +25,7 @@ fn rename(cora: TestClient, count_id: Str, zone_id: Str, from: Str, to: Str) {
 test "a zone can't be added or renamed to another's name with other spacing" {
   twin = each("north  park", "north\tpark", "north\u{a0}park")
   play(() => {
-    count = fresh()
+    count = planned(:no_jobs)
     (cora, id) = (count.cora, count.id)
     park = new_zone(cora, id, "North Park")
     expect new_zone(cora, id, twin) fails e and e.message == is_taken
@@ -39,7 +38,7 @@ test "a zone can't be added or renamed to another's name with other spacing" {
 
 test "a roster's decoy goes in the saved zone, and is taken out of its total" {
   play(() => {
-    count = fresh()
+    count = planned(:no_jobs)
     (cora, id) = (count.cora, count.id)
     rename(cora, id, count.harbor, "Harbor", "North Park")
     roster = "zone,email,job,spot\nNorth  Park,di@example.com,decoy,Gate"
@@ -49,14 +48,14 @@ test "a roster's decoy goes in the saved zone, and is taken out of its total" {
 
     for _ in 0..2 { advance(cora, id) }
     _ = cora.send(first_total(id, count.harbor, 3))
-    _ = count.di.client.send(first_answer(id, :counted))
+    _ = count.di.send(first_answer(id, :counted))
     expect cora.open_tab("/counts/{id}/results").texts(css(".figure strong")) == ["2", "2"]
   })
 }
 
 test "a roster's rows that differ only in a zone's spacing agree, and add one zone" {
   play(() => {
-    count = fresh()
+    count = planned(:no_jobs)
     count.import_now(
       "zone,email,job\nNorth Park,bo@example.com,counter\nNorth\u{a0}Park,bo@example.com,counter"
     )
@@ -109,8 +108,7 @@ test "a roster's row that fits both twins is a problem, until one is renamed" {
     expect preview.differences.is_empty() and preview.lists.zones.size == 1
 
     rename(cora, winter, "twin", "North  Park", "North Park East")
-    seen = Seen.of(cora.send(Server.rosters.preview(winter, roster)).fingerprint)
-    cora.send(Server.rosters.add(winter, roster, seen))
+    cora.send(importing(cora, winter, roster))
     expect cora.send(Server.decoys.list(winter)).map(it => "{it.name} {it.zone_name}")
       == ["Gus North Park", "cy North Park", "di North Park East"]
   })

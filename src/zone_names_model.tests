@@ -1,10 +1,9 @@
 // However a name is spelled, and whichever way it comes in, a zone is only added or renamed if no
 // other has the same words. This starts from a count that has twins already.
-import calls { Edit, Seen }
+import calls { Edit }
 import server/scenarios { TestClient }
 import ./first_release { play_upgraded, winter }
-import ./rosters
-import ./scenes { new_count, new_zone }
+import ./scenes { importing, new_count, new_zone }
 import ./zones { ZoneDetails }
 
 table Words       | spaced: Str {
@@ -42,11 +41,7 @@ fn try_name(cora: TestClient, way: Way, name: Str) -> Bool {
       _ = new_zone(cora, source, name)
       cora.post_call(Server.zones.copy_from(winter, source))
     }
-    :imported => {
-      roster = "zone\n\"{name}\""
-      seen = Seen.of(cora.send(Server.rosters.preview(winter, roster)).fingerprint)
-      cora.post_call(Server.rosters.add(winter, roster, seen))
-    }
+    :imported => cora.post_call(importing(cora, winter, "zone\n\"{name}\""))
     :renamed(position) => {
       listed = cora.send(Server.zones.list(winter))
       zone = listed[Int(position) % listed.size]
