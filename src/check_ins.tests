@@ -3,7 +3,7 @@ import test_tabs { css }
 import server/scenarios { wait }
 import ./main { play }
 import ./scenes { Scene, advance, arrival, next_morning, planned, under_way }
-import ./decoys { Position }
+import ./decoys
 
 test "a coordinator is warned in the morning of a decoy who isn't home" with scenarios, test_tabs {
   play(() => {
@@ -27,7 +27,7 @@ test "a coordinator is warned in the morning of a decoy who isn't home" with sce
 }
 
 fn move_to_steps(count: Scene) {
-  change = Edit.of(count.at("Pier bench"), Position { zone_id: count.harbor, spot: "Steps" })
+  change = Edit.of(count.at("Pier bench"), count.at("Steps"))
   _ = count.cora.send(Server.decoys.move(count.id, count.cy_id, change))
 }
 

@@ -1,20 +1,18 @@
 // A closed count keeps people by their ids, and looks up their names each time that it's shown.
 import test_tabs
 import server/scenarios
-import ./decoys { Position }
+import ./decoys
 import ./main { play }
 import ./people { invited, invitee }
 import ./scenes { Scene, advance, under_way }
-import ./teams
 import ./zones
 
 // The count is ready to close. Ed is a decoy and Flo a counter, and neither has accepted.
 fn with_invitees() -> Scene {
   count = under_way()
-  (cora, on_steps) = (count.cora, Position { zone_id: count.harbor, spot: "Steps" })
-  cora.send(Server.decoys.place(count.id, invitee(cora, "ed"), on_steps))
-  cora.send(Server.teams.add(count.id, count.harbor, invitee(cora, "flo")))
-  advance(cora, count.id)
+  count.place(invitee(count.cora, "ed"), "Steps")
+  count.put_on_team(invitee(count.cora, "flo"))
+  advance(count.cora, count.id)
   count.send_totals(6, 4)
   count
 }

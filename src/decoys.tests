@@ -44,7 +44,7 @@ test "someone who is made a counter and a decoy at once gets one job" with scena
     (count, (_, ed)) = (planned(), invited("ed"))
     both = [
       Server.teams.add(count.id, count.harbor, ed),
-      Server.decoys.place(count.id, ed, Position { zone_id: count.station(), spot: "Steps" }),
+      Server.decoys.place(count.id, ed, count.at("Steps", zone_id: count.station())),
     ]
     first = each(0, 1)
     replies = tasks.map_index(2, i => count.cora.post_call(both[(first + i) % 2]))
@@ -59,7 +59,7 @@ test "the decoys are fixed once the follow-up opens" with scenarios {
   play(() => {
     (count, (_, ed)) = (planned(), invited("ed"))
     for _ in 0..2 { advance(count.cora, count.id) }
-    bench = Position { zone_id: count.harbor, spot: "Pier bench" }
+    bench = count.at("Pier bench")
     moved = Edit.of(bench, Position { ..bench, spot: "Steps" })
     reason = "Decoys can't be added, moved or removed once the follow-up is open."
     expect count.cora.send(Server.decoys.place(count.id, ed, bench)) fails e and e.message == reason

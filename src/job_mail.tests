@@ -1,11 +1,8 @@
-import calls { Seen }
 import server/scenarios { checkpoint, kill, set_peer, start, wait }
-import ./decoys { Position }
 import ./main { play }
-import ./people { id_of }
-import ./roster_rows { usual }
+import ./people
+import ./sample_rosters { usual }
 import ./scenes { advance, first_total, mailed, planned }
-import ./teams
 
 test "everyone who gets a job from an import is sent the same mail" with scenarios {
   play(() => {
@@ -32,11 +29,8 @@ test "everyone who gets a job from an import is sent the same mail" with scenari
 test "a job that's given by hand sends no mail" with scenarios {
   play(() => {
     (count, since) = (planned(:no_jobs), checkpoint())
-    count.cora.send(Server.teams.add(count.id, count.harbor, count.ann_id))
-    count.cora.send(Server.decoys.place(count.id, count.cy_id, Position {
-      zone_id: count.harbor,
-      spot: "Steps",
-    }))
+    count.put_on_team(count.ann_id)
+    count.place(count.cy_id, "Steps")
 
     expect mailed(since).is_empty()
   })
@@ -55,8 +49,7 @@ test "mail waits through an outage and a restart, unless its news is stale by th
       Harbor,di@example.com,decoy,Pier
       """)
     count.cora.send(Server.people.set_disabled(count.bo_id, true))
-    on_steps = Seen.of(Position { zone_id: count.harbor, spot: "Steps" })
-    count.cora.send(Server.decoys.remove(count.id, count.cy_id, on_steps))
+    count.remove_decoy(count.cy_id, "Steps")
     if is_closed {
       for _ in 0..2 { advance(count.cora, count.id) }
       _ = count.cora.send(first_total(count.id, count.harbor, 0))

@@ -44,9 +44,7 @@ test "a counter whose invitation is withdrawn is pointed out too" with scenarios
   play(() => {
     (count, (kim, _)) = (under_way(:one_zone), invited("kim", :coordinator))
     (ed_id, flo_id) = (invitee(count.cora, "ed"), invitee(count.cora, "flo"))
-    for id in [ed_id, flo_id] {
-      count.cora.send(Server.teams.add(count.id, count.harbor, id))
-    }
+    for id in [ed_id, flo_id] { count.put_on_team(id) }
 
     kim.send(Server.people.withdraw(ed_id))
 
@@ -73,7 +71,7 @@ test "the warning names all of a count's people who can't sign in, and nobody el
     var ids: List<Text> = [count.bo_id, kim_id, count.cy_id, count.di_id]
     for n in 1..=9 {
       id = invitee(count.cora, "e{n}")
-      count.cora.send(Server.teams.add(count.id, count.harbor, id))
+      count.put_on_team(id)
       ids.push(id)
     }
 
@@ -161,7 +159,7 @@ test "someone whose invitation has run out is pointed out, until they're invited
 test "the mark comes a week after the last invitation, even across a restart" with scenarios {
   play(() => {
     count = planned(:one_zone)
-    count.cora.send(Server.teams.add(count.id, count.harbor, invitee(count.cora, "ed")))
+    count.put_on_team(invitee(count.cora, "ed"))
     wait(day * 3)
     _ = invitee(count.cora, "ed")
     kill()

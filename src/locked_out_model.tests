@@ -2,7 +2,6 @@
 // rule of its own to compare with. Each person really tries their link and their password.
 import server/scenarios { Checkpoint, anonymous, checkpoint, day, hour, wait }
 import ./account
-import ./decoys { Position }
 import ./main { play }
 import ./people { id_of, invitee }
 import ./reset
@@ -32,8 +31,7 @@ fn recruit(count: Scene, name: Str, is_from_roster: Bool) -> Recruit {
   if is_from_roster {
     count.import_now(roster_for(name))
   } else {
-    steps = Position { zone_id: count.harbor, spot: "Steps" }
-    count.cora.send(Server.decoys.place(count.id, invitee(count.cora, name), steps))
+    count.place(invitee(count.cora, name), "Steps")
   }
 
   Recruit { id: id_of(count.cora, name), name }

@@ -1,13 +1,12 @@
-import test_tabs { css, open_tab }
+import test_tabs { css }
 import server/scenarios { TestClient, anonymous, checkpoint }
 import ./account { mailed_code, signed_in }
-import ./decoys { Position }
+import ./decoys
 import ./main { play }
 import ./people
 import ./reset
 import ./roles { Role }
 import ./scenes { planned }
-import ./teams
 import ./zones
 
 // Returns someone whom the admin has invited, and their account's id.
@@ -78,10 +77,10 @@ test "withdrawing an invitation, or disabling an account, leaves its name and jo
   is_withdrawn = each(true, false)
   play(() => {
     count = planned()
-    (cora, on_steps) = (count.cora, Position { zone_id: count.harbor, spot: "Steps" })
+    (cora, on_steps) = (count.cora, count.at("Steps"))
     (ed_id, flo_id) = (invitee(cora, "ed"), invitee(cora, "flo"))
-    cora.send(Server.decoys.place(count.id, ed_id, on_steps))
-    cora.send(Server.teams.add(count.id, count.harbor, flo_id))
+    count.place(ed_id, "Steps")
+    count.put_on_team(flo_id)
     for id in [ed_id, flo_id] {
       if is_withdrawn {
         cora.send(Server.people.withdraw(id))

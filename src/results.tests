@@ -2,7 +2,7 @@
 import test_tabs { css }
 import server/scenarios
 import ./account { joined }
-import ./decoys { Position }
+import ./decoys
 import ./main { play }
 import ./people { invited }
 import ./scenes { Scene, advance, first_answer, first_total, next_morning, under_way }
@@ -22,7 +22,7 @@ fn answered() -> Scene {
   ]
   people = more.map(((name, zone_id)) => {
     (person, id) = invited(name)
-    count.cora.send(Server.decoys.place(count.id, id, Position { zone_id, spot: "Steps" }))
+    count.place(id, "Steps", zone_id: zone_id)
     person
   })
 

@@ -1,29 +1,12 @@
 import server/scenarios { checkpoint, stored_rows }
 import ./account { signed_in }
-import ./decoys { Position }
 import ./main { play }
 import ./people { invited, invitee }
-import ./roster_rows { usual, usual_with_tabs }
 import ./rosters
-import ./scenes { advance, mailed, new_count, planned }
-import ./teams
-
-pub const faulty = """
-  zone,name,email,job,spot
-  Park,Gus,gus@example.com,counter,
-
-  Harbor,,bo@example.com,counter,
-  Harbor,,BO@example.com,decoy,Steps
-  Harbor,,kim@example.com,counter,
-  Harbor,,di@example.com,decoy,
-  Harbor,,hal@example.com,counter,
-  Harbor,Ivy,ivy@,counter,
-  Harbor,,ann@example.com,driver,
-  ,,cy@example.com,counter,
-  """
+import ./sample_rosters { faulty, usual, usual_with_tabs }
+import ./scenes { advance, could_know, mailed, new_count, planned }
 
 const disagree = "The rows for this address give different jobs, zones or spots."
-const could_know = "That person could know where a decoy is, so can't be on a team in this count."
 
 test "a preview lists what's new, and saves and mails nothing" with scenarios {
   roster = each(Text(usual), usual_with_tabs())
@@ -117,7 +100,7 @@ test "text past the header's last cell is a problem, whatever else is in the row
   separator = each(",", "\t")
   play(() => {
     count = planned(:no_jobs)
-    count.cora.send(Server.teams.add(count.id, count.harbor, count.ann_id))
+    count.put_on_team(count.ann_id)
     roster = """
       zone,route,email,job
       Harbor,B,,,C
@@ -154,11 +137,8 @@ test "someone is in place whatever the stage or their account, and isn't invited
   play(() => {
     count = planned(:no_jobs)
     (cora, id, _) = (count.cora, count.id, invitee(count.cora, "ed"))
-    cora.send(Server.teams.add(id, count.harbor, count.ann_id))
-    cora.send(Server.decoys.place(id, count.cy_id, Position {
-      zone_id: count.harbor,
-      spot: "Pier ",
-    }))
+    count.put_on_team(count.ann_id)
+    count.place(count.cy_id, "Pier ")
 
     cora.send(Server.people.set_disabled(count.ann_id, true))
     cora.send(Server.people.set_role(count.cy_id, :admin))

@@ -1,24 +1,4 @@
-pub const usual = """
-  Zone,Route,Name,Email,Job,Spot,Phone
-  harbor,,Annie,ANN@example.com,Counter,,555-0101
-  Station,"Main St, then the yard",Ed,ed@example.com,counter,,
-  station,,,cy@example.com,decoy,Ticket hall,
-  Harbor,,Flo,flo@example.com,decoy,"The ""blue"" bench",
-  Park
-  """
-
-// The same, with tabs, a byte-order mark and Windows line ends.
-pub fn usual_with_tabs(bench: Str = `"The ""blue"" bench"`) -> Text {
-  lines: List<Text> = [
-    "\u{feff}Zone\tRoute\tName\tEmail\tJob\tSpot\tPhone",
-    "harbor\t\tAnnie\tANN@example.com\tCounter\t\t555-0101",
-    "Station\tMain St, then the yard\tEd\ted@example.com\tcounter\t\t",
-    "station\t\t\tcy@example.com\tdecoy\tTicket hall\t",
-    "Harbor\t\tFlo\tflo@example.com\tdecoy\t{bench}\t",
-    "Park",
-  ]
-  lines.join("\r\n") + "\r\n"
-}
+import ./sample_rosters { usual, usual_with_tabs }
 
 fn refusal(roster: Str) -> Text {
   _ = read(roster) catch e { return e.message }

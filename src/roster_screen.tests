@@ -2,13 +2,11 @@
 import test_tabs { BrowserTab, css }
 import server/scenarios { anonymous, checkpoint, wait }
 import ./account { signed_in }
-import ./decoys { Position }
+import ./decoys
 import ./main { play }
 import ./people { invited }
 import ./reset
-import ./roster_preview { faulty }
-import ./roster_rows { usual, usual_with_tabs }
-import ./rosters { usual_contents, usual_mail }
+import ./sample_rosters { faulty, usual, usual_contents, usual_mail, usual_with_tabs }
 import ./scenes { Scene, advance, first_answer, first_total, mailed, new_zone, planned }
 import ./teams
 import ./zones
@@ -162,10 +160,7 @@ test "an import that's out of date saves nothing, and shows a fresh preview" {
     tab = open_roster(count)
     preview(tab, usual)
     if is_ann_placed {
-      kim.send(Server.decoys.place(count.id, count.ann_id, Position {
-        zone_id: count.harbor,
-        spot: "Steps",
-      }))
+      kim.send(Server.decoys.place(count.id, count.ann_id, count.at("Steps")))
     } else {
       _ = new_zone(kim, count.id, "Park")
     }
@@ -190,8 +185,8 @@ test "a roster is only offered to those who run an open count" {
     count = planned(:no_jobs)
     count.import_now(usual)
     advance(count.cora, count.id)
-    count.cora.send(Server.people.set_role(count.ann_id, :coordinator))
-    count.cora.send(Server.people.set_role(count.cy_id, :admin))
+    count.give_role(count.ann_id, :coordinator)
+    count.give_role(count.cy_id, :admin)
     for outsider in [count.ann, count.cy, count.bo] {
       tab = outsider.open_tab("/counts/{count.id}")
       expect not tab.is_visible("Roster")

@@ -3,27 +3,12 @@ import tasks
 import server/scenarios { checkpoint, count_files_containing, wait }
 import ./main { play }
 import ./people { invited }
-import ./roster_preview { Lists, faulty }
-import ./roster_rows { usual, usual_with_tabs }
+import ./roster_preview { Lists }
+import ./sample_rosters { faulty, usual, usual_contents, usual_mail, usual_with_tabs }
 import ./scenes {
-  Scene, advance, first_total, importing, mailed, new_zone, once_mail_is_sent, planned,
+  Scene, advance, could_know, first_total, importing, mailed, new_zone, once_mail_is_sent, planned,
 }
 import ./zones { ZoneDetails }
-
-pub const usual_contents: List<Text> = [
-  "Harbor ()",
-  `Harbor: Flo at The "blue" bench`,
-  "Harbor: ann",
-  "Park ()",
-  "Station (Main St, then the yard)",
-  "Station: Ed",
-  "Station: cy at Ticket hall",
-]
-
-// Ed and Flo are invited too.
-pub const usual_mail: List<Text> = ["ann", "cy", "ed", "ed", "flo", "flo"]
-
-const could_know = "That person could know where a decoy is, so can't be on a team in this count."
 
 fn zone_id(count: Scene, name: Str) -> Text {
   listed = count.cora.send(Server.zones.list(count.id))
@@ -148,10 +133,7 @@ test "a change that alters the preview's lists stops the import" with scenarios 
     (count, (kim, _)) = (planned(:no_jobs), invited("kim", :coordinator))
     (adding, id) = (importing(count.cora, count.id, usual), count.id)
     match change {
-      :place_ann => kim.send(Server.decoys.place(id, count.ann_id, Position {
-        zone_id: count.harbor,
-        spot: "Steps",
-      }))
+      :place_ann => kim.send(Server.decoys.place(id, count.ann_id, count.at("Steps")))
       :seat_ann => kim.send(Server.teams.add(id, count.harbor, count.ann_id))
       :add_park => _ = new_zone(kim, id, "Park")
       :rename_harbor => _ = kim.send(
@@ -239,8 +221,8 @@ test "those who don't run the count are refused in the same words, whoever their
     count = planned(:no_jobs)
     count.import_now(usual)
     advance(count.cora, count.id)
-    count.cora.send(Server.people.set_role(count.ann_id, :coordinator))
-    count.cora.send(Server.people.set_role(count.cy_id, :admin))
+    count.give_role(count.ann_id, :coordinator)
+    count.give_role(count.cy_id, :admin)
     for outsider in [count.ann, count.cy, count.bo] {
       told = ["flo", "di"].map(name => {
         roster = "zone,email,job\nPark,{name}@example.com,counter"

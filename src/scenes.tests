@@ -177,6 +177,9 @@ pub fn first_answer(count_id: Str, answer: Answer, note: Str = "") -> ExportCall
   Server.replies.send(count_id, Edit.of(Response { answer: none }, Response { answer, note }))
 }
 
+pub const could_know =
+  "That person could know where a decoy is, so can't be on a team in this count."
+
 // ## Mail
 
 // Waits for the queues to empty, and returns the part before the @ for each mail.

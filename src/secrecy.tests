@@ -19,11 +19,10 @@ test "counters and other decoys can't tell that a decoy is in place" with scenar
   set_time_limit(10m)
   two_worlds.run(play, worlds => {
     (count, (ed, ed_id)) = (under_way(), invited("ed"))
-    placing =
-      Server.decoys.place(count.id, ed_id, Position { zone_id: count.harbor, spot: "Steps" })
+    placing = Server.decoys.place(count.id, ed_id, count.at("Steps"))
     _ = worlds.secretly(owner: count.cora, outsiders: [count.ann, count.cy], () => {
       count.cora.send(placing)
-      ed.post_call(arrival(count.id, on_steps(count.harbor)))
+      ed.post_call(arrival(count.id, count.at("Steps")))
     })
   })
 }
@@ -34,7 +33,7 @@ test "nobody else can tell what a decoy answered, even a counter who has been pr
   run_in_parts(worlds => {
     count = next_morning()
     count.send_totals(6, 4)
-    count.cora.send(Server.people.set_role(count.ann_id, :coordinator))
+    count.give_role(count.ann_id, :coordinator)
     _ = worlds.secretly(
       owner: count.cora,
       outsiders: [count.ann, count.bo, count.di, joined("mal")],
@@ -54,10 +53,11 @@ test "a closed count shows nothing of what its decoys do in an open one" with sc
     spring = new_count(count.cora, "Spring count")
     park = new_zone(count.cora, spring, "Park")
     count.cora.send(Server.teams.add(spring, park, count.ann_id))
+    in_park = Position { zone_id: park, spot: "Steps" }
     _ = worlds.secretly(
       owner: count.cora,
       outsiders: [count.ann, count.di],
-      () => count.cora.post_call(Server.decoys.place(spring, count.cy_id, on_steps(park))),
+      () => count.cora.post_call(Server.decoys.place(spring, count.cy_id, in_park)),
     )
 
     for _ in 0..2 { advance(count.cora, spring) }
@@ -67,7 +67,7 @@ test "a closed count shows nothing of what its decoys do in an open one" with sc
 
 // Ann is made a coordinator, and tries to place someone who may be a decoy in her own count.
 fn pry_from_another_count(count: Scene, person_id: Str) {
-  count.cora.send(Server.people.set_role(count.ann_id, :coordinator))
+  count.give_role(count.ann_id, :coordinator)
   spring = new_count(count.ann, "Spring count")
   in_park = Position { zone_id: new_zone(count.ann, spring, "Park"), spot: "Gate" }
   for id in [copy count.id, spring] {
@@ -85,8 +85,10 @@ test "nobody can tell who is a decoy during planning, even from another count" w
     _ = worlds.secretly_either(
       owner: count.cora,
       outsiders: [count.ann, count.cy],
-      () => count.cora.post_call(Server.decoys.place(count.id, ed_id, on_steps(count.harbor))),
-      () => count.cora.post_call(Server.decoys.place(count.id, flo_id, on_steps(count.station()))),
+      () => count.cora.post_call(Server.decoys.place(count.id, ed_id, count.at("Steps"))),
+      () => count.cora.post_call(
+        Server.decoys.place(count.id, flo_id, count.at("Steps", zone_id: count.station()))
+      ),
     )
 
     pry_from_another_count(count, ed_id)
@@ -96,14 +98,12 @@ test "nobody can tell who is a decoy during planning, even from another count" w
   })
 }
 
-fn on_steps(zone_id: Str) -> Position { Position { zone_id, spot: "Steps" } }
-
 test "neither zone's team, nor another decoy, can tell that a decoy was moved" with scenarios {
   set_time_limit(10m)
   is_night = each(false, true)
   two_worlds.run(play, worlds => {
     count = if is_night { under_way() } else { planned() }
-    change = Edit.of(count.at("Pier bench"), on_steps(count.station()))
+    change = Edit.of(count.at("Pier bench"), count.at("Steps", zone_id: count.station()))
     _ = worlds.secretly(
       owner: count.cora,
       outsiders: [count.ann, count.bo, count.di],
@@ -135,14 +135,14 @@ test "a counter who is an admin can't tell who was once a decoy" with scenarios 
   set_time_limit(10m)
   run_in_parts(worlds => {
     count = under_way()
-    (ed_id, steps) = (invitee(count.cora, "ed"), on_steps(count.harbor))
-    count.cora.send(Server.people.set_role(count.ann_id, :admin))
+    (ed_id, steps) = (invitee(count.cora, "ed"), count.at("Steps"))
+    count.give_role(count.ann_id, :admin)
     _ = worlds.secretly(owner: count.cora, outsiders: [count.ann, count.bo], () => {
       count.cora.send(Server.decoys.place(count.id, ed_id, steps))
       count.cora.post_call(Server.decoys.remove(count.id, ed_id, Seen.of(steps)))
     })
 
-    count.cora.send(Server.teams.remove(count.id, count.harbor, count.ann_id))
+    count.take_off_team(count.ann_id)
     _ = count.ann.post_call(Server.teams.add(count.id, count.harbor, ed_id))
 
     // Either of these tells Cora that Ed was a decoy.
@@ -161,12 +161,12 @@ test "nobody else can tell that someone who can't sign in is a decoy" with scena
   two_worlds.run(play, worlds => {
     count = under_way()
     ed_id = invitee(count.cora, "ed")
-    count.cora.send(Server.people.set_role(count.ann_id, :coordinator))
-    count.cora.send(Server.people.set_role(count.cy_id, :admin))
+    count.give_role(count.ann_id, :coordinator)
+    count.give_role(count.cy_id, :admin)
     _ = worlds.secretly(
       owner: count.cora,
       outsiders: [count.ann, count.cy],
-      () => count.cora.post_call(Server.decoys.place(count.id, ed_id, on_steps(count.harbor))),
+      () => count.cora.post_call(Server.decoys.place(count.id, ed_id, count.at("Steps"))),
     )
 
     _ = count.ann.post_call(Server.people.set_disabled(ed_id, true))
@@ -185,7 +185,7 @@ test "after the close, nobody else can tell that a decoy checked in" with scenar
 
     count.send_totals(6, 4)
     for _ in 0..2 { advance(count.cora, count.id) }
-    count.cora.send(Server.people.set_role(count.ann_id, :coordinator))
+    count.give_role(count.ann_id, :coordinator)
   })
 }
 
@@ -206,8 +206,8 @@ test "nobody else can tell who a roster made a decoy, or where, even by a roster
   set_time_limit(10m)
   two_worlds.run(play, worlds => {
     count = under_way()
-    count.cora.send(Server.people.set_role(count.ann_id, :coordinator))
-    count.cora.send(Server.people.set_role(count.cy_id, :admin))
+    count.give_role(count.ann_id, :coordinator)
+    count.give_role(count.cy_id, :admin)
     _ = worlds.secretly_either(
       owner: count.cora,
       outsiders: [count.ann, count.bo, count.cy],

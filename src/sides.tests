@@ -9,7 +9,7 @@ import ./people { invited, invitee }
 import ./progress
 import ./results
 import ./scenes {
-  advance, arrival, first_answer, new_count, new_zone, planned, standing, under_way,
+  advance, arrival, could_know, first_answer, new_count, new_zone, planned, standing, under_way,
 }
 import ./teams
 import ./totals { Tally }
@@ -17,7 +17,6 @@ import ./zones { ZoneDetails }
 import ./check_ins
 import ./counts
 
-const could_know = "That person could know where a decoy is, so can't be on a team in this count."
 const still_a_decoy = "You're a decoy in this count, so another coordinator has to run it."
 
 const was_a_counter =

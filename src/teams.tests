@@ -49,8 +49,7 @@ test "a coordinator, a disabled account or a made-up one can't be put on a team"
     expect count.cora.send(Server.volunteers.available(count.id, "")).is_empty()
     expect count.cora.send(Server.volunteers.available_for_team(count.id, "")).is_empty()
     for person_id in [boss, leaver, "nobody"] {
-      expect count.cora.send(Server.teams.add(count.id, count.harbor, person_id)) fails e
-        and e.kind is :invalid
+      expect count.put_on_team(person_id) fails e and e.kind is :invalid
     }
   })
 }
@@ -58,7 +57,7 @@ test "a coordinator, a disabled account or a made-up one can't be put on a team"
 test "a counter who is made a coordinator can't run that count, or leave its team" with scenarios {
   play(() => {
     count = planned()
-    count.cora.send(Server.people.set_role(count.ann_id, :coordinator))
+    count.give_role(count.ann_id, :coordinator)
     expect count.ann.send(Server.zones.list(count.id)) fails e and e.kind is :forbidden
     expect count.ann.send(Server.teams.remove(count.id, count.harbor, count.ann_id)) fails e
       and e.message == "You're a counter in this count, so another coordinator has to run it."

@@ -3,7 +3,6 @@ import server/scenarios { wait }
 import ./account { signed_in }
 import ./main { play }
 import ./scenes { new_count, new_zone, planned }
-import ./decoys
 
 test "a coordinator adds, renames and removes zones" with scenarios, test_tabs {
   play(() => {
@@ -74,8 +73,7 @@ test "copying zones skips those that are there, and brings no teams or decoys"
 test "removing a zone frees its team" with scenarios {
   play(() => {
     count = planned()
-    bench = Seen.of(decoys.Position { zone_id: count.harbor, spot: "Pier bench" })
-    count.cora.send(Server.decoys.remove(count.id, count.cy_id, bench))
+    count.remove_decoy(count.cy_id, "Pier bench")
     count.cora.send(Server.zones.remove(count.id, count.harbor, Seen.of(ZoneDetails {
       name: "Harbor",
     })))
