@@ -10,7 +10,7 @@ import ./people { invited, invitee }
 import ./replies { Response }
 import ./results
 import ./rows { Answer }
-import ./scenes { advance, first_answer, first_total, new_count, new_zone }
+import ./scenes { advance, first_answer, first_total, new_count, new_zone, next_morning, planned }
 import ./teams
 
 with scenarios, test_tabs
@@ -218,5 +218,35 @@ test "a large count that has already closed gets the wider range, which fits a p
     for part in ["html", ".headline", ".likely"] {
       expect not tab.overflows_horizontally(css(part))
     }
+  })
+}
+
+test "a decoy who never answered is told so after the close, and sees the results" {
+  play(() => {
+    count = next_morning(:one_zone)
+    count.send_totals(41)
+    _ = count.cy.send(first_answer(count.id, :counted))
+    advance(count.cora, count.id)
+    phone = count.di.open_tab("/counts/{count.id}")
+    expect phone.is_visible("The count closed before you answered, so it treats you as uncertain.")
+    expect phone.count(css("form")) == 0
+    phone.click("Results")
+    expect figures(phone) == ["39", "39", "80", "No figure"]
+  })
+}
+
+test "a count with no decoys can be run to its close, with a warning, and has no figures" {
+  play(() => {
+    count = planned(:no_jobs)
+    tab = count.cora.open_tab("/counts/{count.id}")
+    expect tab.is_visible("Without decoys, there's no way to estimate who was missed.")
+    advance(count.cora, count.id)
+    _ = count.cora.send(first_total(count.id, count.harbor, 12))
+    for _ in 0..2 { advance(count.cora, count.id) }
+    tab.visit("/counts/{count.id}/results")
+    expect tab.is_visible("Final estimate")
+    expect figures(tab) == ["No figure", "No figure", "No figure", "No figure"]
+    expect tab.texts(css(".bar-caption > :first-child"))
+      == ["12 seen by the teams", "12 seen by the teams"]
   })
 }

@@ -84,3 +84,16 @@ test "when a decoy got home stays hidden from counters after the close" with sce
     expect count.ann.send(Server.decoys.list(count.id))[0].last_heard is none
   })
 }
+
+test "during planning a decoy sees their spot, and can't say where they are"
+    with scenarios, test_tabs {
+  play(() => {
+    count = planned(:no_jobs)
+    count.place(count.cy_id, "Steps")
+    phone = count.cy.open_tab("/counts/{count.id}")
+    expect phone.is_visible("Steps")
+    expect not phone.is_visible("I'm at my spot") and not phone.is_visible("I'm home safe")
+    expect count.cy.send(Server.check_ins.go_home(count.id)) fails e
+      and e.message == "The night hasn't started yet."
+  })
+}

@@ -98,3 +98,29 @@ test "withdrawing an invitation, or disabling an account, leaves its name and jo
     expect team.map(person => person.name) == ["ann", "flo"]
   })
 }
+
+test "People shows who has accepted, and only an invitation can be withdrawn"
+    with scenarios, test_tabs {
+  play(() => {
+    cora = signed_in("admin")
+    (_, _) = (invited("ann"), invitee(cora, "ed"))
+    office = cora.open_tab("/people")
+    others: List<Text> = [
+      "Admin admin@example.com Admin Active",
+      "ann ann@example.com Volunteer Active",
+    ]
+    expect office.texts(css("tbody tr")) == others + ["ed ed@example.com Volunteer Invited"]
+    for (item, status) in [("Disable account", "Disabled"), ("Enable account", "Invited")] {
+      office.click("More for ed@example.com")
+      office.click(item)
+      expect office.texts(css("tbody tr")) == others + ["ed ed@example.com Volunteer {status}"]
+    }
+
+    office.click("More for ed@example.com")
+    office.click("Withdraw invitation")
+    expect office.texts(css("tbody tr")) == others
+    office.click("More for ann@example.com")
+    expect office.texts(css("[role=menuitem]"))
+      == ["Make coordinator", "Make admin", "Disable account"]
+  })
+}

@@ -8,6 +8,7 @@ import ./scenes {
   advance, details, first_answer, first_total, new_count, new_zone, next_morning, planned, standing,
 }
 import ./counts
+import ./teams
 
 fn confirm(tab: BrowserTab, button: Str) {
   tab.click(button)
@@ -125,5 +126,18 @@ test "nothing changes a closed count, even after a restart" with scenarios {
     expect new_zone(count.cora, count.id, "Park") fails e and e.message == reason
     expect advance(count.cora, count.id) fails e and e.message == reason
     expect standing(count.cora, count.id) == final
+  })
+}
+
+test "the overview names up to eight zones that have no team" with scenarios, test_tabs {
+  play(() => {
+    count = planned(:no_jobs)
+    id = new_count(count.cora, "Spring count")
+    zone_ids = "A B C D E F G H I".words().list().map(name => new_zone(count.cora, id, name))
+    tab = count.cora.open_tab("/counts/{id}")
+    expect tab.is_visible("No team yet for 9 zones.")
+    count.cora.send(Server.teams.add(id, zone_ids[0], count.ann_id))
+    wait(5s)
+    expect tab.is_visible("No team yet for B, C, D, E, F, G, H, and I.")
   })
 }

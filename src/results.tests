@@ -1,11 +1,13 @@
 // Each expected figure here was worked out by hand.
 import test_tabs { css }
 import server/scenarios
-import ./account { joined }
+import ./account { joined, signed_in }
 import ./decoys
 import ./main { play }
 import ./people { invited }
-import ./scenes { Scene, advance, first_answer, first_total, next_morning, under_way }
+import ./scenes {
+  Scene, advance, first_answer, first_total, new_count, new_zone, next_morning, under_way,
+}
 
 // The harbor's total is 60. Of its decoys, two were counted, one is unsure and one wasn't there.
 // The station's is 25. One was counted, two were missed and one never answers.
@@ -139,5 +141,19 @@ test "a counter sees the decoys and the results after the close, but a stranger 
     stranger = joined("mal")
     expect stranger.send(Server.results.of(count.id)) fails e and e.kind is :not_found
     expect stranger.send(Server.decoys.list(count.id)) fails e and e.kind is :not_found
+  })
+}
+
+test "the download runs no formula in a zone's name, and splits none" with scenarios, test_tabs {
+  play(() => {
+    cora = signed_in("admin")
+    id = new_count(cora)
+    zone_ids = ["=1+1", "Pier, north"].map(name => new_zone(cora, id, name))
+    for _ in 0..2 { advance(cora, id) }
+    for zone_id in zone_ids { _ = cora.send(first_total(id, zone_id, 5)) }
+    tab = cora.open_tab("/counts/{id}/results")
+    tab.click("Download CSV")
+    expect tab.downloads()[0].text().lines().filter(line => line.has(','))[5..]
+      == [`"'=1+1","5","0","0","0"`, `"Pier, north",5,0,0,0`]
   })
 }

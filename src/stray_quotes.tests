@@ -59,6 +59,28 @@ test "so are the header, a blank row and a row with a problem, once each and in 
   })
 }
 
+test "a row's note about quotes comes before its other notes, and after the row above's" {
+  play(() => {
+    count = planned(:no_jobs)
+    roster = """
+      zone,name,email,job,spot,phone
+      Harbor,Annie,ann@example.com,counter,,"555
+      556"
+      Harbor,,cy@example.com,decoy,"Gate
+      north side"
+      """
+    tab = count.cora.open_tab("/counts/{count.id}/roster")
+    tab.type("Paste a roster", roster)
+    tab.click("Preview")
+    expect tab.texts(css("[data-list='Worth a look'] tbody tr"))
+      == ["2 {warning}", "2 Annie is saved as ann.", "3 {warning}"]
+    lists = count.preview(roster).lists
+    expect lists.problems.is_empty()
+    expect lists.jobs.map(job => "{job.name} {job.spot else "counts"}")
+      == ["ann counts", "cy Gate\nnorth side"]
+  })
+}
+
 test "two ditto marks in one row are pointed out too, but a quoted comma isn't" {
   separator = each("\t", ",")
   play(() => {

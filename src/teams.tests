@@ -3,7 +3,7 @@ import test_tabs { css }
 import server/scenarios
 import ./account { signed_in }
 import ./main { play }
-import ./people { invited }
+import ./people { invited, invitee }
 import ./scenes { new_count, new_zone, planned }
 
 test "a coordinator picks a team, whose counters then see their zone" with scenarios, test_tabs {
@@ -70,5 +70,22 @@ test "a stale screen can't take a counter off a team that they've moved to" with
     count = planned()
     expect count.cora.send(Server.teams.remove(count.id, count.station(), count.ann_id)) fails e
       and e.message == "That person has already left this team."
+  })
+}
+
+test "at most 50 volunteers are offered, and a search finds the rest" with scenarios, test_tabs {
+  set_time_limit(2m)
+  play(() => {
+    cora = signed_in("admin")
+    id = new_count(cora)
+    _ = new_zone(cora, id, "Harbor")
+    for n in reverse 10..=60 { _ = invitee(cora, "v{n}") }
+    office = cora.open_tab("/counts/{id}/zones")
+    office.click("Choose the team for Harbor")
+    office.type("Counters", "example")
+    expect office.texts(css("[role=option]"))
+      == List.filled_by(50, i => "v{10 + i} (v{10 + i}@example.com, invited)")
+    office.type("Counters", "v60")
+    expect office.texts(css("[role=option]")) == ["v60 (v60@example.com, invited)"]
   })
 }
