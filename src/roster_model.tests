@@ -6,7 +6,7 @@ import ../share/stages { Stage }
 import ./decoys
 import ./main { play }
 import ./people { invited }
-import ./roster_preview
+import ./roster_types
 import ./scenes { Scene, advance, mailed, planned }
 
 // Only Harbor is saved at first. Kim is a coordinator, and Ed and Flo have no accounts.
@@ -115,7 +115,7 @@ fn Model.contents(self) -> List<Text> {
   (zones + jobs).sorted()
 }
 
-fn listed_contents(lists: roster_preview.Lists) -> List<Text> {
+fn listed_contents(lists: roster_types.Lists) -> List<Text> {
   lists.zones.map(zone => "{zone.name} ({zone.route})")
     + lists.jobs.map(job => "{job.zone}: {job.name}{job.spot.map(it => " at {it}") else ""}")
 }

@@ -2,9 +2,11 @@ import server/scenarios { checkpoint, stored_rows }
 import ./account { signed_in }
 import ./main { play }
 import ./people { invited, invitee }
+import ./roster_types { Invitee, Lists, NewJob }
 import ./rosters
 import ./sample_rosters { faulty, usual, usual_with_tabs }
 import ./scenes { advance, could_know, mailed, new_count, planned }
+import ./zones { ZoneDetails }
 
 const disagree = "The rows for this address give different jobs, zones or spots."
 

@@ -6,12 +6,14 @@ import ./account_mail
 import ./decoys { Position }
 import ./invitations
 import ./job_mail
-import ./roster_preview { NewJob, Preview, Site }
+import ./roster_people { Site }
+import ./roster_preview
+import ./roster_types { NewJob, Preview }
 import ./rows { Zone }
 import ./state { database, State }
 import ./teams
 
-// secrecy.stet can't call a query that uses a port, so keep all the logic in roster_preview.stet.
+// secrecy.stet can't call a query that uses a port, so keep all the logic in roster_preview.of.
 export query preview(user: User, count_id: Text, roster: Text) -> Preview {
   accounts = database.members()
   site = Site { accounts, can_send_mail: account_mail.can_send() }

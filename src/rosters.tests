@@ -3,7 +3,7 @@ import tasks
 import server/scenarios { checkpoint, count_files_containing, wait }
 import ./main { play }
 import ./people { invited }
-import ./roster_preview { Lists }
+import ./roster_types { Lists }
 import ./sample_rosters { faulty, usual, usual_contents, usual_mail, usual_with_tabs }
 import ./scenes {
   Scene, advance, could_know, first_total, importing, mailed, new_zone, once_mail_is_sent, planned,

@@ -12,7 +12,7 @@ import ./people { invited }
 import ./progress { Standing }
 import ./replies { Response }
 import ./roles { Role }
-import ./roster_preview { Preview }
+import ./roster_types { Preview }
 import ./rosters
 import ./rows { Answer }
 import ./teams

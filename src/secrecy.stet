@@ -14,7 +14,9 @@ import ./progress
 import ./replies
 import ./results
 import ./roles { Role }
+import ./roster_people
 import ./roster_preview
+import ./roster_types
 import ./rosters
 import ./rows { InCount, Name }
 import ./state { Job, State }
@@ -58,7 +60,7 @@ type Told =
   | zones(Outcome<List<zones.ListedZone>>)
   | volunteers(Outcome<List<volunteers.Candidate>>)
   | locked_out(Outcome<List<volunteers.Volunteer>>)
-  | roster(Outcome<roster_preview.Preview>)
+  | roster(Outcome<roster_types.Preview>)
 
 fn ask(db: State, user: User, count_id: Text, query: Query) -> Told {
   match query {
@@ -74,7 +76,7 @@ fn ask(db: State, user: User, count_id: Text, query: Query) -> Told {
     :locked_out(accounts, now) =>
       :locked_out(outcome(() => volunteers.find_locked_out(user, db, accounts, now, count_id)))
     :roster(accounts, can_send_mail, roster) => {
-      site = roster_preview.Site { accounts, can_send_mail }
+      site = roster_people.Site { accounts, can_send_mail }
       :roster(outcome(() => roster_preview.of(user, db, site, count_id, roster)))
     }
   }

@@ -2,7 +2,7 @@
 import fields
 import locale
 import extra/data_table { Column, DataTable }
-import ../../src/roster_preview { Lists, NewJob, Preview, Remark }
+import ../../src/roster_types { Lists, NewJob, Preview, Remark }
 
 // A line of any of the tables, which sort and search by the fields that they show.
 data Line {

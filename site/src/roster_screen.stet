@@ -5,7 +5,7 @@ import router
 import uploads
 import widgets/toasts
 import ../../src/counts
-import ../../src/roster_preview { Preview }
+import ../../src/roster_types { Preview }
 import ../../src/rosters
 import ../../share/roster_size
 import ./count_layout { CountLayout }
