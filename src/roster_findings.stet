@@ -12,7 +12,7 @@ pub data Findings {
   people_in_place: Set<Text> = Set(),
   zone_rows_in_place: Int = 0,
   problems: List<Remark> = [],
-  differences: List<Remark> = [],
+  worth_a_look: List<Remark> = [],
 }
 
 pub fn Findings.add_zone(edit self, details: ZoneDetails) {
@@ -26,10 +26,20 @@ pub fn Findings.add_person(edit self, person: NamedPerson, recruit: Recruit?) {
   }
 }
 
+// The same text could be a cell that was quoted on purpose, so these aren't problems.
+pub fn Findings.point_out_quotes(edit self, suspects: [(Int, Swallowed)]) {
+  for (row, what) in suspects { @worth_a_look.push(Remark { row, text: warning(what) }) }
+}
+
+table warning(what: Swallowed) -> Str {
+  :later_rows  => "A cell has more than one line. Stray quotes may have swallowed the rows after this one."
+  :later_cells => "A cell starts with a comma or a tab. Stray quotes may have swallowed the cells after it."
+}
+
 pub fn Findings.point_out_differences(edit self, row: Row, zone: NamedZone, person: NamedPerson) {
-  if zone.saved_id is not none and differs(row.route, zone.route) {
-    kept = if zone.route.is_blank() { "no route" } else { "the route “{zone.route}”" }
-    @point_out(row, "{zone.name} is saved with {kept}, and stays that way.")
+  if zone is :saved(_, saved) and differs(row.route, saved.route) {
+    kept = if saved.route.is_blank() { "no route" } else { "the route “{saved.route}”" }
+    @point_out(row, "{saved.name} is saved with {kept}, and stays that way.")
   }
 
   if not row.email.is_empty() and differs(row.name, person.name) {
@@ -41,7 +51,7 @@ pub fn Findings.point_out_differences(edit self, row: Row, zone: NamedZone, pers
 fn differs(cell: Str, kept: Str) -> Bool { not cell.is_empty() and cell != tidy(kept) }
 
 fn Findings.point_out(edit self, row: Row, text: Str) {
-  @differences.push(Remark { row: row.number, text })
+  @worth_a_look.push(Remark { row: row.number, text })
 }
 
 // A counter who is a coordinator can see the new accounts and their ids. So people go by address,
@@ -59,12 +69,6 @@ pub fn Findings.into_preview(self) -> Preview {
     fingerprint: lists.fingerprint(),
     lists,
     rows_in_place: @people_in_place.size + @zone_rows_in_place,
-    differences: @differences.sorted_by(remark => remark.row),
+    differences: @worth_a_look.sorted_by(remark => remark.row),
   }
-}
-
-// The same text could be a cell that was quoted on purpose, so these aren't problems.
-pub table warning(what: Swallowed) -> Str {
-  :later_rows  => "A cell has more than one line. Stray quotes may have swallowed the rows after this one."
-  :later_cells => "A cell starts with a comma or a tab. Stray quotes may have swallowed the cells after it."
 }

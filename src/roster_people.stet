@@ -32,6 +32,7 @@ pub fn address_key(email: Str) -> Text { unicode.fold_simple(unicode.nfd(email))
 // A name is repeated for each of its person's rows. One that's cut to this is still too long.
 const most_name_bytes = 500
 
+// The map is by `address_key`.
 pub fn people_in(rows: [Row], db: State, accounts: Members) -> Map<Text, NamedPerson> {
   var found = Map<Text, NamedPerson>(), first_posts = Map<Text, (Job?, Text, Text)>()
   for row in rows {
@@ -72,11 +73,12 @@ pub fn NamedPerson.to_add(
 
   spot: Spot? = if row.spot.is_empty() { none } else { as_spot(row.spot) }
   if @member is some(member) and db.post_of(user, count_id, member.id) is some(post) {
-    if zone.saved_id == post.zone_id and post.spot.map(it => tidy(it)) == spot { return none }
+    is_in_zone = zone is :saved(id, _) and id == post.zone_id
+    if is_in_zone and post.spot.map(it => tidy(it)) == spot { return none }
   }
 
   if spot is not none { _ = db.count_to_change(user, count_id, :place_decoys) }
-  job = NewJob { name: @name, email: @email, zone: zone.name, spot }
+  job = NewJob { name: @name, email: @email, zone: zone.spelling(), spot }
   member = @member else return Recruit { job, invitation: @invitation(site) }
   volunteers.check_can_be(job.kind(), user, db, site.accounts, count_id, member.id)
   Recruit { job, invitation: none }

@@ -1,7 +1,7 @@
 // Works out what a roster would add to a count, and what's wrong with it. This saves nothing.
 import server/backend { User }
 import ./roster_cells
-import ./roster_findings { Findings, warning }
+import ./roster_findings { Findings }
 import ./roster_people { Site, address_key, people_in }
 import ./roster_rows { Roster }
 import ./roster_types { Preview, Remark }
@@ -15,10 +15,8 @@ pub fn of(user: User, db: State, site: Site, count_id: Str, roster: Str) -> Prev
   _ = db.count_to_change(user, count_id, :set_up)
   Roster { rows, suspects } = roster_rows.read(roster)
   (named_zones, named_people) = (zones_in(rows, db, count_id), people_in(rows, db, site.accounts))
-  var findings = Findings {
-    differences: suspects.map(((row, what)) => Remark { row, text: warning(what) }),
-  }
-
+  var findings = Findings {}
+  findings.point_out_quotes(suspects)
   for row in rows {
     zone = named_zones[zone_name_key(row.zone)]
     person = named_people[address_key(row.email)]

@@ -29,7 +29,8 @@ pub Lists is Json
 // The page sends this back in place of the lists, which can be several times the roster's size.
 pub fn Lists.fingerprint(self) -> Text { codec.hex(sha256.sha256(json.encode(self))) }
 
-// `differences` are only pointed out.
+// `differences` is what the page lists as "Worth a look", which has the warnings about quotes too.
+// None of it stops an import.
 pub data Preview { lists: Lists, fingerprint: Text, rows_in_place: Int, differences: List<Remark> }
 
 pub fn NewJob.kind(self) -> Job {

@@ -2,33 +2,34 @@
 import calls
 import ./roster_cells { as_name, as_route }
 import ./roster_rows { Row }
-import ./rows { zone_name_key }
+import ./rows { Zone, zone_name_key }
 import ./state { State }
 import ./zones { ZoneDetails }
 
-// A saved zone has its own name and route. A new one has the first of each that a row gives.
-pub data NamedZone {
-  saved_id: Text?,
-  name: Text,
-  route: Text,
-  has_two_routes: Bool = false,
-  is_ambiguous: Bool = false,
+// A name is ambiguous if an earlier release saved several zones that have it.
+pub type NamedZone = saved(id: Text, zone: Zone) | new(NewZone) | ambiguous
+
+// This has the first name and the first route that a row gives.
+pub data NewZone { name: Text, route: Text = "", has_two_routes: Bool = false }
+
+fn look_up(name: Str, db: State, count_id: Str) -> NamedZone {
+  match db.zone_ids_named(count_id, name) {
+    [] => :new(NewZone { name })
+    [id] => :saved(id, db.zone(count_id, id))
+    else => :ambiguous
+  }
 }
 
-fn NamedZone.new(name: Str, db: State, count_id: Str) -> NamedZone {
-  ids = db.zone_ids_named(count_id, name)
-  [id] = ids else return NamedZone { saved_id: none, name, route: "", is_ambiguous: ids.size > 1 }
-  saved = db.zone(count_id, id)
-  NamedZone { saved_id: id, name: saved.name, route: saved.route }
-}
-
+// The map is by `zone_name_key`.
 pub fn zones_in(rows: [Row], db: State, count_id: Str) -> Map<Text, NamedZone> {
   var found = Map<Text, NamedZone>()
   for row in rows {
-    edit zone = found.get_or_insert(zone_name_key(row.zone), NamedZone(row.zone, db, count_id))
-    if zone.saved_id is not none or row.route.is_empty() { continue }
-    if zone.route.is_empty() { zone.route = row.route }
-    if zone.route != row.route { zone.has_two_routes = true }
+    edit named = found.get_or_insert(zone_name_key(row.zone), look_up(row.zone, db, count_id))
+    if row.route.is_empty() { continue }
+    if edit named is :new(zone) {
+      if zone.route.is_empty() { zone.route = row.route }
+      if zone.route != row.route { zone.has_two_routes = true }
+    }
   }
 
   found
@@ -36,14 +37,24 @@ pub fn zones_in(rows: [Row], db: State, count_id: Str) -> Map<Text, NamedZone> {
 
 // The zone as this row gives it, or none if it's saved already.
 pub fn NamedZone.to_add(self, row: Row) -> ZoneDetails? {
-  if @saved_id is not none { return none }
-  if @is_ambiguous {
-    fail calls.invalid("More than one saved zone has that name. Rename one under Zones first.")
+  match self {
+    :saved(_, _) => none
+    :new(zone) if zone.has_two_routes and not row.route.is_empty() =>
+      fail calls.invalid("The rows for this zone give different routes.")
+    :new(zone) => ZoneDetails { name: as_name(zone.name), route: as_route(row.route) }
+    :ambiguous => fail ambiguity()
   }
+}
 
-  if @has_two_routes and not row.route.is_empty() {
-    fail calls.invalid("The rows for this zone give different routes.")
+// Its name as it's saved, or as it will be.
+pub fn NamedZone.spelling(self) -> Text {
+  match self {
+    :saved(_, zone) => zone.name
+    :new(zone) => zone.name
+    :ambiguous => fail ambiguity()
   }
+}
 
-  ZoneDetails { name: as_name(@name), route: as_route(row.route) }
+fn ambiguity() -> calls.CallError {
+  calls.invalid("More than one saved zone has that name. Rename one under Zones first.")
 }
