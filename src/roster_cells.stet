@@ -1,5 +1,6 @@
 // The checks of a roster's row that need nothing but its own cells.
 import calls
+import fields { Fields }
 import ./roster_rows { Row }
 import ./rows { Name, Note, Spot }
 import ./state { Job }
@@ -22,16 +23,16 @@ pub fn check(row: Row) {
   }
 }
 
-// These give the reasons that the forms do, which are in rows.stet.
+pub fn as_name(cell: Str) -> Name { Name.of(cell) else fail refusal<Name>(cell) }
+pub fn as_route(cell: Str) -> Note { Note.of(cell) else fail refusal<Note>(cell) }
+pub fn as_spot(cell: Str) -> Spot { Spot.of(cell) else fail refusal<Spot>(cell) }
 
-pub fn as_name(cell: Str) -> Name {
-  Name.of(cell) else fail calls.invalid("Enter a name of up to 100 characters.")
-}
+// `of` doesn't say why a cell doesn't fit. Reading it as a form's field gives the type's message.
+fn refusal<T: Fields + Owned>(cell: Str) -> calls.CallError {
+  sent = fields.Sent { name: "", value: :borrowed(cell) }
+  _ = fields.read_sent<T>([sent], :written, input => T.get_whole(edit input)) catch problem {
+    return calls.invalid("{problem.reason}")
+  }
 
-pub fn as_route(cell: Str) -> Note {
-  Note.of(cell) else fail calls.invalid("Keep this to 1,000 characters.")
-}
-
-pub fn as_spot(cell: Str) -> Spot {
-  Spot.of(cell) else fail calls.invalid("Describe the spot in up to 300 characters.")
+  panic("the cell didn't fit its type")
 }

@@ -77,10 +77,11 @@ pub fn NamedPerson.to_add(
     if is_in_zone and post.spot.map(it => tidy(it)) == spot { return none }
   }
 
-  if spot is not none { _ = db.count_to_change(user, count_id, :place_decoys) }
+  kind = job_of(row) else panic("the row's cells have been checked")
+  if kind is :decoy { _ = db.count_to_change(user, count_id, :place_decoys) }
   job = NewJob { name: @name, email: @email, zone: zone.spelling(), spot }
   member = @member else return Recruit { job, invitation: @invitation(site) }
-  volunteers.check_can_be(job.kind(), user, db, site.accounts, count_id, member.id)
+  volunteers.check_can_be(kind, user, db, site.accounts, count_id, member.id)
   Recruit { job, invitation: none }
 }
 

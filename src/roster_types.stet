@@ -3,12 +3,11 @@ import codec
 import json { Json }
 import sha256
 import ./rows { Name, Spot }
-import ./state { Job }
 import ./zones { ZoneDetails }
 
 pub data Invitee { name: Name, email: Text }
 
-// Only a decoy has a spot.
+// `duty.of(spot)` says which job it is.
 pub data NewJob { name: Text, email: Text, zone: Text, spot: Spot? }
 
 pub data Remark { row: Int, text: Text }
@@ -32,7 +31,3 @@ pub fn Lists.fingerprint(self) -> Text { codec.hex(sha256.sha256(json.encode(sel
 // `differences` is what the page lists as "Worth a look", which has the warnings about quotes too.
 // None of it stops an import.
 pub data Preview { lists: Lists, fingerprint: Text, rows_in_place: Int, differences: List<Remark> }
-
-pub fn NewJob.kind(self) -> Job {
-  if @spot is none { :counter } else { :decoy }
-}

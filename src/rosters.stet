@@ -2,6 +2,7 @@
 import calls { Seen }
 import server/backend { After, Tx, User }
 import server/members
+import ../share/duty
 import ./account_mail
 import ./decoys { Position }
 import ./invitations
@@ -79,9 +80,9 @@ fn give(job: NewJob, user: User, edit db: State, edit tx: Tx, count_id: Text) {
   [zone_id] =
     db.zone_ids_named(count_id, job.zone) else panic("the preview found or listed one zone")
   person = tx.members.by_name(job.email) else panic("they had an account, or were just invited")
-  match job.spot {
-    none => teams.add(user, edit db, edit tx, count_id, zone_id, person.id)
-    some(spot) =>
+  match duty.of(job.spot) {
+    :counter => teams.add(user, edit db, edit tx, count_id, zone_id, person.id)
+    :decoy(spot) =>
       decoys.place(user, edit db, edit tx, count_id, person.id, Position { zone_id, spot })
   }
 

@@ -2,6 +2,7 @@
 import fields
 import locale
 import extra/data_table { Column, DataTable }
+import ../../share/duty
 import ../../src/roster_types { Lists, NewJob, Preview, Remark }
 
 // A line of any of the tables, which sort and search by the fields that they show.
@@ -104,13 +105,10 @@ fn remark_lines(remarks: [Remark]) -> List<Line> {
 }
 
 fn job_line(job: NewJob) -> Line {
-  Line {
-    id: job.email,
-    name: job.name,
-    email: job.email,
-    job: if job.spot is none { "Counter" } else { "Decoy" },
-    zone: job.zone,
-    spot: job.spot else "",
+  line = Line { id: job.email, name: job.name, email: job.email, zone: job.zone }
+  match duty.of(job.spot) {
+    :counter => Line { ..line, job: "Counter" }
+    :decoy(spot) => Line { ..line, job: "Decoy", spot }
   }
 }
 
