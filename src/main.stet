@@ -29,9 +29,7 @@ claim never uses password_reset.invite except [invitations.send]
 // Whoever has a job and isn't a counter is a decoy, so no reply may depend on this.
 claim never uses state.State.has_job except [job_mail.send]
 
-fn main() { serve(left_out: none) }
-
-pub fn serve(left_out: routes.TextRoutes?) {
+fn main() {
   system.private_file_modes()  // so that this machine's other users can't read what it saves
   host = settings.host("HOST") else "127.0.0.1"
   port = settings.port("PORT") else 8080
@@ -53,7 +51,7 @@ pub fn serve(left_out: routes.TextRoutes?) {
         backend.error_response,
         store: database.upkeep(),
         router => {
-          routes.add(edit router, left_out)
+          routes.add(edit router)
 
           router.public_page("GET /*", page)
           router.health("/healthz", () => true)

@@ -29,14 +29,15 @@ pub fn config() -> http.Config {
   }
 }
 
-// JSON may take six bytes to send each of a roster's.
-const roster_options = http.Options { max_body: 6 * roster_size.max_bytes + 1_000 }
-
-// The files whose queries take free text. Only partial_server.tests leaves one out.
-pub type TextRoutes = rosters | volunteers
-
 // A file's add_routes serves its queries and mutations.
-pub fn add(edit router: backend.Router, left_out: TextRoutes?) {
+pub fn add(edit router: backend.Router) {
+  add_basics(edit router)
+  add_rosters(edit router)
+  volunteers.add_routes(edit router)
+}
+
+// A new file's routes go here, where each test of secrecy finds them (partial_server.tests).
+pub fn add_basics(edit router: backend.Router) {
   account.add_routes(edit router)
   check_ins.add_routes(edit router)
   counts.add_routes(edit router)
@@ -46,19 +47,21 @@ pub fn add(edit router: backend.Router, left_out: TextRoutes?) {
   replies.add_routes(edit router)
   reset.add_routes(edit router)
   results.add_routes(edit router)
-  if left_out != :rosters {
-    router.with(roster_options, group => rosters.add_routes(edit group))
-  }
-
   teams.add_routes(edit router)
   totals.add_routes(edit router)
-  if left_out != :volunteers { volunteers.add_routes(edit router) }
   zones.add_routes(edit router)
   backend.add_sign_out(edit router, database)
   router.background(() => account_mail.send_codes(database))
   router.background(() => account_mail.send_links(database))
   router.background(() => follow_up_mail.send_queued())
   router.background(() => job_mail.send_queued())
+}
+
+// JSON may take six bytes to send each of a roster's.
+const roster_options = http.Options { max_body: 6 * roster_size.max_bytes + 1_000 }
+
+pub fn add_rosters(edit router: backend.Router) {
+  router.with(roster_options, group => rosters.add_routes(edit group))
 }
 
 // Says who sent each request.
