@@ -11,12 +11,8 @@ import ./state { Decoy, State }
 pub data LastHeard { whereabouts: Whereabouts, at: Moment, earlier_spot: Spot? }
 
 pub fn LastHeard.new(check_in: CheckIn, placement: Placement) -> LastHeard {
-  earlier_spot: Spot? = if check_in.reached is some(reached) and reached != placement {
-    reached.spot
-  } else {
-    none
-  }
-
+  place = check_in.last_place(placement)
+  earlier_spot: Spot? = if place == placement { none } else { place?.spot }
   LastHeard { whereabouts: check_in.whereabouts, at: check_in.sent_at, earlier_spot }
 }
 
@@ -26,11 +22,8 @@ pub data StillOut { name: Text, spot: Spot, since: Moment }
 
 pub fn still_out(db: State, decoy: Decoy) -> StillOut? {
   check_in = try decoy.check_in
-  if check_in.whereabouts is :home { return none }
-
-  // An arrival from the first release names no spot until the decoy is moved.
-  spot = check_in.reached?.spot else decoy.placement.spot
-  StillOut { name: account.name_of(db, decoy.person_id), spot, since: check_in.sent_at }
+  place = try check_in.last_place(decoy.placement)
+  StillOut { name: account.name_of(db, decoy.person_id), spot: place.spot, since: check_in.sent_at }
 }
 
 // With `seen`, a decoy whose phone hasn't heard of a move isn't taken to be at the new spot.

@@ -60,6 +60,13 @@ pub type Whereabouts = at_spot | home
 // `reached` is the spot that the decoy arrived at, since they may be given another afterward.
 pub data CheckIn { whereabouts: Whereabouts, sent_at: Moment, reached: Placement? = none }
 
+// Where the decoy last said that they were, or none if that's home. The first release didn't save
+// `reached`, so its arrivals are at the `current` placement. A move saves that before it changes.
+pub fn CheckIn.last_place(self, current: Placement) -> Placement? {
+  if @whereabouts is :home { return none }
+  @reached else current
+}
+
 pub type Answer = counted | missed | unsure | absent
 
 pub data Reply { answer: Answer, note: Note, sent_at: Moment }

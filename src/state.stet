@@ -110,11 +110,14 @@ pub fn State.place_decoy(edit self, count_id: Str, person_id: Str, zone_id: Str,
   @placements.put((count_id, person_id), Placement { zone_id, spot })
 }
 
-// The first release didn't save which spot an arrival was for, so this does before that's lost.
+// A check-in stays where it was, so this first saves that place if it depends on the placement.
 pub fn State.move_decoy(edit self, count_id: Str, person_id: Str, zone_id: Str, spot: Spot) {
   key: InCount = (count_id, person_id)
-  if @check_ins.get(key) is some(last) and last.whereabouts is :at_spot and last.reached is none {
-    @check_ins.put(key, CheckIn { ..last, reached: @placements.get(key) })
+  if @check_ins.get(key) is some(check_in)
+      and @placements.get(key) is some(current)
+      and check_in.last_place(current) is some(reached)
+      and check_in.reached != reached {
+    @check_ins.put(key, CheckIn { ..check_in, reached })
   }
 
   @place_decoy(count_id, person_id, zone_id, spot)
