@@ -29,12 +29,9 @@ pub fn send_queued() {
   Requests {}.run_calls(database, :one_peer, job => send(job.value))
 }
 
-// If this fails it's called again later, by when the count may have closed.
+// This passes no key, so no mailbox hides a try. At worst, a crash has a decoy asked twice.
 fn send(request: Request) {
-  count = database.state().counts.get(request.count_id) else return
-  member = database.members().get(request.person_id) else return
-  if count.stage is :closed or member.disabled { return }
-
-  text = "Thank you for helping with {count.name}. Did a team count you? Tell us here:"
-  count_mail.send(member.name, request.count_id, "One question about last night", text)
+  decoy = count_mail.recipient(request.count_id, request.person_id) else return
+  text = "Thank you for helping with {decoy.count.name}. Did a team count you? Tell us here:"
+  decoy.send("One question about last night", text)
 }

@@ -28,14 +28,14 @@ pub fn send_queued() {
   Notices {}.run_calls(database, :one_peer, job => send(job.value, job.idempotency_key))
 }
 
-// If this fails it's called again later, by when the news may be stale.
+// An import can queue thousands of these, so a crash may well repeat some. With `key`, a mailbox
+// hides the second copy.
 pub fn send(notice: Notice, key: Str) {
-  count = database.state().counts.get(notice.count_id) else return
-  member = database.members().get(notice.person_id) else return
-  if count.stage is :closed or member.disabled { return }
+  person = count_mail.recipient(notice.count_id, notice.person_id) else return
   if not database.state().has_job(notice.count_id, notice.person_id) { return }
 
+  count = person.count
   night = zone.format("%A, %B %-d, %Y", count.night.start_of_day())
   text = "You're helping with {count.name}, on the night of {night}. Sign in to see what to do:"
-  count_mail.send(member.name, notice.count_id, "You're helping with a count", text, key: key)
+  person.send("You're helping with a count", text, key: key)
 }
