@@ -1,5 +1,6 @@
-// Who may see and do what. Queries and mutations get their rows from these functions, and don't
-// test the user themselves.
+// Who may see and do what in a count. Its queries and mutations ask these functions, and don't test
+// the user themselves. Accounts are apart from this: people.stet tests who may change one, and
+// admission.stet says who can sign in.
 part of state
 
 pub type Job = counter | decoy

@@ -6,7 +6,7 @@ import server/email_codes
 import server/mail
 import server/members
 import server/password_reset
-import ./invitations
+import ./admission
 import ./mail_settings { Mailer }
 
 pub const cant_send = "This site can't send email yet."
@@ -45,7 +45,7 @@ pub fn send_links<D: members.Database>(database: D) {
       database,
       code => link_text(site_url, code, "an hour"),
       subject: "Reset your password",
-      invitation_lifetime: invitations.lifetime,
+      invitation_lifetime: admission.invitation_lifetime,
       invitation_text: code => link_text(site_url, code, "a week of being invited"),
       invitation_subject: "You're invited",
     )

@@ -13,7 +13,7 @@ import server/http
 import server/members
 import server/password_reset
 import server/saved_state
-import ./invitations
+import ./admission
 import ./job_mail
 import ./people
 import ./routes
@@ -24,7 +24,11 @@ import ./state { database }
 claim never uses members.set_role except [people.give_role]
 
 // No invitation is sent without its time being saved.
-claim never uses password_reset.invite except [invitations.send]
+claim never uses password_reset.invite except [admission.invite]
+
+// No link is ended early without that being saved too.
+claim never uses members.withdraw_invitation except [admission.withdraw]
+claim never uses members.disable except [admission.disable]
 
 // Whoever has a job and isn't a counter is a decoy, so no reply may depend on this.
 claim never uses state.State.has_job except [job_mail.send]

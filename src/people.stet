@@ -9,7 +9,7 @@ import server/members
 import ./account
 import ./account { UserName }
 import ./account_mail
-import ./invitations
+import ./admission
 import ./roles
 import ./roles { Role }
 import ./state { database, State }
@@ -62,7 +62,7 @@ data Invitation { name: UserName, email: Text, role: Role }
 Invitation is backend.Change {
   fn save(self, staff: Staff, edit db: State, edit tx: Tx) {
     if @role is not :volunteer { roles.check_at_least(staff.role, :admin) }
-    member = invitations.send(edit db, edit tx, @email, members.as_staff(staff))
+    member = admission.invite(edit db, edit tx, @email, members.as_staff(staff))
     give_role(staff, edit db, edit tx, member.id, @role)
     db.set_name(member.id, @name)
   }
@@ -71,8 +71,7 @@ Invitation is backend.Change {
 // Removes someone who hasn't accepted, which ends their link and frees their address. Their name
 // stays, since they may have a job in a count. To refuse for that would give a decoy away.
 export mutation withdraw(staff: Staff, edit db: State, edit tx: Tx, id: Text) {
-  members.withdraw_invitation(edit tx, id, members.as_staff(staff), database)
-  db.invited_at.remove(id)
+  admission.withdraw(edit db, edit tx, id, members.as_staff(staff))
 }
 
 export mutation set_role(staff: Staff, edit db: State, edit tx: Tx, id: Text, role: Role) {
@@ -104,9 +103,8 @@ export mutation set_disabled(
   is_disabled: Bool,
 ) {
   if is_disabled {
-    members.disable(edit tx, id, members.as_staff(staff), database)
-    db.invited_at.remove(id)  // Disabling ends their link, and enabling doesn't bring it back.
+    admission.disable(edit db, edit tx, id, members.as_staff(staff))
   } else {
-    members.enable(edit tx, id, members.as_staff(staff), database)
+    admission.enable(edit tx, id, members.as_staff(staff))
   }
 }

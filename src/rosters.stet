@@ -4,8 +4,8 @@ import server/backend { After, Tx, User }
 import server/members
 import ../share/duty
 import ./account_mail
+import ./admission
 import ./decoys { Position }
-import ./invitations
 import ./job_mail
 import ./roster_people { Site }
 import ./roster_preview
@@ -63,7 +63,7 @@ pub Import is backend.Change {
       invariant db.only_adds_to(old db, @count_id)
 
       // This permission covers nobody else's account, so it can only add a new one.
-      member = invitations.send(edit db, edit tx, invitee.email, members.as_self())
+      member = admission.invite(edit db, edit tx, invitee.email, members.as_self())
       db.names.insert(member.id, invitee.name)
     }
 

@@ -23,7 +23,7 @@ pub type State {
   pub counters: store.Table<InCount, Counter, store.InMemory, CounterIndexes> = store.Table(),
   pub totals: store.Table<InCount, Total> = store.Table(),  // by zone
 
-  // When each person was last invited. A row goes if its link is ended early.
+  // When each person was last invited. admission.stet keeps this up to date.
   pub invited_at: store.Table<Text, Moment> = store.Table(),
 
   // Those who have left a team since the night started, even if they've rejoined one.

@@ -4,7 +4,7 @@ import text_search
 import server/backend { Now, User }
 import server/members { Member, Members }
 import ./account
-import ./invitations
+import ./admission
 import ./roles { Role }
 import ./state { database, Job, State }
 
@@ -68,10 +68,7 @@ pub fn find_locked_out(
 
   var found = List<Volunteer>()
   for id in db.people_with_jobs(user, count_id) {
-    can_sign_in = accounts.get(id) is some(member)
-      and not member.disabled
-      and (not member.invited or invitations.has_live_link(db, id, now))
-    if not can_sign_in { found.push(Volunteer(db, id)) }
+    if not admission.can_sign_in(db, accounts, id, now) { found.push(Volunteer(db, id)) }
   }
 
   found.sorted_by(person => text_search.fold(person.name))
