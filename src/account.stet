@@ -1,13 +1,9 @@
 // Joining, signing in, and a user's own account.
-import calls
 import server/backend { Password, Session, User }
-import ../share/joining { anyone_may_join }
 import ./account_mail
 import ./roles { Role }
-import ./rows
+import ./rows { Name }
 import ./state { database, State }
-
-pub type UserName = rows.Name
 
 pub fn name_of(db: State, user_id: Str) -> Text { db.names.get(user_id) else "" }
 
@@ -22,14 +18,13 @@ export query is_admin(user: User) -> Bool { user.role >= Role.admin.rank() }
 // save rows.
 export mutation join(
   edit session: Session,
-  name: UserName,
+  name: Name,
   email: Text,
   password: Password,
   code: Text?,
 ) by anyone {
   safe to repeat
 
-  if not anyone_may_join { fail calls.forbidden("You need an invitation to join.") }
   account_mail.check_can_send()
   backend.sign_up_with_code(edit session, email, password, code, database, (draft, user) => {
     draft.state.names.insert(user.id, name)
