@@ -1,6 +1,6 @@
 // The checks of a roster's row that need nothing but its own cells.
 import calls
-import fields { Fields }
+import json { Json }
 import ./roster_rows { Row }
 import ./rows { Name, Note, Spot }
 import ./state { Job }
@@ -23,16 +23,15 @@ pub fn check(row: Row) {
   }
 }
 
-pub fn as_name(cell: Str) -> Name { Name.of(cell) else fail refusal<Name>(cell) }
-pub fn as_route(cell: Str) -> Note { Note.of(cell) else fail refusal<Note>(cell) }
-pub fn as_spot(cell: Str) -> Spot { Spot.of(cell) else fail refusal<Spot>(cell) }
+pub fn as_name(cell: Str) -> Name { Name.of(cell) else fail calls.invalid(message<Name>) }
+pub fn as_route(cell: Str) -> Note { Note.of(cell) else fail calls.invalid(message<Note>) }
+pub fn as_spot(cell: Str) -> Spot { Spot.of(cell) else fail calls.invalid(message<Spot>) }
 
-// `of` doesn't say why a cell doesn't fit. Reading it as a form's field gives the type's message.
-fn refusal<T: Fields + Owned>(cell: Str) -> calls.CallError {
-  sent = fields.Sent { name: "", value: :borrowed(cell) }
-  _ = fields.read_sent<T>([sent], :written, input => T.get_whole(edit input)) catch problem {
-    return calls.invalid("{problem.reason}")
-  }
+// Each of those types has one message, in rows.stet, which `of` doesn't give. So the build gets it
+// by reading text that's too long for any of them.
+const message<T: Json + Owned>: Text = why_not<T>("x".repeat(10_000))
 
-  panic("the cell didn't fit its type")
+fn why_not<T: Json + Owned>(text: Str) -> Text {
+  _ = json.decode<T>(json.encode(text)) catch refusal { return "{refusal.reason}" }
+  panic("that text fits its type")
 }
