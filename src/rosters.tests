@@ -196,7 +196,8 @@ test "through crashes and faults, a count has all of a roster or none, and mail 
     with scenarios {
   set_time_limit(5m)
   play(() => {
-    (count, since) = (planned(:no_jobs), checkpoint())
+    // Kim has no part, but the simulation tries a few more of its faults with her there.
+    (count, _, since) = (planned(:no_jobs), invited("kim", :coordinator), checkpoint())
     adding = importing(count.cora, count.id, usual)
     was_confirmed = simulate(() => {
       count.cora.send(adding) catch _ { return false }

@@ -47,12 +47,13 @@ pub fn planned(layout: Layout = :two_zones) -> Scene {
   harbor = new_zone(cora, id, "Harbor")
   station_id: Text? = if layout is :two_zones { new_zone(cora, id, "Station") } else { none }
   ((ann, ann_id), (bo, bo_id)) = (invited("ann"), invited("bo"))
+  if layout is not :no_jobs { cora.send(Server.teams.add(id, harbor, ann_id)) }
+  if station_id is some(station) { cora.send(Server.teams.add(id, station, bo_id)) }
+
   ((cy, cy_id), (di, di_id)) = (invited("cy"), invited("di"))
   count = Scene { id, harbor, station_id, cora, ann, ann_id, bo, bo_id, cy, cy_id, di, di_id }
   if layout is :no_jobs { return count }
 
-  count.put_on_team(count.ann_id)
-  if count.station_id is some(station) { count.put_on_team(count.bo_id, zone_id: station) }
   count.place(count.cy_id, "Pier bench")
   count.place(count.di_id, "Ticket hall", zone_id: count.station_id)
   count
